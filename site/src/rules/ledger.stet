@@ -1,0 +1,28 @@
+import ./slice { Slice }
+
+// Every slice that has been examined, in order. The slice on show is a position in this list, so
+// there's no way to show one without counting it.
+pub type Ledger { pub readonly slices: List<Slice>, pub readonly position: Int }
+  claim 0 <= @position < @slices.size
+  claim every later in 0..@slices.size {
+    every earlier in 0..later { @slices[earlier] != @slices[later] }
+  }
+
+// The overall result is the first thing that anyone sees, and it counts too.
+pub fn Ledger.new() -> Ledger { Ledger { slices: [Slice.everyone()], position: 0 } }
+
+pub fn Ledger.current(self) -> Slice { @slices[@position] }
+
+// This is the only way to change a ledger. Clearing the filters just examines everyone again.
+pub fn Ledger.examine(edit self, slice: Slice) {
+  claim @current() == slice
+  claim if old @slices.has(slice) { @slices == old @slices }
+  claim if not old @slices.has(slice) { @slices == old @slices + [slice] }
+
+  if @slices.find(slice) is some(position) {
+    @position = position
+  } else {
+    @position = @slices.size
+    @slices.push(slice)
+  }
+}
