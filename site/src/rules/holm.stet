@@ -1,0 +1,78 @@
+// The Holm correction, which keeps the chance of even one false finding in a list to 5%.
+//
+// It's usually told as a walk up the sorted p-values, which tests the smallest against 5% / n, the
+// next against 5% / (n - 1), and stops at the first that fails. Every earlier p-value is within the
+// limit that it stopped at, and every later one is beyond it. So that limit is a single bar for the
+// whole list, which is much easier to show.
+
+// A p-value is a whole number of billionths, so that its comparisons are exact.
+pub const certain = 1_000_000_000
+pub const five_percent = 50_000_000
+
+pub type PValue = Int where 0 <= it <= certain
+
+// Whether a p-value is within one share, when the 5% is split into this many.
+pub fn clears(p_value: PValue, shares: Size) -> Bool { p_value * shares <= five_percent }
+
+// How many ways the 5% is split. A slice that clears the bar gives up its share to the others.
+pub fn count_shares(p_values: [PValue]) -> Size {
+  claim 1 <= result <= max(p_values.size, 1)
+
+  // The walk stops at this step, unless it's the last, and didn't stop at an earlier one.
+  claim result == 1 or stops_at(p_values, result)
+  claim every earlier in result + 1..=p_values.size { not stops_at(p_values, earlier) }
+
+  var shares: Size = p_values.size
+  while shares > 1 {
+    invariant shares <= p_values.size
+    invariant every earlier in shares + 1..=p_values.size { not stops_at(p_values, earlier) }
+
+    failing = p_values.count(p_value => not clears(p_value, shares))
+    if failing >= shares { return shares }
+
+    prove every skipped in failing + 1..=shares { not stops_at(p_values, skipped) } by {
+      fewer_fail_an_easier_bar(p_values, skipped, shares)
+    }
+
+    shares = failing
+  }
+
+  1
+}
+
+// The walk stops with `remaining` p-values to go if they're all above 5% / `remaining`.
+spec fn stops_at(p_values: [PValue], remaining: Int) -> Bool {
+  p_values.count(p_value => p_value * remaining * 20 > certain) >= remaining
+}
+
+proof fn fewer_fail_an_easier_bar(p_values: [PValue], easier: Int, harder: Size) {
+  require 0 <= easier <= harder
+  claim p_values.count(p_value => p_value * easier * 20 > certain)
+    <= p_values.count(p_value => not clears(p_value, harder))
+
+  if p_values.size > 0 { fewer_fail_an_easier_bar(p_values[1..], easier, harder) }
+}
+
+// Whatever a new slice shows, it can't make the bar easier for the others.
+pub proof fn another_slice_never_lowers_the_bar(before: [PValue], after: [PValue], added: PValue) {
+  require after == before + [added]
+  claim count_shares(after) >= count_shares(before)
+
+  shares = count_shares(before)
+  proof count_join(before, [added], p_value => p_value * shares * 20 > certain)
+  prove shares == 1 or stops_at(after, shares)
+}
+
+// Each p-value as it would be reported after the correction, to be compared with a plain 5%.
+pub fn adjust(p_values: [PValue]) -> List<PValue> {
+  var order = List.filled_by(p_values.size, position => position)
+  order.sort_by(position => p_values[position])
+
+  var adjusted = List<PValue>.filled(p_values.size, certain), highest = 0
+  for rank, position in order {
+    highest = max(highest, p_values[position] * (p_values.size - rank))
+    adjusted[position] = min(highest, certain)
+  }
+
+  adjusted
+}
