@@ -1,0 +1,117 @@
+// Gives a verdict on every slice in a ledger.
+
+import ./estimate { Estimate }
+import ./holm { PValue }
+import ./ledger { Ledger }
+import ./population { Population }
+import ./segments { Profile }
+import ./slice { Slice }
+import ./tally { Tally }
+
+// A reason why a slice can't be tested.
+pub type Obstacle = lopsided | behavior | lopsided_overall | too_few
+
+// `short_of_bar` would have been a win, had it been the only slice examined.
+pub type Verdict = b_wins | a_wins | short_of_bar | unclear | withheld(Obstacle)
+
+pub fn Verdict.has_winner(self) -> Bool { self is :a_wins | :b_wins }
+
+// What one slice shows, before it's weighed against the others.
+pub data Evidence { slice: Slice, tally: Tally, estimate: Estimate?, obstacle: Obstacle? }
+
+pub data Finding { evidence: Evidence, verdict: Verdict }
+
+// The bar is 5% divided by `shares`.
+pub data Review { findings: List<Finding>, p_values: List<PValue>, shares: Size }
+
+fn find_obstacle(slice: Slice, tally: Tally, overall: Tally) -> Obstacle? {
+  // A version may change how many people behave in some way, with no fault in the assignment.
+  if slice.depends_on_behavior() { return :behavior }
+  if tally.is_lopsided() { return :lopsided }
+
+  // A small slice can share the experiment's fault, and have too few visitors to reveal it.
+  if overall.is_lopsided() { return :lopsided_overall }
+  if not tally.is_large_enough() { return :too_few }
+  none
+}
+
+pub fn Evidence.of(slice: Slice, tally: Tally, overall: Tally) -> Evidence {
+  obstacle = find_obstacle(slice, tally, overall)
+  Evidence { slice, tally, estimate: Estimate.of(tally), obstacle }
+}
+
+// A slice that can't be tested still takes its share. It counts as no evidence at all, or a biased
+// slice could clear the bar and make it easier for the rest.
+pub fn Evidence.p_value(self) -> PValue {
+  if @obstacle is none and @estimate is some(estimate) { estimate.p_value() } else { holm.certain }
+}
+
+fn judge(evidence: Evidence, shares: Size) -> Verdict {
+  if evidence.obstacle is some(obstacle) { return :withheld(obstacle) }
+  if not holm.clears(evidence.p_value(), 1) { return :unclear }
+  if not holm.clears(evidence.p_value(), shares) { return :short_of_bar }
+  if evidence.tally.leader() == :b { :b_wins } else { :a_wins }
+}
+
+pub fn Review.weighing(evidence: [Evidence]) -> Review {
+  p_values = evidence.map(it => it.p_value())
+  shares = holm.count_shares(p_values)
+  findings = evidence.map(it => Finding { evidence: it, verdict: judge(it, shares) })
+  Review { findings, p_values, shares }
+}
+
+pub fn Review.of(ledger: Ledger, population: Population) -> Review {
+  // Every slice in the ledger is listed, and counts toward the bar.
+  claim result.findings.size == ledger.slices.size and result.p_values.size == ledger.slices.size
+  claim every position, slice in ledger.slices { result.findings[position].evidence.slice == slice }
+  claim result.shares == holm.count_shares(result.p_values)
+
+  // A slice has a winner just when it clears the bar.
+  claim every position, finding in result.findings {
+    finding.verdict.has_winner() == holm.clears(result.p_values[position], result.shares)
+  }
+
+  claim every position, slice in ledger.slices {
+    if population.tally(slice) returns tally and result.findings[position].verdict.has_winner() {
+      is_fair(slice, tally, population.tally(Slice.everyone()))
+    }
+  }
+
+  overall = population.tally(Slice.everyone())
+  Review.weighing(ledger.slices.map(slice => Evidence.of(slice, population.tally(slice), overall)))
+}
+
+spec fn is_fair(slice: Slice, tally: Tally, overall: Tally) -> Bool {
+  tally.is_large_enough()
+    and not (slice.depends_on_behavior() or tally.is_lopsided() or overall.is_lopsided())
+}
+
+// How many shares there were after each slice joined the list.
+pub fn Review.history(self) -> List<Size> {
+  List.filled_by(@p_values.size, position => holm.count_shares(@p_values[..position + 1]))
+}
+
+// These two say what `is_fair` rules out, in words that don't rely on the checks themselves.
+
+// Nothing that a visitor does can move them into a fair slice, or out of it.
+pub proof fn behavior_is_ignored(slice: Slice, before: Profile, after: Profile) {
+  require not slice.depends_on_behavior()
+  require before.device == after.device and before.country == after.country
+  require before.signup == after.signup
+  claim slice.admits(before) == slice.admits(after)
+}
+
+// A fair slice is never split as badly as 62 to 38, nor 52 to 48 once it has 7,000 visitors.
+pub proof fn bad_splits_are_caught(tally: Tally) {
+  require tally.is_large_enough() and not tally.is_lopsided()
+
+  spec larger = max(tally.a.visitors, tally.b.visitors)
+  claim larger * 100 < tally.visitors() * 62
+  claim if tally.visitors() >= 7000 { larger * 100 < tally.visitors() * 52 }
+
+  spec all = tally.visitors()
+  spec gap = 2 * larger - all
+  prove gap * gap * 1000 <= 10_828 * all
+  prove if 25 * gap >= all { 625 * gap * gap >= all * all }
+  prove if all >= 7000 { all * all >= 7000 * all }
+}

@@ -1,0 +1,40 @@
+import ./helpers { tally_of }
+
+const level = tally_of((300, 1000), (300, 1000))
+const narrow_win = tally_of((300, 1000), (350, 1000))  // Its p-value is 0.017.
+const wide_win = tally_of((300, 1000), (450, 1000))
+const lopsided_win = tally_of((300, 1000), (400, 800))
+
+fn verdicts(tallies: [Tally]) -> List<Verdict> {
+  evidence = tallies.map(tally => Evidence.of(Slice.everyone(), tally, level))
+  Review.weighing(evidence).findings.map(it => it.verdict)
+}
+
+test "a narrow win is lost to the third slice, and a wide one isn't" {
+  expect verdicts([narrow_win, level]) == [:b_wins, :unclear]
+  expect verdicts([narrow_win, level, level]) == [:short_of_bar, :unclear, :unclear]
+  expect verdicts([wide_win, level, level])[0] == :b_wins
+}
+
+test "the winner has the higher rate, and not the most buyers" {
+  expect verdicts([tally_of((60, 100), (61, 140))]) == [:a_wins]
+}
+
+test "a slice with no verdict keeps its share, though a winner gives its own up" {
+  expect verdicts([narrow_win, level, wide_win])[0] == :b_wins
+  expect verdicts([narrow_win, level, lopsided_win])
+    == [:short_of_bar, :unclear, :withheld(:lopsided)]
+}
+
+test "each obstacle stops even a wide win" {
+  expect judge(Evidence.of(Slice.of([:hurried]), wide_win, level), 1) == :withheld(:behavior)
+  expect judge(Evidence.of(Slice.of([:may]), wide_win, lopsided_win), 1)
+    == :withheld(:lopsided_overall)
+  expect verdicts([tally_of((10, 90), (80, 90))]) == [:withheld(:too_few)]
+}
+
+test "the history has the bar after each slice" {
+  evidence =
+    [level, narrow_win, level, wide_win].map(it => Evidence.of(Slice.everyone(), it, level))
+  expect Review.weighing(evidence).history() == [1, 1, 3, 3]
+}
