@@ -1,0 +1,27 @@
+// Checks whether a difference wears off after the first days. This warns, and never names a winner.
+
+import ./estimate { Estimate }
+import ./tally { Tally }
+
+pub const early_days = 7
+
+// A swing of this many standard errors comes by chance once in a hundred times.
+const telling_errors = 2.576
+
+pub data Periods { early: Estimate, late: Estimate }
+
+// It's none if either period has too few visitors.
+pub fn Periods.of(days: [Tally]) -> Periods? {
+  Periods {
+    early: try Estimate.of(Tally.total(days[..early_days])),
+    late: try Estimate.of(Tally.total(days[early_days..])),
+  }
+}
+
+// There has to be a clear difference at first, and a clear drop from it. It isn't enough that the
+// later days show nothing, since they may just be noisy.
+pub fn Periods.is_fading(self) -> Bool {
+  drop = (@early.difference - @late.difference) * @early.difference.sign()
+  was_clear = @early.difference.abs() > telling_errors * @early.standard_error
+  was_clear and drop > telling_errors * @early.standard_error.hypot(@late.standard_error)
+}

@@ -1,0 +1,25 @@
+import ./helpers { tally_of }
+
+// A sells to 300 of 1,000 on every day, and B to these many.
+fn periods(early: u32, late: u32) -> Periods {
+  days =
+    List.filled_by(28, day => tally_of((300, 1000), (if day < 7 { early } else { late }, 1000)))
+  Periods.of(days) else panic("there are enough visitors")
+}
+
+test "the first seven days are compared with the rest" {
+  expect periods(380, 310).early.difference.is_near(0.08, 1e-12)
+  expect periods(380, 310).late.difference.is_near(0.01, 1e-12)
+}
+
+test "a gain or a loss that wears off is fading" {
+  expect periods(380, 300).is_fading() and periods(380, 340).is_fading()
+  expect periods(220, 300).is_fading()
+}
+
+test "a difference that lasts, grows or starts late isn't fading" {
+  expect not periods(380, each(380, 370, 450)).is_fading()
+  expect not periods(301, 220).is_fading()
+}
+
+expect Periods.of(List.filled(28, tally_of((4, 14), (5, 14)))) is none
