@@ -1,5 +1,6 @@
 // The invented experiments, and what each one's version B really does.
 
+import json { Json }
 import ./segments { Segment }
 
 pub const days_run = 28
@@ -11,6 +12,8 @@ pub table Experiment | title: Str          | seed: Int {
   one_page           | "One-page checkout" | 4000
   promo_box          | "Promo box"         | 5000
 }
+
+pub Experiment is Json
 
 pub table pitch(experiment: Experiment) -> Str {
   :button    => "B turns the Pay button green. The team is sure that it works for somebody."

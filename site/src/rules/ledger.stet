@@ -1,12 +1,16 @@
+import json { Json }
 import ./slice { Slice }
 
 // Every slice that has been examined, in order. The slice on show is a position in this list, so
 // there's no way to show one without counting it.
 pub type Ledger { pub readonly slices: List<Slice>, pub readonly position: Int }
   claim 0 <= @position < @slices.size
+  // allow(slow-guard): Slices are examined by hand, so there are hundreds at most.
   claim every later in 0..@slices.size {
     every earlier in 0..later { @slices[earlier] != @slices[later] }
   }
+
+pub Ledger is Json
 
 // The overall result is the first thing that anyone sees, and it counts too.
 pub fn Ledger.new() -> Ledger { Ledger { slices: [Slice.everyone()], position: 0 } }

@@ -1,5 +1,7 @@
 // The ways in which visitors can be told apart.
 
+import json { Json }
+
 // What visitors do after they're assigned may depend on the version that they got. Filtering on it
 // picks different kinds of people from A and from B, which undoes the randomization.
 pub table Facet | label: Str         | is_after_assignment: Bool {
@@ -38,6 +40,8 @@ pub table Segment | facet: Facet | label: Str    | percent: Int {
   hurried         | :pace        | "Hurried"     | 55
   lingered        | :pace        | "Lingered"    | 45
 }
+
+pub Segment is Json
 
 pub fn Facet.segments(self) -> List<Segment> {
   Segment.all.filter(segment => segment.facet == self)

@@ -1,11 +1,14 @@
+import json { Json }
 import ./segments { Facet, Profile, Segment }
 
 // A choice of visitors. It's kept as the set of segments that it leaves out, so that a slice has
 // only one form: the order of the clicks is lost, and picking every bar equals picking none.
 pub type Slice { left_out: Set<Segment> }
-  claim every facet: Facet {
-    any kept: Segment { kept.facet == facet and not @left_out.has(kept) }
+  claim every facet in Facet.all {
+    any kept in Segment.all { kept.facet == facet and not @left_out.has(kept) }
   }
+
+pub Slice is Json
 
 pub fn Slice.everyone() -> Slice {
   claim every segment: Segment { result.keeps(segment) }
@@ -39,9 +42,14 @@ pub fn Slice.picked(self, facet: Facet) -> List<Segment> {
 // Replaces one facet's filter. Picking none of its segments removes the filter.
 pub fn Slice.picking(self, facet: Facet, picked: [Segment]) -> Slice {
   var left_out = @left_out.filter(segment => segment.facet != facet)
+  prove any kept in Segment.all { kept.facet == facet }
   if picked.first_where(segment => segment.facet == facet) is some(first) {
     left_out.extend(facet.segments().filter(segment => not picked.has(segment)))
     prove not left_out.has(first)
+  }
+
+  prove every other: Segment {
+    other.facet == facet or left_out.has(other) == @left_out.has(other)
   }
 
   Slice { left_out }

@@ -1,0 +1,33 @@
+const first_run = Run { experiment: :button, number: 1 }
+
+test "each run keeps its own ledger" {
+  var notebook = Notebook()
+  notebook.examine(Slice.of([:phone]))
+  notebook.rerun()
+  expect notebook.run.number == 2 and notebook.ledger(notebook.run).slices.size == 1
+  expect notebook.latest_run(:timer).number == 1
+
+  notebook.open(first_run)
+  expect notebook.ledger(first_run).current() == Slice.of([:phone])
+  notebook.rerun()
+  expect notebook.run.number == 3
+}
+
+test "a notebook reads back as it was saved" {
+  var notebook = Notebook()
+  notebook.examine(Slice.of([:phone, :may, :june]))
+  notebook.rerun()
+  expect json.decode<Notebook>(json.encode(notebook)) == notebook
+}
+
+fn read_ledger(left_out: [Str], position: Int) -> Ledger? {
+  slices = left_out.map(it => "\{\"left_out\": [{it}]}").join(",")
+  json.try_decode<Ledger>("\{\"slices\": [{slices}], \"position\": {position}}")
+}
+
+test "a saved ledger that breaks the rules isn't read" {
+  expect read_ledger(["", `"may", "june"`], 1) is not none
+  expect read_ledger(["", `"may", "june"`], 2) is none
+  expect read_ledger([`"june", "may"`, `"may", "june"`], 0) is none
+  expect read_ledger([`"hurried", "lingered"`], 0) is none
+}
