@@ -24,7 +24,11 @@ pub fn Estimate.p_value(self) -> PValue {
 // The interval that misses the truth in one share of 5% of experiments. With one share it's the
 // usual 95% interval. It leaves out zero just when the p-value clears the same bar.
 pub fn Estimate.interval(self, shares: Size = 1) -> Interval {
-  margin = errors_needed(0.05 / F64(shares)) * @standard_error
+  @within(errors_needed(0.05 / F64(shares)))
+}
+
+pub fn Estimate.within(self, errors: F64) -> Interval {
+  margin = errors * @standard_error
   Interval { low: @difference - margin, high: @difference + margin }
 }
 

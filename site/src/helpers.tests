@@ -1,0 +1,14 @@
+// The figures in the page tests were worked out in Python, from a printout of the invented
+// visitors.
+
+import test_tabs { BrowserTab, css }
+
+pub fn texts(tab: BrowserTab, selector: Str) -> List<Text> { tab.texts(css(selector)) }
+
+// Reads an attribute such as cy="25%", or a style such as left: 25%.
+pub fn percent_of(tab: BrowserTab, selector: Str, name: Str) -> F64 {
+  style = tab.attribute(css(selector), "style") else ""
+  styled: Text = style.cut_text("{name}:").1 else ""
+  text = tab.attribute(css(selector), name) else styled
+  text.cut('%').0.trim().to_float() else panic("{selector} has no {name}")
+}

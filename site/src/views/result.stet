@@ -1,0 +1,91 @@
+// The verdict on the slice that's on show, with its difference and uncertainty.
+
+import ../rules/estimate { Estimate, Interval }
+import ../rules/tally { Group, Version }
+import ../session
+import ../wording
+import ./axis { Axis }
+
+pub view ResultPanel() {
+  live evidence = session.finding.evidence
+
+  <section id="result" class="panel {wording.tone(session.finding.verdict)}" aria-label="Result">
+    <header>
+      <h2>{wording.slice_name(@evidence.slice)}</h2>
+    </header>
+    <div class="verdict" role="status">
+      <strong>{wording.headline(session.finding.verdict)}</strong>
+      <p>{wording.reason(session.finding, session.review.shares)}</p>
+    </div>
+    <dl class="rates">
+      <Rate version={:a} group={@evidence.tally.a}/>
+      <Rate version={:b} group={@evidence.tally.b}/>
+      <div>
+        <dt>"B minus A"</dt>
+        <dd class="figure">
+          {@evidence.estimate.map(it => wording.points(it.difference)) else "–"}
+        </dd>
+        <dd class="note">"percentage points"</dd>
+      </div>
+    </dl>
+    if @evidence.estimate is some(estimate) {
+      <Uncertainty estimate={estimate} shares={session.review.shares}/>
+    } else {
+      <p class="no-chart note">"Remove a filter, or pick more bars, to get an estimate."</p>
+    }
+  </section>
+}
+
+view Rate(version: Version, group: Group) {
+  <div>
+    <dt class="swatch version-{version.name}">"Bought with {version.label()}"</dt>
+    <dd class="figure">{group.rate().map(wording.percent) else "–"}</dd>
+    <dd class="note">"{Int(group.buyers).with_commas()} of {Int(group.visitors).with_commas()}"</dd>
+  </div>
+}
+
+// The bell is drawn this many standard errors to each side.
+const bell_reach = 3.2
+const bell_points = List.filled_by(65, bell_point).join(" ")
+
+fn bell_point(step: Int) -> Text {
+  errors = (F64(step) / 32.0 - 1.0) * bell_reach
+  "{step},{(100.0 - 98.0 * (-errors * errors / 2.0).exp()).to_fixed(1)}"
+}
+
+view Uncertainty(estimate: Estimate, shares: Size) {
+  live alone = estimate.interval()
+  live at_bar = estimate.interval(shares: shares)
+  live bell = estimate.within(bell_reach)
+  live axis = Axis.covering(max(@at_bar.reach(), @bell.reach()))
+
+  <figure>
+    <div class="plot" aria-hidden="true">
+      <span class="side note">"← A sells more"</span>
+      <span class="side note">"B sells more →"</span>
+      for step, tick in @axis.ticks() key step {
+        <span class="tick note" class.zero={tick == 0.0} style.left="{@axis.place(tick)}%">
+          <span>{wording.points(tick, places: 0)}</span>
+        </span>
+      }
+      <div class="bell" style.left="{@axis.place(@bell.low)}%" style.width="{@axis.length(@bell)}%">
+        <svg viewBox="0 0 64 100" preserveAspectRatio="none"><polyline points={bell_points}/></svg>
+      </div>
+      <div
+        class="at-bar"
+        style.left="{@axis.place(@at_bar.low)}%"
+        style.width="{@axis.length(@at_bar)}%"
+      ></div>
+      <div
+        class="alone"
+        style.left="{@axis.place(@alone.low)}%"
+        style.width="{@axis.length(@alone)}%"
+      ></div>
+      <div class="best" style.left="{@axis.place(estimate.difference)}%"></div>
+    </div>
+    <figcaption class="note">
+      <span><i class="alone"></i>"95% interval: {wording.range(@alone)}"</span>
+      <span><i class="at-bar"></i>"Widened to the bar: {wording.range(@at_bar)}"</span>
+    </figcaption>
+  </figure>
+}

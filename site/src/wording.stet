@@ -1,0 +1,100 @@
+// How the page writes numbers, slices and verdicts.
+
+import ./rules/estimate { Interval }
+import ./rules/holm { PValue }
+import ./rules/review { Finding, Obstacle, Verdict }
+import ./rules/segments { Facet, Segment }
+import ./rules/slice { Slice }
+import ./rules/tally { least_of_each_outcome, least_visitors }
+
+pub fn percent(share: F64) -> Text { "{(share * 100.0).to_fixed(1)}%" }
+
+// A difference between two rates, in percentage points.
+pub fn points(difference: F64, places: u8 = 1) -> Text {
+  digits = (difference.abs() * 100.0).to_fixed(places)
+  if digits.to_float() == 0.0 { return digits }
+  if difference > 0.0 { "+{digits}" } else { "−{digits}" }
+}
+
+pub fn range(interval: Interval) -> Text { "{points(interval.low)} to {points(interval.high)}" }
+
+// A probability, to two significant digits.
+pub fn chance(p_value: PValue) -> Text {
+  if p_value < 10_000 { return "<0.00001" }
+  places = 11 - "{p_value}".size
+  (F64(p_value) / F64(holm.certain)).to_fixed(places)
+}
+
+pub fn bar(shares: Size) -> Text { chance(holm.five_percent / shares) }
+
+pub fn slice_name(slice: Slice) -> Text {
+  if slice == Slice.everyone() { return "Everyone" }
+  filtered = Facet.all.filter(facet => slice.filters_by(facet))
+  filtered.map(facet => filter_name(facet, slice.picked(facet))).join(" · ")
+}
+
+fn filter_name(facet: Facet, picked: [Segment]) -> Text {
+  if facet == :signup { return "Signed up {month_spans(picked).join(", ")}" }
+  picked.map(segment => segment.label).join(" or ")
+}
+
+// Months that follow each other are joined, as in "Mar–May".
+fn month_spans(months: [Segment]) -> List<Text> {
+  var spans = List<Text>(), start = 0
+  for end, month in months {
+    if months.get(end + 1) is some(next) and Int(next) == Int(month) + 1 { continue }
+    spans.push(if start == end { "{month.label}" } else { "{months[start].label}–{month.label}" })
+    start = end + 1
+  }
+
+  spans
+}
+
+pub table verdict_name(verdict: Verdict) -> Str {
+  :b_wins              => "B wins"
+  :a_wins              => "A wins"
+  :short_of_bar        => "Short of the bar"
+  :unclear             => "Unclear"
+  :withheld(:lopsided) or :withheld(:lopsided_overall) => "Lopsided"
+  :withheld(:behavior) => "Biased filter"
+  :withheld(:too_few)  => "Too few"
+}
+
+pub table headline(verdict: Verdict) -> Str {
+  :b_wins                      => "B wins"
+  :a_wins                      => "A wins"
+  :short_of_bar                => "Looks like a win, but it's short of the bar"
+  :unclear                     => "No clear difference"
+  :withheld(:lopsided)         => "No verdict: assignment is lopsided"
+  :withheld(:lopsided_overall) => "No verdict: the whole experiment is lopsided"
+  :withheld(:behavior)         => "No verdict: this filter depends on what visitors did"
+  :withheld(:too_few)          => "No verdict: too few visitors"
+}
+
+pub table tone(verdict: Verdict) -> Literal {
+  :b_wins or :a_wins              => "tone-win"
+  :short_of_bar                   => "tone-short"
+  :unclear or :withheld(:too_few) => "tone-plain"
+  :withheld(_)                    => "tone-withheld"
+}
+
+pub fn reason(finding: Finding, shares: Size) -> Text {
+  opening = "Its p-value of {chance(finding.evidence.p_value())}"
+  match finding.verdict {
+    :b_wins | :a_wins =>
+      "{opening} clears the bar of {bar(shares)}. Further slices may raise that bar."
+    :short_of_bar => "{opening} would pass alone, but the slices you've examined have moved the bar to {bar(shares)}."
+    :unclear => "{opening} wouldn't pass even alone. Chance often makes a gap this large."
+    :withheld(obstacle) => explain(obstacle)
+  }
+}
+
+fn explain(obstacle: Obstacle) -> Text {
+  match obstacle {
+    :lopsided => "A fair coin would hardly ever split visitors like this. Whoever is missing could explain the gap."
+    :lopsided_overall =>
+      "This slice's own split passes, but it may share a fault that shows in the total."
+    :behavior => "The version can change who ends up in this slice, so A and B may hold different kinds of people."
+    :too_few => "Each version needs {least_visitors} visitors, with {least_of_each_outcome} who bought and {least_of_each_outcome} who didn't. The look still counts."
+  }
+}

@@ -1,0 +1,6 @@
+expect [0.0123, -0.0456, -0.0004].map(it => points(it)) == ["+1.2", "−4.6", "0.0"]
+expect [chance(holm.certain), chance(244_100_000), chance(17_900_000)] == ["1.0", "0.24", "0.018"]
+expect [chance(10_000), chance(9999), bar(12)] == ["0.000010", "<0.00001", "0.0042"]
+
+expect slice_name(Slice.of([:japan, :tablet, :phone])) == "Phone or Tablet · Japan"
+expect slice_name(Slice.of([:march, :april, :may, :december])) == "Signed up Mar–May, Dec"
