@@ -33,6 +33,8 @@ svg text { fill: var(--muted-foreground); font-size: 11px }
 .tone-plain { --tone: var(--input); --tone-ink: var(--foreground); --tone-soft: var(--secondary) }
 .tone-withheld { --tone: var(--destructive); --tone-ink: var(--destructive); --tone-soft: var(--destructive-soft) }
 
+.seen { flex: none; width: 7px; height: 7px; border-radius: 50%; background: var(--tone) }
+
 .version-a { --version: var(--version-a) }
 .version-b { --version: var(--version-b) }
 

@@ -1,3 +1,4 @@
+import ./views/filters { Filters }
 import ./views/result { ResultPanel }
 
 view Page() {
@@ -6,6 +7,7 @@ view Page() {
       <h1>"Experiment Results by Segment"</h1>
       <p>"Slice as freely as you like. Every slice is counted, and the bar for a finding rises."</p>
     </header>
+    <Filters/>
     <div class="results">
       <ResultPanel/>
     </div>

@@ -5,11 +5,22 @@ import ./rules/invent
 import ./rules/notebook { Notebook }
 import ./rules/population { Population }
 import ./rules/review { Review }
+import ./rules/segments { Segment }
+import ./rules/slice { Slice }
 
 live saved = storage.slot("notebook", Notebook())
 
 pub live run = @saved.value.run
 pub live ledger = @saved.value.ledger(@run)
+pub live slice = @ledger.current()
 pub live population = Population.of(invent.visitors(@run.experiment, @run.number))
 pub live review = Review.of(@ledger, @population)
 pub live finding = @review.findings[@ledger.position]
+
+pub fn examine(chosen: Slice) { @saved.change(notebook => notebook.examine(chosen)) }
+
+pub fn pick(segment: Segment) { examine(@slice.clicking(segment)) }
+
+pub fn toggle(segment: Segment) { examine(@slice.toggling(segment)) }
+
+pub fn clear_filters() { examine(Slice.everyone()) }

@@ -1,4 +1,4 @@
-header { min-height: 2rem }
+header button { flex: none }
 
 .verdict {
   padding: 0.65rem 0.9rem;

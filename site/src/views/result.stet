@@ -1,6 +1,8 @@
 // The verdict on the slice that's on show, with its difference and uncertainty.
 
+import icons { Icon }
 import ../rules/estimate { Estimate, Interval }
+import ../rules/slice { Slice }
 import ../rules/tally { Group, Version }
 import ../session
 import ../wording
@@ -12,6 +14,13 @@ pub view ResultPanel() {
   <section id="result" class="panel {wording.tone(session.finding.verdict)}" aria-label="Result">
     <header>
       <h2>{wording.slice_name(@evidence.slice)}</h2>
+      <button
+        class="small"
+        disabled={@evidence.slice == Slice.everyone()}
+        on.click={session.clear_filters()}
+      >
+        <Icon name={icons.x}/>"Clear filters"
+      </button>
     </header>
     <div class="verdict" role="status">
       <strong>{wording.headline(session.finding.verdict)}</strong>

@@ -1,0 +1,53 @@
+import test_tabs { open_tab }
+import ../helpers { percent_of, texts }
+
+with test_tabs
+
+test "clicking a bar redraws the result, and clicking it again goes back" {
+  tab = open_tab("/")
+  tab.click("Tablet")
+  expect texts(tab, "#result h2, .figure") == ["Tablet", "38.6%", "37.7%", "−0.9"]
+  expect tab.is_visible("95% interval: −3.4 to +1.7") and tab.is_checked("Include Tablet")
+  tab.click("Tablet")
+  expect texts(tab, "#result h2") == ["Everyone"] and tab.is_disabled("Clear filters")
+}
+
+test "a chart follows the other charts' filters, and not its own" {
+  tab = open_tab("/")
+  tab.click("Tablet")
+  expect texts(tab, "#chart-device .count") == ["19,199", "15,257", "5,544"]
+  expect texts(tab, "#chart-country .count") == ["1,670", "1,069", "822", "813", "689", "481"]
+  expect percent_of(tab, "[aria-label=Germany] .version-a", "width") == 52.0
+  expect percent_of(tab, "[aria-label=Germany] .version-b", "width") == 46.2
+}
+
+test "ticks combine bars, and ticking them all removes the filter" {
+  tab = open_tab("/")
+  tab.click("Include Tablet")
+  tab.click("Include Phone")
+  expect tab.is_visible("4,200 of 12,394")
+  tab.click("Include Desktop")
+  expect texts(tab, "#result h2") == ["Everyone"]
+  expect not tab.is_checked("Include Desktop") and not tab.is_checked("Include Phone")
+}
+
+test "a narrow win is taken back after one more slice, and its interval reaches zero" {
+  tab = open_tab("/")
+  tab.click("Phone")
+  expect texts(tab, ".verdict strong") == ["B wins"]
+  tab.click("Desktop")
+  tab.click("Phone")
+  expect texts(tab, ".verdict p") == [
+    "Its p-value of 0.020 would pass alone, but the slices you've examined have moved the bar to 0.017.",
+  ]
+  expect tab.is_visible("Widened to the bar: 0.0 to +3.2")
+  expect percent_of(tab, ".plot .at-bar", "left").is_near(49.445, 0.01)
+  expect percent_of(tab, ".plot .alone", "left") == 53.13
+}
+
+test "only the bars that have been examined show a verdict" {
+  tab = open_tab("/")
+  tab.click("Phone")
+  expect texts(tab, ".name:has(.seen)") == ["Phone"]
+  expect texts(tab, ".name:has(.tone-win)") == ["Phone"]
+}
