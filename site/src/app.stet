@@ -1,3 +1,4 @@
+import widgets/tooltips
 import ./views/filters { Filters }
 import ./views/result { ResultPanel }
 
@@ -11,5 +12,6 @@ view Page() {
     <div class="results">
       <ResultPanel/>
     </div>
+    <tooltips.Tooltips/>
   </main>
 }

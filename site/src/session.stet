@@ -19,8 +19,8 @@ pub live finding = @review.findings[@ledger.position]
 
 pub fn examine(chosen: Slice) { @saved.change(notebook => notebook.examine(chosen)) }
 
-pub fn pick(segment: Segment) { examine(@slice.clicking(segment)) }
-
-pub fn toggle(segment: Segment) { examine(@slice.toggling(segment)) }
+pub fn pick(segment: Segment, is_adding: Bool = false) {
+  examine(if is_adding { @slice.toggling(segment) } else { @slice.clicking(segment) })
+}
 
 pub fn clear_filters() { examine(Slice.everyone()) }

@@ -5,6 +5,7 @@ import ../rules/breakdown { Bar }
 import ../rules/segments { Facet }
 import ../session
 import ../wording
+import ./signup_chart { SignupChart }
 
 pub view Filters() {
   <div class="filters">
@@ -19,6 +20,7 @@ pub view Filters() {
       </p>
     </section>
     <section class="panel"><BarChart facet={:country}/></section>
+    <SignupChart/>
     <section class="panel behavior">
       <BarChart facet={:promo}/>
       <BarChart facet={:pace}/>
@@ -44,13 +46,13 @@ view BarRow(bar: Bar) {
       type="checkbox"
       aria-label="Include {bar.segment.label}"
       checked={bar.is_picked}
-      on.change={session.toggle(bar.segment)}
+      on.change={session.pick(bar.segment, is_adding: true)}
     />
     <button
       class="plain"
       aria-label={bar.segment.label}
       aria-pressed={bar.is_picked}
-      on.click={if event.shift { session.toggle(bar.segment) } else { session.pick(bar.segment) }}
+      on.click={session.pick(bar.segment, is_adding: event.shift)}
     >
       <span class="name">
         {bar.segment.label}

@@ -1,0 +1,59 @@
+import test_tabs { BrowserTab, open_tab }
+import ../helpers { percent_of, texts }
+
+with test_tabs
+
+fn begin_drag(tab: BrowserTab, from: Str, to: Str) {
+  tab.point_at(from, 5.0, 20.0)
+  tab.pointer_down()
+  tab.point_at(to, 5.0, 20.0)
+}
+
+test "a drag in either direction picks a range, and only its end counts" {
+  tab = open_tab("/")
+  begin_drag(tab, "Mar", "Aug")
+  tab.point_at("May", 5.0, 20.0)
+  expect texts(tab, ".lit .month") == ["Mar", "Apr", "May"]
+  expect texts(tab, "#result h2") == ["Everyone"]
+  tab.pointer_up()
+  expect tab.is_visible("1,721 of 4,265")
+
+  tab.click("Clear filters")
+  begin_drag(tab, "May", "Mar")
+  tab.pointer_up()
+  expect texts(tab, "#result h2") == ["Signed up Mar–May"]
+  expect tab.is_visible("Widened to the bar: −3.3 to +1.5")
+}
+
+test "Escape abandons a drag" {
+  tab = open_tab("/")
+  begin_drag(tab, "Mar", "May")
+  tab.press("escape")
+  tab.pointer_up()
+  expect texts(tab, "#result h2, .lit") == ["Everyone"]
+}
+
+test "a touch that turns into a scroll picks nothing" {
+  tab = open_tab("/")
+  tab.finger_down("Mar", 5.0, 20.0)
+  tab.cancel_touch()
+  expect texts(tab, "#result h2, .lit") == ["Everyone"]
+  tab.tap("Mar")
+  expect texts(tab, "#result h2") == ["Signed up Mar"]
+}
+
+test "a click or a key picks one month" {
+  tab = open_tab("/")
+  tab.click("Nov")
+  expect texts(tab, "#result h2") == ["Signed up Nov"]
+  tab.press_in("Feb", "enter")
+  expect texts(tab, "#result h2") == ["Signed up Feb"]
+}
+
+test "the columns follow the other filters" {
+  tab = open_tab("/")
+  tab.click("Tablet")
+  expect tab.attribute("Feb", "data-tip") == "293 signed up in Feb"
+  expect percent_of(tab, "[aria-label=Feb] .version-a", "height") == 40.0
+  expect percent_of(tab, "[aria-label=Feb] .version-b", "height") == 31.1
+}
