@@ -33,6 +33,16 @@ svg text { fill: var(--muted-foreground); font-size: 11px }
 .tone-plain { --tone: var(--input); --tone-ink: var(--foreground); --tone-soft: var(--secondary) }
 .tone-withheld { --tone: var(--destructive); --tone-ink: var(--destructive); --tone-soft: var(--destructive-soft) }
 
+.tag {
+  padding: 0.15rem 0.55rem;
+  border-radius: 1rem;
+  background: var(--tone-soft);
+  color: var(--tone-ink);
+  font-size: 0.78rem;
+  font-weight: 600;
+  white-space: nowrap;
+}
+
 .seen { flex: none; width: 7px; height: 7px; border-radius: 50%; background: var(--tone) }
 
 .version-a { --version: var(--version-a) }

@@ -1,5 +1,6 @@
 import widgets/tooltips
 import ./views/filters { Filters }
+import ./views/ledger_panel { LedgerPanel }
 import ./views/result { ResultPanel }
 
 view Page() {
@@ -11,6 +12,7 @@ view Page() {
     <Filters/>
     <div class="results">
       <ResultPanel/>
+      <LedgerPanel/>
     </div>
     <tooltips.Tooltips/>
   </main>

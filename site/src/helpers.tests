@@ -12,3 +12,9 @@ pub fn percent_of(tab: BrowserTab, selector: Str, name: Str) -> F64 {
   text = tab.attribute(css(selector), name) else styled
   text.cut('%').0.trim().to_float() else panic("{selector} has no {name}")
 }
+
+pub fn click_all(tab: BrowserTab, targets: [Text]) {
+  for target in targets { tab.click(target) }
+}
+
+pub fn listed(tab: BrowserTab) -> List<Text> { texts(tab, ".slices .row-link") }

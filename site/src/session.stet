@@ -24,3 +24,5 @@ pub fn pick(segment: Segment, is_adding: Bool = false) {
 }
 
 pub fn clear_filters() { examine(Slice.everyone()) }
+
+pub fn revisit(position: Int) { examine(@ledger.slices[position]) }

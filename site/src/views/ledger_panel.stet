@@ -1,0 +1,27 @@
+// The count of slices, and the bar that it has led to.
+
+import ../session
+import ../wording
+import ./slice_list { SliceList }
+
+pub view LedgerPanel() {
+  live examined = session.ledger.slices.size
+
+  <section id="ledger" class="panel" aria-label="The list of slices">
+    <header>
+      <h2>"{@examined.with_noun("slice", "slices")} examined"</h2>
+      <p class="bar">"The bar: " <b>"p ≤ {wording.bar(session.review.shares)}"</b></p>
+    </header>
+    <p class="note sum">{explain_bar(@examined, session.review.shares)}</p>
+    <SliceList key={session.run}/>
+    <p class="note">
+      "Click a slice to revisit it. That's free, and nothing ever leaves this list."
+    </p>
+  </section>
+}
+
+fn explain_bar(examined: Int, shares: Int) -> Text {
+  opening = "Holm's correction splits one 5% risk of a false win among the slices"
+  if examined == shares { return "{opening}: 0.05 ÷ {shares}." }
+  "{opening}. Those that clear the bar hand their shares on, which leaves 0.05 ÷ {shares}."
+}

@@ -1,0 +1,69 @@
+import test_tabs { css, open_tab }
+import ../helpers { click_all, listed, texts }
+
+with test_tabs
+
+test "each slice joins the list, and the verdicts tighten" {
+  tab = open_tab("/")
+  tab.click("Phone")
+  expect texts(tab, ".slices .tag") == ["B wins", "Unclear"]
+  expect tab.has_text(css(".sum"), "hand their shares on, which leaves 0.05 ÷ 1.")
+
+  click_all(tab, ["Desktop", "Tablet"])
+  expect texts(tab, "#ledger h2, .bar b") == ["4 slices examined", "p ≤ 0.013"]
+  expect listed(tab) == ["Tablet", "Desktop", "Phone", "Everyone"]
+  expect texts(tab, ".difference") == ["−0.9", "0.0", "+1.6", "+0.7"]
+  expect texts(tab, ".p-value") == ["0.50", "0.96", "0.020", "0.15"]
+  expect texts(tab, ".adjusted") == ["1.0", "1.0", "0.080", "0.45"]
+  expect texts(tab, ".slices .tag") == ["Unclear", "Unclear", "Short of the bar", "Unclear"]
+}
+
+test "a slice isn't counted again, by whichever way it's reached" {
+  tab = open_tab("/")
+  click_all(tab, ["Phone", "USA", "Clear filters", "USA"])
+  before = listed(tab)
+  expect before == ["USA", "Phone · USA", "Phone", "Everyone"]
+  click_all(tab, ["Include Phone", "Revisit Everyone", "Revisit Phone"])
+  expect listed(tab) == before
+  expect texts(tab, "#result h2, .slices [aria-current]") == ["Phone", "Phone"]
+}
+
+test "the list outlasts clearing the filters, and a reload" {
+  tab = open_tab("/")
+  click_all(tab, ["Tablet", "Japan", "Clear filters"])
+  expect listed(tab) == ["Tablet · Japan", "Tablet", "Everyone"]
+  tab.reload()
+  expect listed(tab) == ["Tablet · Japan", "Tablet", "Everyone"]
+  expect texts(tab, "#result h2, .bar b") == ["Everyone", "p ≤ 0.017"]
+}
+
+test "two tabs add to the same list" {
+  (first, second) = (open_tab("/"), open_tab("/"))
+  first.click("Phone")
+  second.click("Tablet")
+  first.click("Desktop")
+  expect listed(second) == ["Desktop", "Tablet", "Phone", "Everyone"]
+}
+
+test "slices are still counted when the browser can't save them" {
+  tab = open_tab("/")
+  tab.set_storage_full(true)
+  click_all(tab, ["Phone", "Tablet", "Clear filters"])
+  expect listed(tab) == ["Tablet", "Phone", "Everyone"]
+}
+
+test "a slice that's too small has no estimate, and still counts" {
+  tab = open_tab("/")
+  click_all(tab, ["Tablet", "Canada", "May"])
+  expect texts(tab, ".verdict strong, .figure")
+    == ["No verdict: too few visitors", "34.8%", "47.4%", "–"]
+  expect tab.has_text(css(".sum"), "0.05 ÷ 4.") and texts(tab, ".p-value")[0] == "–"
+}
+
+test "a sorted list still revisits the right slice" {
+  tab = open_tab("/")
+  click_all(tab, ["Phone", "Desktop", css("th button", text: "p")])
+  expect listed(tab) == ["Phone", "Everyone", "Desktop"]
+  tab.click("Revisit Phone")
+  expect texts(tab, "#result h2") == ["Phone"]
+}

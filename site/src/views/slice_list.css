@@ -1,0 +1,7 @@
+/* The list takes whatever height the column beside it leaves. */
+.slices { flex: 1 1 0; min-height: 16rem; font-size: 0.85rem }
+.row-link { text-align: start; white-space: normal; cursor: pointer }
+
+@media (width < 70rem) {
+  .slices { flex: none; min-height: 0; max-height: 26rem }
+}

@@ -1,0 +1,85 @@
+// The list of every slice that has been examined.
+
+import fields
+import extra/data_table
+import ../rules/holm { PValue }
+import ../rules/review { Review, Verdict }
+import ../session
+import ../wording
+
+// A slice that can't be tested has no p-values.
+data Entry {
+  number: Int,
+  name: Text,
+  difference: F64?,
+  p_value: PValue?,
+  adjusted: PValue?,
+  verdict: Verdict,
+}
+
+Entry is fields.Fields
+
+fn entries(review: Review) -> List<Entry> {
+  adjusted = holm.adjust(review.p_values)
+  var listed = List<Entry>()
+  for position, finding in review.findings {
+    is_tested = finding.evidence.obstacle is none
+    listed.push(Entry {
+      number: position + 1,
+      name: wording.slice_name(finding.evidence.slice),
+      difference: finding.evidence.estimate?.difference,
+      p_value: if is_tested { review.p_values[position] } else { none },
+      adjusted: if is_tested { adjusted[position] } else { none },
+      verdict: finding.verdict,
+    })
+  }
+
+  listed
+}
+
+const columns = [
+  data_table.column("number", "#", cell_class: "wide-only"),
+  data_table.column("name", "Slice", cell_class: "wrap"),
+  data_table.column("difference", "B − A"),
+  data_table.column("p_value", "p"),
+  data_table.column("adjusted", "Holm p"),
+  data_table.column("verdict", "Verdict", cell_class: "card-top"),
+]
+
+pub view SliceList() {
+  live table = data_table.table(
+    entries(session.review),
+    entry => "{entry.number}",
+    columns,
+    default_sort: "-number",
+    is_paged: false,
+  )
+
+  <data_table.Table table={@table} label="Slices examined" class="slices">
+    view cell(entry, field) {
+      match field {
+        "name" => <Revisit entry={entry}/>
+        "difference" => <span class="difference">
+          {entry.difference.map(it => wording.points(it)) else "–"}
+        </span>
+        "p_value" => <span class="p-value">{entry.p_value.map(wording.chance) else "–"}</span>
+        "adjusted" => <span class="adjusted">{entry.adjusted.map(wording.chance) else "–"}</span>
+        "verdict" => <span class="tag {wording.tone(entry.verdict)}">
+          {wording.verdict_name(entry.verdict)}
+        </span>
+        else => <span class="note">{entry.number}</span>
+      }
+    }
+  </data_table.Table>
+}
+
+view Revisit(entry: Entry) {
+  <button
+    class="plain row-link"
+    aria-label="Revisit {entry.name}"
+    aria-current={if entry.number - 1 == session.ledger.position { "true" } else { none }}
+    on.click={session.revisit(entry.number - 1)}
+  >
+    {entry.name}
+  </button>
+}
