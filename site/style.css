@@ -25,7 +25,11 @@ html, body { background: var(--sidebar); font-variant-numeric: tabular-nums }
 .panel h2 { font: 700 1.45rem/1.2 var(--font-heading) }
 .panel h3 { font: 600 0.9rem/1.5rem var(--font-sans) }
 .note { color: var(--muted-foreground); font-size: 0.8rem }
-svg text { fill: var(--muted-foreground); font-size: 11px }
+
+figure { margin: 0 }
+.legend { display: flex; flex-wrap: wrap; justify-content: center; gap: 0.2rem 1.1rem }
+.legend span { display: flex; align-items: center; gap: 0.5rem }
+.legend i { width: 1.4rem; max-height: 10px }
 
 /* A verdict has the same color wherever it's drawn. */
 .tone-win { --tone: var(--success-mark); --tone-ink: var(--success); --tone-soft: var(--success-soft) }

@@ -2,6 +2,7 @@
 
 import ../session
 import ../wording
+import ./rising_bar { RisingBar }
 import ./slice_list { SliceList }
 
 pub view LedgerPanel() {
@@ -13,6 +14,7 @@ pub view LedgerPanel() {
       <p class="bar">"The bar: " <b>"p ≤ {wording.bar(session.review.shares)}"</b></p>
     </header>
     <p class="note sum">{explain_bar(@examined, session.review.shares)}</p>
+    <RisingBar/>
     <SliceList key={session.run}/>
     <p class="note">
       "Click a slice to revisit it. That's free, and nothing ever leaves this list."

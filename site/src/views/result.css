@@ -15,7 +15,6 @@ header button { flex: none }
 .rates dd { margin: 0 }
 .figure { font-size: 1.7rem; font-weight: 600; line-height: 1.2; letter-spacing: -0.02em }
 
-figure { margin: 0 }
 .no-chart { display: grid; place-items: center; height: 10rem }
 .plot { position: relative; display: flex; justify-content: space-between; height: 7rem; margin: 0 0.75rem 1.8rem }
 .side { padding: 0 0.5rem }
@@ -51,7 +50,3 @@ figure { margin: 0 }
   background: var(--card);
   translate: -50% -50%;
 }
-
-figcaption { display: flex; flex-wrap: wrap; justify-content: center; gap: 0.2rem 1.5rem }
-figcaption span { display: flex; align-items: center; gap: 0.5rem }
-figcaption i { width: 1.4rem; max-height: 10px }

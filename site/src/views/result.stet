@@ -92,7 +92,7 @@ view Uncertainty(estimate: Estimate, shares: Size) {
       ></div>
       <div class="best" style.left="{@axis.place(estimate.difference)}%"></div>
     </div>
-    <figcaption class="note">
+    <figcaption class="legend note">
       <span><i class="alone"></i>"95% interval: {wording.range(@alone)}"</span>
       <span><i class="at-bar"></i>"Widened to the bar: {wording.range(@at_bar)}"</span>
     </figcaption>
