@@ -10,6 +10,8 @@
 
 html, body { background: var(--sidebar); font-variant-numeric: tabular-nums }
 
+h1, h2, h3, p { margin: 0 }
+
 .panel {
   display: flex;
   flex-direction: column;

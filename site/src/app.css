@@ -1,8 +1,22 @@
 main { display: grid; grid-template-columns: minmax(0, 1fr); gap: 0.85rem; max-width: 92rem; margin: 0 auto; padding: 1rem 1.5rem 3rem }
 
-.masthead { display: flex; flex-wrap: wrap; align-items: baseline; gap: 0.1rem 1.25rem }
+.masthead { display: flex; flex-wrap: wrap; align-items: end; justify-content: space-between; gap: 0.5rem 2rem }
 .masthead h1 { font-size: 1.8rem; line-height: 1.2 }
 .masthead p { margin: 0; color: var(--muted-foreground) }
+
+.dashboard { display: grid; grid-template-columns: minmax(0, 1fr); gap: 0.85rem; padding: 0 }
+
+.brief {
+  display: flex;
+  flex-wrap: wrap;
+  align-items: center;
+  gap: 0.4rem;
+  padding: 0.45rem 0.45rem 0.45rem 1rem;
+  border-radius: 12px;
+  background: var(--selected);
+}
+
+.brief p { flex: 1 1 24rem; max-width: none; font-size: 0.95rem }
 
 .results { display: grid; grid-template-columns: repeat(2, minmax(0, 1fr)); gap: 0.85rem }
 

@@ -1,4 +1,8 @@
+import widgets/tabs
 import widgets/tooltips
+import ./rules/experiments
+import ./session
+import ./views/experiment_picker { ExperimentTabs, RunPicker }
 import ./views/filters { Filters }
 import ./views/ledger_panel { LedgerPanel }
 import ./views/result { ResultPanel }
@@ -6,14 +10,25 @@ import ./views/result { ResultPanel }
 view Page() {
   <main>
     <header class="masthead">
-      <h1>"Experiment Results by Segment"</h1>
-      <p>"Slice as freely as you like. Every slice is counted, and the bar for a finding rises."</p>
+      <div>
+        <h1>"Experiment Results by Segment"</h1>
+        <p>
+          "Slice as freely as you like. Every slice is counted, and the bar for a finding rises."
+        </p>
+      </div>
+      <ExperimentTabs/>
     </header>
-    <Filters/>
-    <div class="results">
-      <ResultPanel/>
-      <LedgerPanel/>
-    </div>
+    <tabs.Panel id="experiments" class="dashboard">
+      <div class="brief">
+        <p>{experiments.pitch(session.run.experiment)}</p>
+        <RunPicker/>
+      </div>
+      <Filters/>
+      <div class="results">
+        <ResultPanel/>
+        <LedgerPanel/>
+      </div>
+    </tabs.Panel>
     <tooltips.Tooltips/>
   </main>
 }

@@ -1,5 +1,6 @@
 /* The list takes whatever height the column beside it leaves. */
 .slices { flex: 1 1 0; min-height: 16rem; font-size: 0.85rem }
+.slices :global(th), .slices :global(td) { padding-inline: 0.4rem }
 .row-link { text-align: start; white-space: normal; cursor: pointer }
 
 @media (width < 70rem) {

@@ -38,12 +38,12 @@ fn entries(review: Review) -> List<Entry> {
 }
 
 const columns = [
-  data_table.column("number", "#", cell_class: "wide-only"),
+  data_table.column("number", "#", width: 56, cell_class: "wide-only"),
   data_table.column("name", "Slice", cell_class: "wrap"),
-  data_table.column("difference", "B − A"),
-  data_table.column("p_value", "p"),
-  data_table.column("adjusted", "Holm p"),
-  data_table.column("verdict", "Verdict", cell_class: "card-top"),
+  data_table.column("difference", "B − A", width: 76),
+  data_table.column("p_value", "p", width: 84),
+  data_table.column("adjusted", "Holm p", width: 84),
+  data_table.column("verdict", "Verdict", width: 132, cell_class: "card-top"),
 ]
 
 pub view SliceList() {
