@@ -19,6 +19,15 @@ main { display: grid; grid-template-columns: minmax(0, 1fr); gap: 0.85rem; max-w
 .brief p { flex: 1 1 24rem; max-width: none; font-size: 0.95rem }
 
 .results { display: grid; grid-template-columns: repeat(2, minmax(0, 1fr)); gap: 0.85rem }
+.checks { display: grid; grid-column: 1; grid-template-columns: 2fr 3fr; gap: 0.85rem }
+
+@media (width >= 70rem) {
+  .results > :global(#ledger) { grid-area: 1 / 2 / span 2 }
+}
+
+@media (width < 44rem) {
+  .checks { grid-template-columns: 1fr }
+}
 
 @media (width < 70rem) {
   main { padding-inline: 0.75rem }

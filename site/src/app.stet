@@ -2,6 +2,7 @@ import widgets/tabs
 import widgets/tooltips
 import ./rules/experiments
 import ./session
+import ./views/balance_check { BalanceCheck }
 import ./views/experiment_picker { ExperimentTabs, RunPicker }
 import ./views/filters { Filters }
 import ./views/ledger_panel { LedgerPanel }
@@ -26,6 +27,9 @@ view Page() {
       <Filters/>
       <div class="results">
         <ResultPanel/>
+        <div class="checks">
+          <BalanceCheck/>
+        </div>
         <LedgerPanel/>
       </div>
     </tabs.Panel>

@@ -1,0 +1,53 @@
+// Shows how the slice's visitors were split, against what a fair coin would do.
+
+import ../rules/tally { Tally }
+import ../session
+import ../wording
+import ./axis { Axis }
+
+pub view BalanceCheck() {
+  live tally = session.finding.evidence.tally
+
+  <section
+    id="balance"
+    class="panel {if @tally.is_lopsided() { "tone-withheld" } else { "tone-plain" }}"
+    aria-label="Assignment check"
+  >
+    <header>
+      <h3>"A fair split?"</h3>
+      <span class="tag">
+        if @tally.is_lopsided() { "Lopsided" } else { "Looks fair" }
+      </span>
+    </header>
+    if @tally.visitors() == 0 {
+      <p class="note">"Nobody is in this slice."</p>
+    } else {
+      <Split tally={@tally}/>
+    }
+  </section>
+}
+
+view Split(tally: Tally) {
+  live share_b = F64(tally.b.visitors) / F64(tally.visitors())
+  live margin = tally.fair_margin()
+  live axis = Axis { reach: max(2.0 * @margin, 1.2 * (@share_b - 0.5).abs()) }
+
+  <p class="shares">
+    <b class="swatch version-a">"A {wording.percent(1.0 - @share_b)}"</b>
+    <b class="swatch version-b">"B {wording.percent(@share_b)}"</b>
+  </p>
+  <div aria-hidden="true">
+    <div class="gauge">
+      <i
+        class="fair"
+        style.left="{@axis.place(-@margin)}%"
+        style.right="{@axis.place(-@margin)}%"
+      ></i>
+      <i class="needle" style.left="{@axis.place(@share_b - 0.5)}%"></i>
+    </div>
+    <p class="scale note"><span>"more in A"</span><span>"even"</span><span>"more in B"</span></p>
+  </div>
+  <p class="note">
+    "With {tally.visitors().with_noun("visitor", "visitors")}, a fair coin gives each version {wording.percent(0.5 - @margin)} to {wording.percent(0.5 + @margin)}, 999 times in 1,000."
+  </p>
+}

@@ -1,0 +1,18 @@
+import test_tabs { css, open_tab }
+import ../helpers { click_all, percent_of, texts }
+
+test "the check traces the one-page checkout's lost visitors to phones" with test_tabs {
+  tab = open_tab("/")
+  click_all(tab, ["One-page checkout", "Phone"])
+  expect texts(tab, "#balance .tag, .shares b") == ["Lopsided", "A 54.0%", "B 46.0%"]
+  expect tab.has_text(
+    css("#balance"),
+    "17,882 visitors, a fair coin gives each version 48.8% to 51.2%",
+  )
+  expect percent_of(tab, ".needle", "left") == 8.33
+  expect percent_of(tab, ".fair", "left") == 37.27
+
+  tab.click("Desktop")
+  expect texts(tab, "#balance .tag, .shares b") == ["Looks fair", "A 50.7%", "B 49.3%"]
+  expect percent_of(tab, ".fair", "left") < percent_of(tab, ".needle", "left") < 50.0
+}
