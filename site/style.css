@@ -33,6 +33,10 @@ figure { margin: 0 }
 .legend span { display: flex; align-items: center; gap: 0.5rem }
 .legend i { width: 1.4rem; max-height: 10px }
 
+/* A chart's horizontal grid line, with its label. */
+.level { border-top: 1px solid var(--border) }
+.level span { position: absolute; right: 100%; translate: -0.5rem -50%; white-space: nowrap }
+
 /* A verdict has the same color wherever it's drawn. */
 .tone-win { --tone: var(--success-mark); --tone-ink: var(--success); --tone-soft: var(--success-soft) }
 .tone-short { --tone: var(--warning-mark); --tone-ink: var(--warning); --tone-soft: var(--warning-soft) }

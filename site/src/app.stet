@@ -4,6 +4,7 @@ import ./rules/experiments
 import ./session
 import ./views/balance_check { BalanceCheck }
 import ./views/experiment_picker { ExperimentTabs, RunPicker }
+import ./views/fade_check { FadeCheck }
 import ./views/filters { Filters }
 import ./views/ledger_panel { LedgerPanel }
 import ./views/result { ResultPanel }
@@ -29,6 +30,7 @@ view Page() {
         <ResultPanel/>
         <div class="checks">
           <BalanceCheck/>
+          <FadeCheck/>
         </div>
         <LedgerPanel/>
       </div>

@@ -2,6 +2,7 @@
 
 import storage
 import ./rules/experiments { Experiment }
+import ./rules/fading { Periods }
 import ./rules/invent
 import ./rules/notebook { Notebook, Run }
 import ./rules/population { Population }
@@ -18,6 +19,9 @@ pub live slice = @ledger.current()
 pub live population = Population.of(invent.visitors(@run.experiment, @run.number))
 pub live review = Review.of(@ledger, @population)
 pub live finding = @review.findings[@ledger.position]
+pub live days = @population.tally_by_day(@slice)
+pub live periods = Periods.of(@days)
+pub live is_fading = @periods?.is_fading() else false
 
 pub fn examine(chosen: Slice) { @saved.change(notebook => notebook.examine(chosen)) }
 

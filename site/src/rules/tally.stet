@@ -40,6 +40,8 @@ pub fn Tally.total(tallies: [Tally]) -> Tally {
 
 pub fn Tally.visitors(self) -> Int { Int(@a.visitors) + @b.visitors }
 
+pub fn Tally.difference(self) -> F64? { (try @b.rate()) - (try @a.rate()) }
+
 // The version with the higher rate of buying, or A if they're level.
 pub fn Tally.leader(self) -> Version {
   if u64(@b.buyers) * @a.visitors > u64(@a.buyers) * @b.visitors { :b } else { :a }

@@ -8,7 +8,7 @@ header button { flex: none }
 }
 
 .verdict strong { color: var(--tone-ink); font-size: 1.1rem }
-.verdict p { margin: 0 }
+.verdict p { max-width: none }
 
 .rates { display: grid; grid-template-columns: repeat(3, 1fr); gap: 0.5rem; margin: 0 }
 .rates dt { color: var(--muted-foreground); font-size: 0.8rem }

@@ -1,9 +1,6 @@
 .chart { position: relative; height: 10rem; margin: 0.4rem 0.25rem 1rem 3.3rem }
 .chart > * { position: absolute; inset-inline: 0; transition: bottom 0.45s, top 0.45s, left 0.45s }
 
-.level { border-top: 1px solid var(--border) }
-.level span { position: absolute; right: 100%; translate: -0.5rem -50%; white-space: nowrap }
-
 .step { background: color-mix(in oklab, var(--warning-mark) 24%, var(--card)) }
 .legend .step { height: 10px }
 .corrected { border-top: 2.5px solid var(--foreground) }

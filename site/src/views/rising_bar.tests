@@ -14,7 +14,7 @@ test "the bar climbs past a lucky slice's dot" with test_tabs {
   expect percent_of(tab, ".dot.untested", "bottom") == 0.0
   expect percent_of(tab, ".line.corrected", "bottom") == 63.4
   expect percent_of(tab, ".line.uncorrected", "bottom") == 43.4
-  expect percent_of(tab, ".chart i:nth-of-type(3)", "top").is_near(100.0 - 59.3, 0.01)
+  expect percent_of(tab, "#ledger .chart i:nth-of-type(3)", "top").is_near(100.0 - 59.3, 0.01)
 
   tab.click("Slice 2")
   expect texts(tab, "#result h2, #ledger h2") == ["Phone", "4 slices examined"]

@@ -1,0 +1,12 @@
+.panel { min-height: 14.5rem }
+.chart { position: relative; flex: 1; min-height: 6rem; margin: 0.2rem 0 0.2rem 2rem }
+.chart > * { position: absolute; transition: bottom 0.45s, height 0.45s }
+.zero { border-top: 1px dashed var(--foreground) }
+
+.band {
+  background:
+    linear-gradient(var(--tone) 0 0) center / 100% 2px no-repeat,
+    color-mix(in oklab, var(--tone) 24%, transparent);
+}
+
+.day { width: 6px; height: 6px; border-radius: 50%; background: var(--muted-foreground); translate: -50% 50% }
