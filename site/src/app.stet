@@ -1,4 +1,5 @@
 import widgets/tabs
+import widgets/toasts
 import widgets/tooltips
 import ./rules/experiments
 import ./session
@@ -6,6 +7,7 @@ import ./views/balance_check { BalanceCheck }
 import ./views/experiment_picker { ExperimentTabs, RunPicker }
 import ./views/fade_check { FadeCheck }
 import ./views/filters { Filters }
+import ./views/hunt_button { HuntButton }
 import ./views/ledger_panel { LedgerPanel }
 import ./views/result { ResultPanel }
 
@@ -24,6 +26,7 @@ view Page() {
       <div class="brief">
         <p>{experiments.pitch(session.run.experiment)}</p>
         <RunPicker/>
+        <HuntButton/>
       </div>
       <Filters/>
       <div class="results">
@@ -35,6 +38,7 @@ view Page() {
         <LedgerPanel/>
       </div>
     </tabs.Panel>
+    <toasts.ToastList/>
     <tooltips.Tooltips/>
   </main>
 }

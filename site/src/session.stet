@@ -1,8 +1,10 @@
 // The page's state. The notebook is all that's stored, and the rest follows from it.
 
 import storage
+import widgets/toasts
 import ./rules/experiments { Experiment }
 import ./rules/fading { Periods }
+import ./rules/leads { next_lead }
 import ./rules/invent
 import ./rules/notebook { Notebook, Run }
 import ./rules/population { Population }
@@ -10,7 +12,9 @@ import ./rules/review { Review }
 import ./rules/segments { Segment }
 import ./rules/slice { Slice }
 
-live saved = storage.slot("notebook", Notebook())
+const hunting_pace = 450ms
+
+live saved = storage.slot("notebook", Notebook(), on.outside_change: hunt.stop())
 
 pub live run = @saved.value.run
 pub live run_count = @saved.value.latest_run(@run.experiment).number
@@ -22,8 +26,14 @@ pub live finding = @review.findings[@ledger.position]
 pub live days = @population.tally_by_day(@slice)
 pub live periods = Periods.of(@days)
 pub live is_fading = @periods?.is_fading() else false
+pub live is_hunting = hunt.running
 
-pub fn examine(chosen: Slice) { @saved.change(notebook => notebook.examine(chosen)) }
+fn record(chosen: Slice) { @saved.change(notebook => notebook.examine(chosen)) }
+
+pub fn examine(chosen: Slice) {
+  hunt.stop()
+  record(chosen)
+}
 
 pub fn pick(segment: Segment, is_adding: Bool = false) {
   examine(if is_adding { @slice.toggling(segment) } else { @slice.clicking(segment) })
@@ -33,10 +43,32 @@ pub fn clear_filters() { examine(Slice.everyone()) }
 
 pub fn revisit(position: Int) { examine(@ledger.slices[position]) }
 
-pub fn open(chosen: Run) { @saved.change(notebook => notebook.open(chosen)) }
+pub fn open(chosen: Run) {
+  hunt.stop()
+  @saved.change(notebook => notebook.open(chosen))
+}
 
 pub fn open_experiment(experiment: Experiment) {
   if experiment != @run.experiment { open(@saved.value.latest_run(experiment)) }
 }
 
-pub fn rerun() { @saved.change(notebook => notebook.rerun()) }
+pub fn rerun() {
+  hunt.stop()
+  @saved.change(notebook => notebook.rerun())
+}
+
+pub fn toggle_hunt() {
+  if hunt.running { hunt.stop() } else { hunt() }
+}
+
+action hunt() {
+  skip if running
+
+  while next_lead(@ledger) is some(lead) {
+    record(lead)
+    if @finding.evidence.looks_like_a_win() { return }
+    await sleep(hunting_pace)
+  }
+
+  toasts.show("The hunt has tried every device, country and month, and every pair of them.")
+}

@@ -46,6 +46,11 @@ pub fn Evidence.p_value(self) -> PValue {
   if @obstacle is none and @estimate is some(estimate) { estimate.p_value() } else { holm.certain }
 }
 
+// Whether a dashboard with no correction and no checks would call it a win.
+pub fn Evidence.looks_like_a_win(self) -> Bool {
+  @estimate is some(estimate) and holm.clears(estimate.p_value(), 1)
+}
+
 fn judge(evidence: Evidence, shares: Size) -> Verdict {
   if evidence.obstacle is some(obstacle) { return :withheld(obstacle) }
   if not holm.clears(evidence.p_value(), 1) { return :unclear }

@@ -1,0 +1,27 @@
+// The slices that an eager analyst would try. Their order is fixed, and owes nothing to any result.
+
+import random
+import ./ledger { Ledger }
+import ./segments { Segment }
+import ./slice { Slice }
+
+const leads = shuffled_leads()
+
+// Every segment that was settled before assignment, and every pair of them from two facets.
+fn shuffled_leads() -> List<List<Segment>> {
+  segments = Segment.all.filter(segment => not segment.facet.is_after_assignment)
+  var found = List<List<Segment>>(), rng = random.new(1)
+  for position, first in segments {
+    found.push([first])
+    for second in segments[..position] {
+      if second.facet != first.facet { found.push([first, second]) }
+    }
+  }
+
+  rng.shuffle(edit found)
+  found
+}
+
+pub fn next_lead(ledger: Ledger) -> Slice? {
+  leads.first_where(lead => not ledger.slices.has(Slice.of(lead))).map(lead => Slice.of(lead))
+}
