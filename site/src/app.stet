@@ -10,6 +10,7 @@ import ./views/filters { Filters }
 import ./views/hunt_button { HuntButton }
 import ./views/ledger_panel { LedgerPanel }
 import ./views/result { ResultPanel }
+import ./views/truth { TruthButton }
 
 view Page() {
   <main>
@@ -26,6 +27,7 @@ view Page() {
       <div class="brief">
         <p>{experiments.pitch(session.run.experiment)}</p>
         <RunPicker/>
+        <TruthButton/>
         <HuntButton/>
       </div>
       <Filters/>

@@ -1,0 +1,26 @@
+// Marks the verdicts against what the experiment really did.
+
+import ./experiments { Experiment }
+import ./review { Evidence, Finding, Review }
+import ./segments { Facet }
+
+pub data Score { real: Int, mistaken: Int }
+
+pub fn with_checks(review: Review, experiment: Experiment) -> Score {
+  mark(review.findings.filter(finding => finding.verdict.has_winner()), experiment)
+}
+
+pub fn without_checks(review: Review, experiment: Experiment) -> Score {
+  mark(review.findings.filter(finding => finding.evidence.looks_like_a_win()), experiment)
+}
+
+fn mark(wins: [Finding], experiment: Experiment) -> Score {
+  real = wins.count(win => is_real(win.evidence, experiment))
+  Score { real, mistaken: wins.size - real }
+}
+
+// No experiment's B does harm, and any that helps does so from the first day.
+fn is_real(win: Evidence, experiment: Experiment) -> Bool {
+  helped = Facet.device.segments().filter(device => experiment.lift(device, 0) > 0.0)
+  win.tally.leader() == :b and helped.any(device => win.slice.keeps(device))
+}

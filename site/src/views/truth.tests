@@ -1,0 +1,16 @@
+import test_tabs { css, open_tab }
+import ../helpers { click_all, texts }
+
+with test_tabs
+
+test "the truth shows which lucky slices a plain 0.05 would have fallen for" {
+  tab = open_tab("/")
+  click_all(tab, ["USA", "Phone", "USA", "Reveal the truth"])
+  expect tab.has_text(css(".answer"), "The color does nothing")
+  expect texts(tab, ".truth dd") == ["3 false wins", "0 real wins", "0 false wins", "0 real wins"]
+
+  click_all(tab, ["Close", "Roomy layout", "Tablet", "Reveal the truth"])
+  expect texts(tab, ".truth dd") == ["0 false wins", "1 real win", "0 false wins", "1 real win"]
+  tab.press("escape")
+  expect tab.count(css(".truth")) == 0
+}
