@@ -11,6 +11,7 @@ import ./rules/population { Population }
 import ./rules/review { Review }
 import ./rules/segments { Segment }
 import ./rules/slice { Slice }
+import ./wording
 
 const hunting_pace = 450ms
 
@@ -28,7 +29,14 @@ pub live periods = Periods.of(@days)
 pub live is_fading = @periods?.is_fading() else false
 pub live is_hunting = hunt.running
 
-fn record(chosen: Slice) { @saved.change(notebook => notebook.examine(chosen)) }
+fn record(chosen: Slice) {
+  var lost = @review.winners()
+  @saved.change(notebook => notebook.examine(chosen))
+
+  standing = @review.winners()
+  lost.retain(winner => not standing.has(winner))
+  if not lost.is_empty() { toasts.show(wording.lost_wins(lost), kind: :warning) }
+}
 
 pub fn examine(chosen: Slice) {
   hunt.stop()

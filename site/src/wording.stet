@@ -78,6 +78,14 @@ pub table tone(verdict: Verdict) -> Literal {
   :withheld(_)                    => "tone-withheld"
 }
 
+pub fn lost_wins(lost: [Slice]) -> Text {
+  if lost is [only] {
+    return "The bar rose, and {slice_name(only)} no longer has a winner."
+  }
+
+  "The bar rose, and {lost.size} slices no longer have a winner."
+}
+
 pub fn reason(finding: Finding, shares: Size) -> Text {
   opening = "Its p-value of {chance(finding.evidence.p_value())}"
   match finding.verdict {

@@ -4,3 +4,5 @@ expect [chance(10_000), chance(9999), bar(12)] == ["0.000010", "<0.00001", "0.00
 
 expect slice_name(Slice.of([:japan, :tablet, :phone])) == "Phone or Tablet · Japan"
 expect slice_name(Slice.of([:march, :april, :may, :december])) == "Signed up Mar–May, Dec"
+
+expect lost_wins([Slice.of([:may]), Slice.of([:usa])]).contains("2 slices no longer have")

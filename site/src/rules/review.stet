@@ -91,6 +91,10 @@ spec fn is_fair(slice: Slice, tally: Tally, overall: Tally) -> Bool {
     and not (slice.depends_on_behavior() or tally.is_lopsided() or overall.is_lopsided())
 }
 
+pub fn Review.winners(self) -> List<Slice> {
+  @findings.filter(finding => finding.verdict.has_winner()).map(finding => finding.evidence.slice)
+}
+
 // How many shares there were after each slice joined the list.
 pub fn Review.history(self) -> List<Size> {
   List.filled_by(@p_values.size, position => holm.count_shares(@p_values[..position + 1]))

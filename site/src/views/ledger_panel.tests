@@ -67,3 +67,20 @@ test "a sorted list still revisits the right slice" {
   tab.click("Revisit Phone")
   expect texts(tab, "#result h2") == ["Phone"]
 }
+
+test "the page says so when it takes back a win" {
+  tab = open_tab("/")
+  tab.click("Phone")
+  expect tab.count(css(".toast")) == 0
+  click_all(tab, ["Desktop", "Tablet"])
+  expect tab.count(css(".toast")) == 1
+  expect tab.is_visible("The bar rose, and Phone no longer has a winner.")
+}
+
+test "a new slice comes into view, though the list was scrolled" {
+  tab = open_tab("/")
+  tab.resize(1440, 1100)
+  click_all(tab, ["Jan", "Feb", "Mar", "Apr", "May", "Jun", "Jul", "Aug", "Sep", "Oct"])
+  click_all(tab, ["Revisit Everyone", "Japan"])
+  expect tab.bounding_box("Revisit Japan").overlaps(tab.bounding_box(css("#slices")))
+}

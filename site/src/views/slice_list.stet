@@ -55,7 +55,13 @@ pub view SliceList() {
     is_paged: false,
   )
 
-  <data_table.Table table={@table} label="Slices examined" class="slices">
+  task show_newest {
+    restart on session.ledger.slices.size
+
+    Window.scroll("slices", 0, 0)
+  }
+
+  <data_table.Table id="slices" table={@table} label="Slices examined" class="slices">
     view cell(entry, field) {
       match field {
         "name" => <Revisit entry={entry}/>
