@@ -20,7 +20,7 @@ h1, h2, h3, p { margin: 0 }
   padding: 1rem 1.15rem;
   border: 1px solid var(--border);
   border-radius: 12px;
-  background: var(--card);
+  background: var(--background);
 }
 
 .panel > header { display: flex; align-items: center; justify-content: space-between; gap: 0.75rem }
@@ -34,7 +34,7 @@ figure { margin: 0 }
 .legend i { width: 1.4rem; max-height: 10px }
 
 /* A chart's horizontal grid line, with its label. */
-.level { border-top: 1px solid var(--border) }
+.level { inset-inline: 0; border-top: 1px solid var(--border) }
 .level span { position: absolute; right: 100%; translate: -0.5rem -50%; white-space: nowrap }
 
 /* A verdict has the same color wherever it's drawn. */
@@ -58,6 +58,8 @@ figure { margin: 0 }
 .version-a { --version: var(--version-a) }
 .version-b { --version: var(--version-b) }
 
+.swatch { white-space: nowrap }
+
 .swatch::before {
   content: "";
   display: inline-block;
@@ -66,6 +68,12 @@ figure { margin: 0 }
   margin-right: 0.4em;
   border-radius: 2px;
   background: var(--version);
+}
+
+/* Toasts and the focus keep clear of the summary strip. */
+@media (width < 70rem) {
+  html { scroll-padding-block: 0.5rem 5rem }
+  .toasts { --toasts-inset: auto 0.75rem 5rem auto }
 }
 
 @media (prefers-reduced-motion: reduce) {

@@ -1,8 +1,15 @@
-main { display: grid; grid-template-columns: minmax(0, 1fr); gap: 0.85rem; max-width: 92rem; margin: 0 auto; padding: 1rem 1.5rem 3rem }
+main {
+  display: grid;
+  grid-template-columns: minmax(0, 1fr);
+  gap: 0.85rem;
+  max-width: 92rem;
+  margin: 0 auto;
+  padding: 1rem 1.5rem;
+}
 
 .masthead { display: flex; flex-wrap: wrap; align-items: end; justify-content: space-between; gap: 0.5rem 2rem }
 .masthead h1 { font-size: 1.8rem; line-height: 1.2 }
-.masthead p { margin: 0; color: var(--muted-foreground) }
+.masthead p { max-width: none; color: var(--muted-foreground) }
 
 .dashboard { display: grid; grid-template-columns: minmax(0, 1fr); gap: 0.85rem; padding: 0 }
 
@@ -26,6 +33,10 @@ main { display: grid; grid-template-columns: minmax(0, 1fr); gap: 0.85rem; max-w
 }
 
 @media (width < 44rem) {
+  .masthead h1 { font-size: 1.55rem }
+  .masthead :global([role="tablist"]) { flex-wrap: wrap; row-gap: 0 }
+  .brief { padding: 0.6rem 0.75rem }
+  .brief > :global(button) { flex: 1 1 auto }
   .checks { grid-template-columns: 1fr }
 }
 

@@ -10,6 +10,7 @@ import ./views/filters { Filters }
 import ./views/hunt_button { HuntButton }
 import ./views/ledger_panel { LedgerPanel }
 import ./views/result { ResultPanel }
+import ./views/summary_strip { SummaryStrip }
 import ./views/truth { TruthButton }
 
 view Page() {
@@ -17,9 +18,7 @@ view Page() {
     <header class="masthead">
       <div>
         <h1>"Experiment Results by Segment"</h1>
-        <p>
-          "Slice as freely as you like. Every slice is counted, and the bar for a finding rises."
-        </p>
+        <p>"Checkout A or checkout B? Slice freely, and watch the bar for a finding rise."</p>
       </div>
       <ExperimentTabs/>
     </header>
@@ -40,6 +39,7 @@ view Page() {
         <LedgerPanel/>
       </div>
     </tabs.Panel>
+    <SummaryStrip/>
     <toasts.ToastList/>
     <tooltips.Tooltips/>
   </main>

@@ -1,5 +1,5 @@
-import test_tabs { open_tab }
-import ./helpers { percent_of, texts }
+import test_tabs { css, open_tab }
+import ./helpers { click_all, percent_of, texts }
 
 with test_tabs
 
@@ -14,4 +14,19 @@ test "the page opens on the overall result" {
   expect percent_of(tab, ".plot .best", "left") == 58.75
   expect percent_of(tab, ".plot .alone", "left") == 46.85
   expect percent_of(tab, ".plot .alone", "width") == 23.8
+}
+
+test "the page fits a phone, and keeps the gist of the result in view" {
+  tab = open_tab("/")
+  tab.resize(360, 740)
+  click_all(tab, ["Phone", "USA"])
+  expect texts(tab, "#summary :is(b, .note, .tag)")
+    == ["Phone · USA", "3 examined · bar p ≤ 0.017", "+2.6", "Short of the bar"]
+  expect tab.bounding_box(css("#summary")).y < 700.0
+  expect not tab.overflows_horizontally(css("html"))
+}
+
+test "random use never breaks the page" {
+  set_time_limit(2m)
+  open_tab("/").run_random_steps(80)
 }

@@ -92,7 +92,7 @@ pub fn reason(finding: Finding, shares: Size) -> Text {
     :b_wins | :a_wins =>
       "{opening} clears the bar of {bar(shares)}. Further slices may raise that bar."
     :short_of_bar => "{opening} would pass alone, but the slices you've examined have moved the bar to {bar(shares)}."
-    :unclear => "{opening} wouldn't pass even alone. Chance often makes a gap this large."
+    :unclear => "{opening} wouldn't pass even alone. Chance could explain this gap."
     :withheld(obstacle) => explain(obstacle)
   }
 }

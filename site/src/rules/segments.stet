@@ -4,12 +4,12 @@ import json { Json }
 
 // What visitors do after they're assigned may depend on the version that they got. Filtering on it
 // picks different kinds of people from A and from B, which undoes the randomization.
-pub table Facet | label: Str         | is_after_assignment: Bool {
-  device        | "Device"           | false
-  country       | "Country"          | false
-  signup        | "Signup date"      | false
-  promo         | "Promo code"       | true
-  pace          | "Time in checkout" | true
+pub table Facet | label: Str      | is_after_assignment: Bool {
+  device        | "Device"        | false
+  country       | "Country"       | false
+  signup        | "Signup date"   | false
+  promo         | "Promo code"    | true
+  pace          | "Checkout pace" | true
 }
 
 // One bar of a chart. `percent` is its usual share of the visitors.

@@ -4,5 +4,5 @@
 
 .gauge { position: relative; height: 1.1rem; margin-block: 0.4rem; border-radius: 1rem; background: var(--destructive-soft) }
 .gauge i { position: absolute; inset-block: 0; transition: left 0.45s, right 0.45s }
-.fair { background: color-mix(in oklab, var(--success-mark) 30%, var(--card)) }
+.fair { background: color-mix(in oklab, var(--success-mark) 30%, var(--background)) }
 .gauge .needle { inset-block: -5px; width: 5px; border-radius: 3px; background: var(--tone-ink); translate: -50% }

@@ -5,6 +5,7 @@ header { display: flex; align-items: baseline; justify-content: space-between }
 .key { margin: auto 0 0; padding-top: 0.5rem }
 
 .bar-row { display: flex; align-items: center; gap: 0.25rem }
+.bar-row input { align-self: center; margin: 0 }
 
 button {
   display: grid;
@@ -20,7 +21,7 @@ button {
 }
 
 .panel:not(.behavior) button { grid-template-columns: 4.7rem 1fr 2.7rem }
-#chart-device button { min-height: 2.3rem }
+#chart-device button { min-height: 2.1rem }
 button:hover { background: var(--secondary) }
 button[aria-pressed="true"] { background: var(--selected) }
 .name { display: flex; align-items: center; gap: 0.3rem; white-space: nowrap }

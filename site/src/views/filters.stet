@@ -16,7 +16,7 @@ pub view Filters() {
         <b class="swatch version-a">"A"</b>
         " and "
         <b class="swatch version-b">"B"</b>
-        ". Click one to see its result, or tick several."
+        ". Click one, or tick several. A dot marks those you've seen."
       </p>
     </section>
     <section class="panel"><BarChart facet={:country}/></section>

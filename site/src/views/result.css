@@ -1,6 +1,9 @@
 header button { flex: none }
 
+/* There's room for two lines, so that the chart below doesn't jump. */
 .verdict {
+  align-content: center;
+  min-height: 5.4rem;
   padding: 0.65rem 0.9rem;
   border-radius: 8px;
   background: var(--tone-soft);
@@ -15,15 +18,15 @@ header button { flex: none }
 .rates dd { margin: 0 }
 .figure { font-size: 1.7rem; font-weight: 600; line-height: 1.2; letter-spacing: -0.02em }
 
-.no-chart { display: grid; place-items: center; height: 10rem }
-.plot { position: relative; display: flex; justify-content: space-between; height: 7rem; margin: 0 0.75rem 1.8rem }
+.no-chart { display: grid; place-items: center; height: 10.75rem; max-width: none }
+.plot { position: relative; display: flex; justify-content: space-between; height: 7.75rem; margin: 0 0.75rem 1.8rem }
 .side { padding: 0 0.5rem }
 .tick { position: absolute; inset-block: 0; border-left: 1px solid var(--border) }
 .tick.zero { z-index: 1; border-left: 1px dashed var(--foreground) }
 .tick span { position: absolute; top: 100%; translate: -50% 0.1rem; white-space: nowrap }
 
-.plot > div { position: absolute; top: 86%; translate: 0 -50%; transition: left 0.45s, width 0.45s }
-.plot > .bell { top: 8%; height: 64%; translate: none }
+.plot > div { position: absolute; top: 88%; translate: 0 -50%; transition: left 0.45s, width 0.45s }
+.plot > .bell { top: 19%; height: 56%; translate: none }
 .bell svg { display: block; width: 100%; height: 100% }
 
 .bell polyline {
@@ -47,6 +50,6 @@ header button { flex: none }
   height: 16px;
   border: 3px solid var(--tone-ink);
   border-radius: 50%;
-  background: var(--card);
+  background: var(--background);
   translate: -50% -50%;
 }

@@ -55,7 +55,7 @@ pub view RisingBar() {
       }
     </div>
     <figcaption class="legend note">
-      <span>"Higher dots have smaller p-values"</span>
+      <span>"Dots are slices' p-values"</span>
       <span><i class="corrected"></i>"The bar now"</span>
       <span><i class="step"></i>"How it rose"</span>
       <span><i class="uncorrected"></i>"A plain 0.05"</span>

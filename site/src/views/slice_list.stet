@@ -39,7 +39,7 @@ fn entries(review: Review) -> List<Entry> {
 
 const columns = [
   data_table.column("number", "#", width: 56, cell_class: "wide-only"),
-  data_table.column("name", "Slice", cell_class: "wrap"),
+  data_table.column("name", "Slice", cell_class: "wrap card-top"),
   data_table.column("difference", "B − A", width: 76),
   data_table.column("p_value", "p", width: 84),
   data_table.column("adjusted", "Holm p", width: 84),

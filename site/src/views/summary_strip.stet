@@ -1,0 +1,21 @@
+// On a narrow screen the result is far below the charts, so this keeps its gist in view.
+
+import ../session
+import ../wording
+
+pub view SummaryStrip() {
+  live verdict = session.finding.verdict
+
+  <button id="summary" class="plain" on.click={Window.scroll_to("result")}>
+    <span class="words">
+      <b>{wording.slice_name(session.slice)}</b>
+      <span class="note">
+        "{session.ledger.slices.size} examined · bar p ≤ {wording.bar(session.review.shares)}"
+      </span>
+    </span>
+    if session.finding.evidence.estimate is some(estimate) {
+      <b>{wording.points(estimate.difference)}</b>
+    }
+    <span class="tag {wording.tone(@verdict)}">{wording.verdict_name(@verdict)}</span>
+  </button>
+}
