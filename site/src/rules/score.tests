@@ -1,4 +1,8 @@
 import ./helpers { tally_of }
+import ./invent
+import ./leads { next_lead }
+import ./ledger { Ledger }
+import ./population { Population }
 import ./slice { Slice }
 
 test "a win is real if it goes to B, in a slice that has people whom B helps" {
@@ -7,4 +11,20 @@ test "a win is real if it goes to B, in a slice that has people whom B helps" {
   expect not is_real(Evidence.of(Slice.of([:phone]), for_b, for_b), :layout)
   expect not is_real(Evidence.of(Slice.of([:tablet]), for_a, for_a), :layout)
   expect not is_real(Evidence.of(Slice.of([:tablet]), for_b, for_b), :button)
+}
+
+test "where B does nothing, 40 slices usually fool a plain 0.05 and seldom fool the page" {
+  set_time_limit(2m)
+  var ledger = Ledger()
+  while ledger.slices.size < 40 { ledger.examine(next_lead(ledger) else break) }
+
+  var fooled_plain = 0, fooled_page = 0
+  for run in 1..=200 {
+    review = Review.of(ledger, Population.of(invent.visitors(:button, run)))
+    if without_checks(review, :button).mistaken > 0 { fooled_plain += 1 }
+    if with_checks(review, :button).mistaken > 0 { fooled_page += 1 }
+  }
+
+  // A risk of 5% would give 10 runs, with a standard deviation of 3.
+  expect fooled_plain > 140 and 1 <= fooled_page <= 16
 }
