@@ -1,5 +1,5 @@
 import test_tabs { open_tab }
-import ../helpers { percent_of, texts }
+import ../helpers { click_all, percent_of, texts }
 
 with test_tabs
 
@@ -50,4 +50,18 @@ test "only the bars that have been examined show a verdict" {
   tab.click("Phone")
   expect texts(tab, ".name:has(.seen)") == ["Phone"]
   expect texts(tab, ".name:has(.tone-win)") == ["Phone"]
+}
+
+test "a click with Shift adds a bar or a month" {
+  tab = open_tab("/")
+  click_all(tab, ["Phone", "Feb"])
+  tab.key_down("shift")
+  click_all(tab, ["Tablet", "Nov"])
+  expect texts(tab, "#result h2") == ["Phone or Tablet · Signed up Feb, Nov"]
+}
+
+test "a slice that has nobody in it is drawn without any figures" {
+  tab = open_tab("/")
+  click_all(tab, ["Tablet", "Canada", "Jan", "Used a code", "Lingered"])
+  expect texts(tab, ".figure") == ["–", "–", "–"] and tab.is_visible("Nobody is in this slice.")
 }
