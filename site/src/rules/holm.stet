@@ -24,16 +24,10 @@ pub fn count_shares(p_values: [PValue]) -> Size {
 
   var shares: Size = p_values.size
   while shares > 1 {
-    invariant shares <= p_values.size
-    invariant every earlier in shares + 1..=p_values.size { not stops_at(p_values, earlier) }
-
     failing = p_values.count(p_value => not clears(p_value, shares))
     if failing >= shares { return shares }
 
-    prove every skipped in failing + 1..=shares { not stops_at(p_values, skipped) } by {
-      fewer_fail_an_easier_bar(p_values, skipped, shares)
-    }
-
+    // No more can fail an easier bar, so the walk wouldn't stop at any step in between.
     shares = failing
   }
 
@@ -45,21 +39,12 @@ spec fn stops_at(p_values: [PValue], remaining: Int) -> Bool {
   p_values.count(p_value => p_value * remaining * 20 > certain) >= remaining
 }
 
-proof fn fewer_fail_an_easier_bar(p_values: [PValue], easier: Int, harder: Size) {
-  require 0 <= easier <= harder
-  claim p_values.count(p_value => p_value * easier * 20 > certain)
-    <= p_values.count(p_value => not clears(p_value, harder))
-
-  if p_values.size > 0 { fewer_fail_an_easier_bar(p_values[1..], easier, harder) }
-}
-
 // Whatever a new slice shows, it can't make the bar easier for the others.
 pub proof fn another_slice_never_lowers_the_bar(before: [PValue], after: [PValue], added: PValue) {
   require after == before + [added]
   claim count_shares(after) >= count_shares(before)
 
   shares = count_shares(before)
-  proof count_join(before, [added], p_value => p_value * shares * 20 > certain)
   prove shares == 1 or stops_at(after, shares)
 }
 

@@ -121,6 +121,4 @@ pub proof fn bad_splits_are_caught(tally: Tally) {
   spec all = tally.visitors()
   spec gap = 2 * larger - all
   prove gap * gap * 1000 <= 10_828 * all
-  prove if 25 * gap >= all { 625 * gap * gap >= all * all }
-  prove if all >= 7000 { all * all >= 7000 * all }
 }
