@@ -12,6 +12,7 @@ test "the timer's win is shown to wear off" {
   expect percent_of(tab, "[data-tip='Day 1: +13.7']", "bottom") == 84.15
   expect percent_of(tab, "[data-tip='Day 28: +0.7']", "left") == 98.21
   expect percent_of(tab, ".band:first-of-type", "bottom") == 62.82
+  expect percent_of(tab, ".band:first-of-type", "height") == 9.61
   expect percent_of(tab, ".band:last-of-type", "bottom") == 47.26
 
   tab.click("Phone")

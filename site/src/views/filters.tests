@@ -43,6 +43,8 @@ test "a narrow win is taken back after one more slice, and its interval reaches 
   expect tab.is_visible("Widened to the bar: 0.0 to +3.2")
   expect percent_of(tab, ".plot .at-bar", "left").is_near(49.445, 0.01)
   expect percent_of(tab, ".plot .alone", "left") == 53.13
+  expect percent_of(tab, ".plot .at-bar", "width").is_near(40.703, 0.01)
+  expect percent_of(tab, ".plot .bell", "left") == 42.59
 }
 
 test "only the bars that have been examined show a verdict" {
