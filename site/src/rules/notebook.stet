@@ -10,7 +10,18 @@ pub data Run { experiment: Experiment, number: Int }
 pub Run is Json
 
 pub type Notebook { pub readonly run: Run, ledgers: Map<Run, Ledger> }
+  claim every method { @keeps_lists_of(old self) }
+
 pub Notebook is Json
+
+// Each run's list still starts with all that it had, in the same order.
+pub spec fn Notebook.keeps_lists_of(self, earlier: Notebook) -> Bool {
+  every run, before in earlier.ledgers {
+    @ledgers.get(run) is some(now)
+      and now.slices.size >= before.slices.size
+      and every position, slice in before.slices { now.slices[position] == slice }
+  }
+}
 
 pub fn Notebook.new() -> Notebook {
   Notebook { run: Run { experiment: :button, number: 1 }, ledgers: Map() }
@@ -32,6 +43,7 @@ pub fn Notebook.open(edit self, run: Run) {
 }
 
 pub fn Notebook.rerun(edit self) {
+  claim @run.experiment == old @run.experiment and not (old @ledgers).has(@run)
   claim every other, ledger in old @ledgers { @ledgers.get(other) == ledger }
 
   latest = @latest_run(@run.experiment)
@@ -39,9 +51,11 @@ pub fn Notebook.rerun(edit self) {
 }
 
 pub fn Notebook.examine(edit self, slice: Slice) {
+  spec listed = old @ledger(@run).slices
   claim @run == old @run and @ledger(@run).current() == slice
-  claim every run, ledger in old @ledgers {
-    every earlier in ledger.slices { @ledger(run).slices.has(earlier) }
+  claim @ledger(@run).slices == if listed.has(slice) { listed } else { listed + [slice] }
+  claim every other: Run {
+    other == @run or @ledgers.get(other) == (old @ledgers).get(other)
   }
 
   @ledgers.get_or_insert(@run, Ledger()).examine(slice)
