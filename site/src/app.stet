@@ -13,6 +13,10 @@ import ./views/result { ResultPanel }
 import ./views/summary_strip { SummaryStrip }
 import ./views/truth { TruthButton }
 
+// No handler can replace or erase the notebook. It can only ask for a `Change`, and each of those
+// is proved to keep every list.
+claim never uses Storage.set except [session.change_notebook]
+
 view Page() {
   <main>
     <header class="masthead">

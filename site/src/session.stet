@@ -6,7 +6,7 @@ import ./rules/experiments { Experiment }
 import ./rules/fading { Periods }
 import ./rules/leads { next_lead }
 import ./rules/invent
-import ./rules/notebook { Notebook, Run }
+import ./rules/notebook { Change, Notebook, Run }
 import ./rules/population { Population }
 import ./rules/review { Review }
 import ./rules/segments { Segment }
@@ -29,9 +29,16 @@ pub live periods = Periods.of(@days)
 pub live is_fading = @periods?.is_fading() else false
 pub live is_hunting = hunt.running
 
+// The claim in app.stet makes this the only way to write to the browser's storage.
+fn change_notebook(change: Change) {
+  claim Notebook.apply(_, change) called
+
+  @saved.change(notebook => notebook.apply(change))
+}
+
 fn record(chosen: Slice) {
   var lost = @review.winners()
-  @saved.change(notebook => notebook.examine(chosen))
+  change_notebook(:examine(chosen))
 
   standing = @review.winners()
   lost.retain(winner => not standing.has(winner))
@@ -53,7 +60,7 @@ pub fn revisit(position: Int) { examine(@ledger.slices[position]) }
 
 pub fn open(chosen: Run) {
   hunt.stop()
-  @saved.change(notebook => notebook.open(chosen))
+  change_notebook(:open(chosen))
 }
 
 pub fn open_experiment(experiment: Experiment) {
@@ -62,7 +69,7 @@ pub fn open_experiment(experiment: Experiment) {
 
 pub fn rerun() {
   hunt.stop()
-  @saved.change(notebook => notebook.rerun())
+  change_notebook(:rerun)
 }
 
 pub fn toggle_hunt() {

@@ -60,3 +60,14 @@ pub fn Notebook.examine(edit self, slice: Slice) {
 
   @ledgers.get_or_insert(@run, Ledger()).examine(slice)
 }
+
+// All that the page's handlers can ask for.
+pub type Change = examine(Slice) | open(Run) | rerun
+
+pub fn Notebook.apply(edit self, change: Change) {
+  match change {
+    :examine(slice) => @examine(slice)
+    :open(run) => @open(run)
+    :rerun => @rerun()
+  }
+}
