@@ -50,14 +50,75 @@ pub proof fn another_slice_never_lowers_the_bar(before: [PValue], after: [PValue
 
 // Each p-value as it would be reported after the correction, to be compared with a plain 5%.
 pub fn adjust(p_values: [PValue]) -> List<PValue> {
+  spec shares = count_shares(p_values)
+  claim result.size == p_values.size
+  claim every position, p_value in p_values { result[position] >= p_value }
+  claim every position, p_value in p_values {
+    (result[position] <= five_percent) == clears(p_value, shares)
+  }
+
   var order = List.filled_by(p_values.size, position => position)
+  spec unsorted = order
   order.sort_by(position => p_values[position])
+
+  spec sorted = order.map(position => p_values[position])
+  proof permutation_map(order, unsorted, position => p_values[position])
+  prove unsorted.map(position => p_values[position]) == p_values
+  prove is_permutation(sorted, p_values)
 
   var adjusted = List<PValue>.filled(p_values.size, certain), highest = 0
   for rank, position in order {
+    invariant adjusted.size == p_values.size
+    invariant (highest <= five_percent) == (rank == 0 or clears(sorted[rank - 1], shares))
+    invariant every done in order[..rank] {
+      adjusted[done] >= p_values[done]
+        and (adjusted[done] <= five_percent) == clears(p_values[done], shares)
+    }
+
+    proof walk_matches_bar(p_values, sorted, rank)
     highest = max(highest, p_values[position] * (p_values.size - rank))
     adjusted[position] = min(highest, certain)
   }
 
   adjusted
+}
+
+// A p-value clears the bar just when the walk gets past the one before it, and then past this one.
+proof fn walk_matches_bar(p_values: [PValue], sorted: [PValue], rank: Int) {
+  require is_permutation(sorted, p_values), is_ascending(sorted), 0 <= rank < sorted.size
+
+  spec shares = count_shares(p_values)
+  spec is_reached = rank == 0 or clears(sorted[rank - 1], shares)
+  claim clears(sorted[rank], shares)
+    == (is_reached and sorted[rank] * (sorted.size - rank) <= five_percent)
+
+  stop_depends_on_one(p_values, sorted, shares)
+  stop_depends_on_one(p_values, sorted, sorted.size - rank)
+}
+
+// Whether the walk stops depends only on the smallest p-value that remains.
+proof fn stop_depends_on_one(p_values: [PValue], sorted: [PValue], remaining: Int) {
+  require is_permutation(sorted, p_values), is_ascending(sorted), 1 <= remaining <= sorted.size
+
+  spec rank = sorted.size - remaining
+  claim stops_at(p_values, remaining) == (sorted[rank] * remaining > five_percent)
+
+  prove stops_at(p_values, remaining) == stops_at(sorted, remaining)
+  (passed, rest) = (sorted[..=rank], sorted[rank + 1..])
+  prove sorted == passed + rest
+  count_join(passed, rest, p_value => p_value * remaining * 20 > certain)
+  if sorted[rank] * remaining <= five_percent {
+    prove every p_value in passed { p_value * remaining <= five_percent }
+    prove passed.count(p_value => p_value * remaining * 20 > certain) == 0
+  } else {
+    prove every p_value in rest { p_value * remaining > five_percent }
+    prove rest.count(p_value => p_value * remaining * 20 > certain) == rest.size
+    prove passed.count(p_value => p_value * remaining * 20 > certain) >= 1
+  }
+}
+
+spec fn is_ascending(p_values: [PValue]) -> Bool {
+  every later in 0..p_values.size {
+    every earlier in 0..later { p_values[earlier] <= p_values[later] }
+  }
 }
