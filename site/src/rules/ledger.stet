@@ -20,8 +20,8 @@ pub fn Ledger.current(self) -> Slice { @slices[@position] }
 // This is the only way to change a ledger. Clearing the filters just examines everyone again.
 pub fn Ledger.examine(edit self, slice: Slice) {
   claim @current() == slice
-  claim if old @slices.has(slice) { @slices == old @slices }
-  claim if not old @slices.has(slice) { @slices == old @slices + [slice] }
+  claim if old @slices.has(slice) { identical(@slices, old @slices) }
+  claim if not old @slices.has(slice) { identical(@slices, old @slices + [slice]) }
 
   if @slices.find(slice) is some(position) {
     @position = position

@@ -6,7 +6,7 @@ import ./ledger { Ledger }
 import ./population { Population }
 import ./segments { Profile }
 import ./slice { Slice }
-import ./tally { Tally }
+import ./tally { Group, Tally }
 
 // A reason why a slice can't be tested.
 pub type Obstacle = lopsided | behavior | lopsided_overall | too_few
@@ -43,6 +43,8 @@ pub fn Evidence.of(slice: Slice, tally: Tally, overall: Tally) -> Evidence {
 // A slice that can't be tested still takes its share. It counts as no evidence at all, or a biased
 // slice could clear the bar and make it easier for the rest.
 pub fn Evidence.p_value(self) -> PValue {
+  // The z-test gives a tie this p-value too, but only by way of floats, which a proof can't follow.
+  if @tally.is_level() { return holm.certain }
   if @obstacle is none and @estimate is some(estimate) { estimate.p_value() } else { holm.certain }
 }
 
@@ -58,7 +60,7 @@ fn judge(evidence: Evidence, shares: Size) -> Verdict {
   if evidence.tally.leader() == :b { :b_wins } else { :a_wins }
 }
 
-pub fn Review.weighing(evidence: [Evidence]) -> Review {
+fn Review.weighing(evidence: [Evidence]) -> Review {
   p_values = evidence.map(it => it.p_value())
   shares = holm.count_shares(p_values)
   findings = evidence.map(it => Finding { evidence: it, verdict: judge(it, shares) })
@@ -71,6 +73,23 @@ pub fn Review.of(ledger: Ledger, population: Population) -> Review {
   claim every position, slice in ledger.slices { result.findings[position].evidence.slice == slice }
   claim result.shares == holm.count_shares(result.p_values)
 
+  // Each slice is judged and shown by its own visitors.
+  claim every position, slice in ledger.slices {
+    evidence = result.findings[position].evidence
+    evidence.tally == population.tally(slice)
+      and identical(evidence.estimate, Estimate.of(evidence.tally))
+  }
+
+  claim every position, finding in result.findings {
+    result.p_values[position] == finding.evidence.p_value()
+  }
+
+  claim every position, slice in ledger.slices {
+    if population.tally(slice) returns tally {
+      result.p_values[position] == own_p_value(slice, tally, population.tally(Slice.everyone()))
+    }
+  }
+
   // A slice has a winner just when it clears the bar.
   claim every position, finding in result.findings {
     finding.verdict.has_winner() == holm.clears(result.p_values[position], result.shares)
@@ -82,6 +101,10 @@ pub fn Review.of(ledger: Ledger, population: Population) -> Review {
     }
   }
 
+  claim every finding in result.findings {
+    is_truthful(finding, population.tally(Slice.everyone()))
+  }
+
   overall = population.tally(Slice.everyone())
   Review.weighing(ledger.slices.map(slice => Evidence.of(slice, population.tally(slice), overall)))
 }
@@ -89,6 +112,62 @@ pub fn Review.of(ledger: Ledger, population: Population) -> Review {
 spec fn is_fair(slice: Slice, tally: Tally, overall: Tally) -> Bool {
   tally.is_large_enough()
     and not (slice.depends_on_behavior() or tally.is_lopsided() or overall.is_lopsided())
+}
+
+spec fn own_p_value(slice: Slice, tally: Tally, overall: Tally) -> PValue {
+  if not is_fair(slice, tally, overall) { return holm.certain }
+  if not (sells_more(tally.a, tally.b) or sells_more(tally.b, tally.a)) { return holm.certain }
+  (Estimate.of(tally) else never).p_value()
+}
+
+// What each verdict tells the analyst.
+spec fn is_truthful(finding: Finding, overall: Tally) -> Bool {
+  Evidence { slice, tally, .. } = finding.evidence
+  passes_alone = finding.evidence.p_value() <= holm.five_percent
+  match finding.verdict {
+    :b_wins => sells_more(tally.b, tally.a)
+    :a_wins => sells_more(tally.a, tally.b)
+    :short_of_bar => is_fair(slice, tally, overall) and passes_alone
+    :unclear => is_fair(slice, tally, overall) and not passes_alone
+    :withheld(:behavior) => slice.depends_on_behavior()
+    :withheld(:lopsided) => tally.is_lopsided() and not slice.depends_on_behavior()
+    :withheld(:lopsided_overall) => overall.is_lopsided() and not tally.is_lopsided()
+    :withheld(:too_few) => not tally.is_large_enough()
+  }
+}
+
+// Compares two rates of buying exactly, as fractions.
+spec fn sells_more(group: Group, other: Group) -> Bool {
+  group.buyers * other.visitors > other.buyers * group.visitors
+}
+
+// Whatever a new slice shows, it never gives a winner to a listed slice that had none, or changes
+// which version won.
+pub proof fn another_slice_never_makes_a_winner(
+  before: Ledger,
+  after: Ledger,
+  added: Slice,
+  population: Population,
+) {
+  require identical(after.slices, before.slices + [added])
+  require Review.of(before, population) returns _, Review.of(after, population) returns _
+
+  spec was = Review.of(before, population)
+  spec now = Review.of(after, population)
+  claim now.shares >= was.shares
+  claim every position, finding in was.findings {
+    verdict = now.findings[position].verdict
+    if verdict.has_winner() { verdict == finding.verdict }
+  }
+
+  listed = before.slices.size
+  prove every position in 0..listed { identical(after.slices[position], before.slices[position]) }
+  prove every position in 0..listed {
+    now.findings[position].evidence.tally == was.findings[position].evidence.tally
+  }
+
+  prove every position in 0..listed { now.p_values[position] == was.p_values[position] }
+  holm.another_slice_never_lowers_the_bar(was.p_values, now.p_values, now.p_values[listed])
 }
 
 pub fn Review.winners(self) -> List<Slice> {

@@ -20,6 +20,12 @@ test "the winner has the higher rate, and not the most buyers" {
   expect verdicts([tally_of((60, 100), (61, 140))]) == [:a_wins]
 }
 
+test "level rates have no winner, and get the p-value that the z-test would give" {
+  tied = Evidence.of(Slice.everyone(), tally_of((330, 990), (350, 1050)), level)
+  expect judge(tied, 1) == :unclear
+  expect tied.p_value() == holm.certain and tied.estimate?.p_value() == holm.certain
+}
+
 test "a slice with no verdict keeps its share, though a winner gives its own up" {
   expect verdicts([narrow_win, level, wide_win])[0] == :b_wins
   expect verdicts([narrow_win, level, lopsided_win])

@@ -47,6 +47,8 @@ pub fn Tally.leader(self) -> Version {
   if u64(@b.buyers) * @a.visitors > u64(@a.buyers) * @b.visitors { :b } else { :a }
 }
 
+pub fn Tally.is_level(self) -> Bool { u64(@b.buyers) * @a.visitors == u64(@a.buyers) * @b.visitors }
+
 pub fn Tally.is_large_enough(self) -> Bool { @a.is_large_enough() and @b.is_large_enough() }
 
 // A fair coin gives a chi-squared above 10.828 once in a thousand times, which is the usual limit
