@@ -1,41 +1,9 @@
 // The list of every slice that has been examined.
 
-import fields
 import extra/data_table
-import ../rules/holm { PValue }
-import ../rules/review { Review, Verdict }
+import ../listing { Entry, entries }
 import ../session
 import ../wording
-
-// A slice that can't be tested has no p-values.
-data Entry {
-  number: Int,
-  name: Text,
-  difference: F64?,
-  p_value: PValue?,
-  adjusted: PValue?,
-  verdict: Verdict,
-}
-
-Entry is fields.Fields
-
-fn entries(review: Review) -> List<Entry> {
-  adjusted = holm.adjust(review.p_values)
-  var listed = List<Entry>()
-  for position, finding in review.findings {
-    is_tested = finding.evidence.obstacle is none
-    listed.push(Entry {
-      number: position + 1,
-      name: wording.slice_name(finding.evidence.slice),
-      difference: finding.evidence.estimate?.difference,
-      p_value: if is_tested { review.p_values[position] } else { none },
-      adjusted: if is_tested { adjusted[position] } else { none },
-      verdict: finding.verdict,
-    })
-  }
-
-  listed
-}
 
 const columns = [
   data_table.column("number", "#", width: 56, cell_class: "wide-only"),
