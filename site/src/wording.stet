@@ -18,11 +18,28 @@ pub fn points(difference: F64, places: u8 = 1) -> Text {
 
 pub fn range(interval: Interval) -> Text { "{points(interval.low)} to {points(interval.high)}" }
 
-// A probability, to two significant digits.
-pub fn chance(p_value: PValue) -> Text {
+// A probability, to this many significant digits.
+fn chance(p_value: PValue, digits: Int = 2) -> Text {
   if p_value < 10_000 { return "<0.00001" }
-  places = 11 - "{p_value}".size
+  places = 9 + digits - "{p_value}".size
   (F64(p_value) / F64(holm.certain)).to_fixed(places)
+}
+
+// A p-value that just misses a limit needs more than two digits, or it would seem to meet it.
+fn digits_needed(p_value: PValue, limit: PValue) -> Int {
+  var digits = 2
+  while digits < 9
+      and p_value > limit
+      and chance(p_value, digits: digits) == chance(limit, digits: digits) {
+    digits += 1
+  }
+
+  digits
+}
+
+// It reads as 0.05 or less only if it is.
+pub fn listed_chance(exact: PValue) -> Text {
+  chance(exact, digits: digits_needed(exact, holm.five_percent))
 }
 
 pub fn bar(shares: Size) -> Text { chance(holm.five_percent / shares) }
@@ -87,11 +104,14 @@ pub fn lost_wins(lost: [Slice]) -> Text {
 }
 
 pub fn reason(finding: Finding, shares: Size) -> Text {
-  opening = "Its p-value of {chance(finding.evidence.p_value())}"
+  exact = finding.evidence.p_value()
+  limit = if finding.verdict == :unclear { holm.five_percent } else { holm.five_percent / shares }
+  digits = digits_needed(exact, limit)
+  opening = "Its p-value of {chance(exact, digits: digits)}"
   match finding.verdict {
     :b_wins | :a_wins =>
       "{opening} clears the bar of {bar(shares)}. Further slices may raise that bar."
-    :short_of_bar => "{opening} would pass alone, but the slices you've examined have moved the bar to {bar(shares)}."
+    :short_of_bar => "{opening} would pass alone, but the slices you've examined have moved the bar to {chance(limit, digits: digits)}."
     :unclear => "{opening} wouldn't pass even alone. Chance could explain this gap."
     :withheld(obstacle) => explain(obstacle)
   }

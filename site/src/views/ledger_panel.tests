@@ -84,3 +84,22 @@ test "a new slice comes into view, though the list was scrolled" {
   click_all(tab, ["Revisit Everyone", "Japan"])
   expect tab.bounding_box("Revisit Japan").overlaps(tab.bounding_box(css("#slices")))
 }
+
+test "a slice that just misses the bar isn't rounded so that it seems to pass" {
+  tab = open_tab("/")
+  click_all(tab, ["Promo box", "Jan", "Feb", "May"])
+  tab.key_down("shift")
+  tab.click("Oct")
+  expect texts(tab, ".slices .tag")[0] == "Short of the bar"
+  expect texts(tab, ".adjusted")[0] == "0.0501"
+  expect texts(tab, ".verdict p") == [
+    "Its p-value of 0.01002 would pass alone, but the slices you've examined have moved the bar to 0.01000.",
+  ]
+}
+
+test "a slice that just misses a plain 0.05 isn't rounded down to it" {
+  tab = open_tab("/")
+  click_all(tab, ["USA", "Sep"])
+  expect texts(tab, ".verdict p")
+    == ["Its p-value of 0.0502 wouldn't pass even alone. Chance could explain this gap."]
+}
