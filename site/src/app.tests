@@ -26,6 +26,98 @@ test "the page fits a phone, and keeps the gist of the result in view" {
   expect not tab.overflows_horizontally(css("html"))
 }
 
+// Some clicks that lead to a verdict, and how the page should then put it.
+data Showing { clicks: List<Text>, headline: Text, tag: Text, tone: Text, reason: Text }
+
+const one_of_each_verdict = [
+  Showing {
+    clicks: ["Phone"],
+    headline: "B wins",
+    tag: "B wins",
+    tone: "win",
+    reason: "Its p-value of 0.020 clears the bar of 0.050.",
+  },
+  Showing {
+    clicks: ["Apr", "Japan"],  // A sells to 82 of 180, and B to 51 of 159.
+    headline: "A wins",
+    tag: "A wins",
+    tone: "win",
+    reason: "Its p-value of 0.010 clears the bar of 0.025.",
+  },
+  Showing {
+    clicks: ["Desktop", "Phone"],
+    headline: "Looks like a win, but it's short of the bar",
+    tag: "Short of the bar",
+    tone: "short",
+    reason: "Its p-value of 0.020 would pass alone",
+  },
+  Showing {
+    clicks: ["Tablet"],
+    headline: "No clear difference",
+    tag: "Unclear",
+    tone: "plain",
+    reason: "Its p-value of 0.50 wouldn't pass even alone.",
+  },
+  Showing {
+    clicks: ["One-page checkout", "Phone"],
+    headline: "No verdict: assignment is lopsided",
+    tag: "Lopsided",
+    tone: "withheld",
+    reason: "A fair coin would hardly ever split visitors like this.",
+  },
+  Showing {
+    clicks: ["One-page checkout", "Desktop"],
+    headline: "No verdict: the whole experiment is lopsided",
+    tag: "Lopsided",
+    tone: "withheld",
+    reason: "This slice's own split passes",
+  },
+  Showing {
+    clicks: ["Promo box", "Used a code"],
+    headline: "No verdict: this filter depends on what visitors did",
+    tag: "Biased filter",
+    tone: "withheld",
+    reason: "The version can change who ends up in this slice",
+  },
+  Showing {
+    clicks: ["Tablet", "Canada", "May"],
+    headline: "No verdict: too few visitors",
+    tag: "Too few",
+    tone: "plain",
+    reason: "Each version needs 100 visitors, with 10 who bought and 10 who didn't.",
+  },
+]
+
+test "each verdict has the right words and color, everywhere that it's drawn" {
+  set_time_limit(2m)
+  showing = one_of_each_verdict[each(0..one_of_each_verdict.size)]
+  tone = ".tone-{showing.tone}"
+  tab = open_tab("/")
+  tab.resize(360, 740)
+  click_all(tab, showing.clicks)
+
+  expect texts(tab, "#result{tone} .verdict strong") == [showing.headline]
+  expect tab.has_text(css(".verdict p"), showing.reason)
+  expect texts(tab, "#summary .tag{tone}") == [showing.tag]
+  expect texts(tab, ".slices tr:has([aria-current]) .tag{tone}") == [showing.tag]
+
+  name = texts(tab, "#result h2")[0]
+  expect tab.attribute(css(".dot.current{tone}"), "data-tip") == "{name}: {showing.tag}"
+  expect tab.count(css("[aria-pressed=true] .seen{tone}")) == name.split_text(" · ").list().size
+}
+
+test "nothing on the page names a winner in a lopsided experiment" {
+  tab = open_tab("/")
+  tab.resize(360, 740)
+  tab.click("Phone")
+  expect tab.screen().contains("B wins") and tab.count(css(".tone-win")) > 0
+
+  for target in ["One-page checkout", "Phone", "USA", "Hurried", "Clear filters"] {
+    tab.click(target)
+    expect not tab.screen().contains(" wins") and tab.count(css(".tone-win")) == 0
+  }
+}
+
 test "random use never breaks the page" {
   set_time_limit(2m)
   open_tab("/").run_random_steps(80)

@@ -95,6 +95,16 @@ pub table tone(verdict: Verdict) -> Literal {
   :withheld(_)                    => "tone-withheld"
 }
 
+// Only a win is worded or colored as one, and it names the version that won.
+claim every verdict: Verdict {
+  every words in [verdict_name(verdict), headline(verdict)] {
+    words.contains("A wins") == (verdict == :a_wins)
+      and words.contains("B wins") == (verdict == :b_wins)
+  }
+}
+
+claim every verdict: Verdict { (tone(verdict) == "tone-win") == (verdict is :a_wins | :b_wins) }
+
 pub fn lost_wins(lost: [Slice]) -> Text {
   if lost is [only] {
     return "The bar rose, and {slice_name(only)} no longer has a winner."
