@@ -103,7 +103,9 @@ claim every verdict: Verdict {
   }
 }
 
-claim every verdict: Verdict { (tone(verdict) == "tone-win") == (verdict is :a_wins | :b_wins) }
+claim every verdict: Verdict {
+  (tone(verdict) == "tone-win") == (verdict is :a_wins | :b_wins)
+}
 
 pub fn lost_wins(lost: [Slice]) -> Text {
   if lost is [only] {

@@ -4,7 +4,7 @@ import ./estimate { Estimate }
 import ./holm { PValue }
 import ./ledger { Ledger }
 import ./population { Population }
-import ./segments { Profile }
+import ./segments { Profile, Segment }
 import ./slice { Slice }
 import ./tally { Group, Tally }
 
@@ -200,4 +200,26 @@ pub proof fn bad_splits_are_caught(tally: Tally) {
   spec all = tally.visitors()
   spec gap = 2 * larger - all
   prove gap * gap * 1000 <= 10_828 * all
+}
+
+// Checks that refused everything would keep those rules too. But a filter on device, country and
+// month is fair if it has enough visitors, and if it and the whole experiment are split about
+// evenly.
+pub proof fn ordinary_slices_are_fair(slice: Slice, tally: Tally, overall: Tally) {
+  require every segment in [Segment.used_code, :no_code, :hurried, :lingered] {
+    slice.keeps(segment)
+  }
+
+  require every group in [tally.a, tally.b] {
+    group.visitors >= 100 and 10 <= group.buyers <= group.visitors - 10
+  }
+
+  require is_within_three_deviations(tally), is_within_three_deviations(overall)
+  claim is_fair(slice, tally, overall)
+}
+
+// The gap that a fair coin leaves has a variance equal to the number of tosses.
+spec fn is_within_three_deviations(tally: Tally) -> Bool {
+  gap = Int(tally.a.visitors) - tally.b.visitors
+  gap * gap <= 9 * (Int(tally.a.visitors) + tally.b.visitors)
 }

@@ -41,6 +41,12 @@ pub fn Slice.picked(self, facet: Facet) -> List<Segment> {
 
 // Replaces one facet's filter. Picking none of its segments removes the filter.
 pub fn Slice.picking(self, facet: Facet, picked: [Segment]) -> Slice {
+  spec picks_none = every segment in picked { segment.facet != facet }
+  claim every segment: Segment {
+    result.keeps(segment)
+      == if segment.facet == facet { picks_none or picked.has(segment) } else { @keeps(segment) }
+  }
+
   var left_out = @left_out.filter(segment => segment.facet != facet)
   prove any kept in Segment.all { kept.facet == facet }
   if picked.first_where(segment => segment.facet == facet) is some(first) {

@@ -36,8 +36,12 @@ pub view SliceList() {
         "difference" => <span class="difference">
           {entry.difference.map(it => wording.points(it)) else "–"}
         </span>
-        "p_value" => <span class="p-value">{entry.p_value.map(wording.listed_chance) else "–"}</span>
-        "adjusted" => <span class="adjusted">{entry.adjusted.map(wording.listed_chance) else "–"}</span>
+        "p_value" => <span class="p-value">
+          {entry.p_value.map(wording.listed_chance) else "–"}
+        </span>
+        "adjusted" => <span class="adjusted">
+          {entry.adjusted.map(wording.listed_chance) else "–"}
+        </span>
         "verdict" => <span class="tag {wording.tone(entry.verdict)}">
           {wording.verdict_name(entry.verdict)}
         </span>
