@@ -22,4 +22,17 @@ test "a difference that lasts, grows or starts late isn't fading" {
   expect not periods(301, 220).is_fading()
 }
 
+// The drop's standard error is 0.05.
+fn fades(early: F64, late: F64) -> Bool {
+  Periods {
+    early: Estimate { difference: early, standard_error: 0.04 },
+    late: Estimate { difference: late, standard_error: 0.03 },
+  }.is_fading()
+}
+
+test "the early difference and the drop each have to reach the 1% level" {
+  expect fades(2.58 * 0.04, -0.1) and not fades(2.57 * 0.04, -0.1)
+  expect fades(2.58 * 0.05, 0.0) and not fades(2.57 * 0.05, 0.0)
+}
+
 expect Periods.of(List.filled(28, tally_of((4, 14), (5, 14)))) is none

@@ -15,6 +15,12 @@ test "each experiment and each run keeps its own list" {
   expect listed(tab) == ["Phone", "Everyone"] and tab.is_visible("3,111 of 9,574")
 }
 
+test "coming back to an experiment shows its latest run, with its list" {
+  tab = open_tab("/")
+  click_all(tab, ["New visitors", "Brazil", "Roomy layout", "Green button"])
+  expect tab.value("Run") == "2" and listed(tab) == ["Brazil", "Everyone"]
+}
+
 test "a real effect survives the correction" {
   tab = open_tab("/")
   click_all(tab, ["Roomy layout", "Phone", "Desktop", "Tablet"])

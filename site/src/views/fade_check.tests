@@ -26,3 +26,10 @@ test "a lasting win isn't said to fade, and a tiny slice isn't judged" {
   click_all(tab, ["Canada", "May"])
   expect texts(tab, "#fading .tag") == ["Too few"]
 }
+
+test "only a win gets the warning" {
+  tab = open_tab("/")
+  click_all(tab, ["Countdown timer", "No code"])
+  expect texts(tab, ".verdict strong, #fading .tag")
+    == ["No verdict: this filter depends on what visitors did", "Fades"]
+}

@@ -52,6 +52,10 @@ test "only the bars that have been examined show a verdict" {
   tab.click("Phone")
   expect texts(tab, ".name:has(.seen)") == ["Phone"]
   expect texts(tab, ".name:has(.tone-win)") == ["Phone"]
+
+  // The bar for Phone now stands for Phone in Japan, which hasn't been examined.
+  click_all(tab, ["Tablet", "Japan"])
+  expect texts(tab, ".name:has(.seen)") == ["Tablet", "Japan"]
 }
 
 test "a click with Shift adds a bar or a month" {

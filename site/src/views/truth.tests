@@ -14,3 +14,10 @@ test "the truth shows which lucky slices a plain 0.05 would have fallen for" {
   tab.press("escape")
   expect tab.count(css(".truth")) == 0
 }
+
+test "a verdict that was withheld isn't scored as one of the page's wins" {
+  tab = open_tab("/")
+  click_all(tab, ["Promo box", "Used a code", "Reveal the truth"])
+  expect texts(tab, ".truth dt") == ["By p ≤ 0.05 alone", "By this page"]
+  expect texts(tab, ".truth dd") == ["1 false win", "0 real wins", "0 false wins", "0 real wins"]
+}
