@@ -106,14 +106,8 @@ proof fn stop_depends_on_one(p_values: [PValue], sorted: [PValue], remaining: In
   prove stops_at(p_values, remaining) == stops_at(sorted, remaining)
   (passed, rest) = (sorted[..=rank], sorted[rank + 1..])
   prove sorted == passed + rest
-  count_join(passed, rest, p_value => p_value * remaining * 20 > certain)
-  if sorted[rank] * remaining <= five_percent {
-    prove every p_value in passed { p_value * remaining <= five_percent }
-    prove passed.count(p_value => p_value * remaining * 20 > certain) == 0
-  } else {
-    prove every p_value in rest { p_value * remaining > five_percent }
+  if sorted[rank] * remaining > five_percent {
     prove rest.count(p_value => p_value * remaining * 20 > certain) == rest.size
-    prove passed.count(p_value => p_value * remaining * 20 > certain) >= 1
   }
 }
 

@@ -160,12 +160,8 @@ pub proof fn another_slice_never_makes_a_winner(
     if verdict.has_winner() { verdict == finding.verdict }
   }
 
+  // The listed slices keep their p-values, so only the bar can move.
   listed = before.slices.size
-  prove every position in 0..listed { identical(after.slices[position], before.slices[position]) }
-  prove every position in 0..listed {
-    now.findings[position].evidence.tally == was.findings[position].evidence.tally
-  }
-
   prove every position in 0..listed { now.p_values[position] == was.p_values[position] }
   holm.another_slice_never_lowers_the_bar(was.p_values, now.p_values, now.p_values[listed])
 }
