@@ -14,25 +14,31 @@ For a quick tour, click Phone and then Desktop, and watch Phone lose its win.
     stet test           # the page tests need Chromium
     stet release        # writes the site to site/dist
 
-It's written in Stet, whose pages are experimental, and has only been tried in Chromium. In site/src, rules/ has the plain functions and their claims, session.stet has the state, and views/ draws it.
+It's written in Stet, whose pages are experimental, and has only been tried in Chromium. In site/src, rules/ has the plain functions and their claims, wording.stet and listing.stet turn their answers into words and rows, session.stet has the state, and views/ draws it.
 
 ## The rules, and what's proved
 
 These are proved for every call that returns.
 
-| Rule | What's proved | In rules/ |
+| Rule | What's proved | Where |
 |-|-|-|
 | Revisiting a slice never counts again. | Two slices are equal just when they admit the same possible visitors. The list never has two equal slices, and the current slice is always on it. | slice, ledger |
-| Clearing the filters never erases the list. | Examining any slice, including everyone, leaves the list as it was or adds that slice to its end. Opening or starting a run keeps every list. | ledger, notebook |
-| The verdicts tighten as the list grows. | The bar is where Holm's procedure stops, given one p-value for each listed slice. A slice has a winner just when its p-value clears that bar, and one more p-value never lowers it. | holm, review |
+| Clearing the filters never erases the list. | Examining any slice, including everyone, leaves the list as it was or adds that slice to its end, and touches no other run. No method of the notebook removes or reorders any run's slices. The compiler checks that every handler writes to storage only through `change_notebook`, which applies such a method. | ledger, notebook, session, app |
+| Each slice is judged by its own visitors. | A slice's totals of visitors and buyers are those that counting them one by one gives. Its estimate and p-value are worked out from those totals, and the p-value is 1 if the rates tie or the verdict is withheld. | population, review |
+| The verdicts tighten as the list grows. | The bar is where Holm's procedure stops, given each listed slice's p-value. A slice has a winner just when its p-value clears that bar. Examining a new slice never lowers the bar, gives a winner to a listed slice that had none, or turns a win for one version into a win for the other. | holm, review |
+| The winner is the version that sold more. | The winner's rate in that slice is strictly higher. The words for a verdict's headline and tag have "A wins" just for a win by A, and "B wins" just for one by B. Only a win is given a win's color. | review, wording |
+| The list agrees with the verdicts. | Each slice has a row with its own verdict, and its own p-value unless that verdict is withheld. Its Holm p, before rounding, is 0.05 or less just where the row has a winner. | holm, listing |
 | There's no winner where assignment is badly lopsided. | A winner's slice and its whole experiment both pass the check for a lopsided split. So a winner's split is never as bad as 62 to 38, nor 52 to 48 from 7,000 visitors up. | review |
 | There's no winner where the filter depends on what visitors did. | Whether someone is in a winner's slice depends only on their device, country and signup month. | review |
+| A verdict is only withheld for a reason. | The reason that's chosen is true of the slice. A filter on device, country and month gets a verdict if it has enough visitors, and if its split and the experiment's are within three standard deviations of even. | review |
 
-## What's only tested
+## Where the proofs stop, and what's only tested
 
-- Counting a slice's visitors, its p-value and intervals, which version is the winner, and the column of adjusted p-values.
-- The check for fading, the invented visitors, the hunt and the score. Over 200 runs in which B does nothing, a fixed list of 40 slices fools a plain 0.05 in more than 140, and the page in no more than 16.
-- Which slice a click or a drag picks, saving, and all that's drawn. The page tests' figures were worked out separately, in Python.
+- **Drawing.** No claim says what a view shows. The page tests read back each of the eight verdicts in the headline, the list, the summary strip and the charts' dots. Their figures were worked out separately, in Python. A slice's name and the rounding of numbers are only tested too.
+- **Handlers.** Which slice a click or a drag picks is only tested, partly against a plain model of the lists. So is the one line of `change_notebook`: it's proved to apply the change, but no claim stops it from doing more.
+- **Storage.** Saving, reloading, several tabs and a full disk are only tested. A saved list is checked against the ledger's rules each time it's read, and the page starts afresh if it fails. If two tabs save within a few milliseconds, the browser may lose one's new slice.
+- **Statistics.** The formulas for the estimate, its p-value and its intervals are only tested, and the claims call the same ones as the code. So are the test of whether a slice admits a visitor, and a Holm p's exact value.
+- **The rest.** The counts by day, the check for fading, the invented visitors, the hunt and the score are only tested. Over 200 runs in which B does nothing, a fixed list of 40 slices fools a plain 0.05 in more than 140, and the page in no more than 16.
 
 ## Choices that the brief left open
 
@@ -40,6 +46,7 @@ These are proved for every call that returns.
 - **Lopsided** means that a fair coin would give such a split less than once in 1,000 times. If the whole experiment is lopsided, no slice of it has a winner, since a small slice can share the fault without revealing it.
 - **A slice needs** 100 visitors in each version, with 10 who bought and 10 who didn't. It gets a two-sided z-test of the difference in rates.
 - **A slice that gets no verdict still counts,** with a p-value of 1.
+- **P-values have two significant digits,** or more where one would otherwise seem to meet a limit that it misses. In the list that limit is 0.05, and in the sentence under the headline it's the one that the sentence is about.
 - **Fading** means that the first 7 days show a difference, and that it then drops, each at the 1% level. That adds a warning to a win and doesn't withdraw it. Neither this check nor the one for a lopsided split is corrected for the number of slices.
 - **The charts that filter only count visitors.** A chart of who bought would show many slices without counting them.
 - **The first two experiments' seeds were picked** to have lucky slices close at hand in their first runs. Later runs are left to chance.
