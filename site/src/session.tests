@@ -61,6 +61,30 @@ test "a tab that missed another's slices doesn't erase them" {
   expect listed(tab) == ["Japan", "Phone", "Everyone"]
 }
 
+// A tab that's frozen, or in the back/forward cache, doesn't hear what the others save.
+fn open_behind_another_tab() -> BrowserTab {
+  tab = open_tab("/")
+  tab.click("Phone")
+  var newer = json.decode<Notebook>(tab.stored(:local, "notebook") else "")
+  newer.open(Run { experiment: :promo_box, number: 1 })
+  tab.store(:local, "notebook", json.encode(newer), is_heard: false)
+  tab
+}
+
+test "a click counts in the experiment on show, though another tab has moved on" {
+  tab = open_behind_another_tab()
+  tab.click("Japan")
+  expect listed(tab) == ["Phone · Japan", "Phone", "Everyone"]
+  tab.click("Promo box")
+  expect listed(tab) == ["Everyone"]
+}
+
+test "new visitors come to the experiment on show, though another tab has moved on" {
+  tab = open_behind_another_tab()
+  tab.click("New visitors")
+  expect texts(tab, "[aria-selected=true]") == ["Green button"] and tab.value("Run") == "2"
+}
+
 test "two tabs that hunt at once count each slice once" {
   (first, second) = (open_tab("/"), open_tab("/"))
   first.click("Hunt for a win")
