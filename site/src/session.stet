@@ -38,7 +38,7 @@ fn change_notebook(change: Change) {
 
 fn record(chosen: Slice) {
   var lost = @review.winners()
-  change_notebook(:examine(chosen))
+  change_notebook(:examine(@run, chosen))
 
   standing = @review.winners()
   lost.retain(winner => not standing.has(winner))
@@ -69,7 +69,7 @@ pub fn open_experiment(experiment: Experiment) {
 
 pub fn rerun() {
   hunt.stop()
-  change_notebook(:rerun)
+  change_notebook(:rerun(@run.experiment))
 }
 
 pub fn toggle_hunt() {

@@ -61,13 +61,25 @@ pub fn Notebook.examine(edit self, slice: Slice) {
   @ledgers.get_or_insert(@run, Ledger()).examine(slice)
 }
 
-// All that the page's handlers can ask for.
-pub type Change = examine(Slice) | open(Run) | rerun
+// All that the page's handlers can ask for. Each names what it's about, since another tab may have
+// left the saved notebook open at a different run.
+pub type Change = examine(Run, Slice) | open(Run) | rerun(Experiment)
 
 pub fn Notebook.apply(edit self, change: Change) {
+  // Whichever run was open, a change shows what it names, and adds to no other run's list.
+  claim match change {
+    :examine(run, slice) => @run == run and @ledger(run).current() == slice
+    :open(run) => @run == run
+    :rerun(experiment) => @run.experiment == experiment and not (old @ledgers).has(@run)
+  }
+
+  claim every other: Run {
+    other == @run or @ledgers.get(other) == (old @ledgers).get(other)
+  }
+
   match change {
-    :examine(slice) => @examine(slice)
+    :examine(_, slice) => @examine(slice)
     :open(run) => @open(run)
-    :rerun => @rerun()
+    :rerun(_) => @rerun()
   }
 }
