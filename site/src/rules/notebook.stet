@@ -42,11 +42,11 @@ pub fn Notebook.open(edit self, run: Run) {
   if not @ledgers.has(run) { @ledgers[run] = Ledger() }
 }
 
-pub fn Notebook.rerun(edit self) {
-  claim @run.experiment == old @run.experiment and not (old @ledgers).has(@run)
+pub fn Notebook.rerun(edit self, experiment: Experiment) {
+  claim @run.experiment == experiment and not (old @ledgers).has(@run)
   claim every other, ledger in old @ledgers { @ledgers.get(other) == ledger }
 
-  latest = @latest_run(@run.experiment)
+  latest = @latest_run(experiment)
   @open(Run { ..latest, number: latest.number + 1 })
 }
 
@@ -78,8 +78,11 @@ pub fn Notebook.apply(edit self, change: Change) {
   }
 
   match change {
-    :examine(_, slice) => @examine(slice)
+    :examine(run, slice) => {
+      @open(run)
+      @examine(slice)
+    }
     :open(run) => @open(run)
-    :rerun(_) => @rerun()
+    :rerun(experiment) => @rerun(experiment)
   }
 }

@@ -3,20 +3,20 @@ const first_run = Run { experiment: :button, number: 1 }
 test "each run keeps its own ledger" {
   var notebook = Notebook()
   notebook.examine(Slice.of([:phone]))
-  notebook.rerun()
+  notebook.rerun(:button)
   expect notebook.run.number == 2 and notebook.ledger(notebook.run).slices.size == 1
   expect notebook.latest_run(:timer).number == 1
 
   notebook.open(first_run)
   expect notebook.ledger(first_run).current() == Slice.of([:phone])
-  notebook.rerun()
+  notebook.rerun(:button)
   expect notebook.run.number == 3
 }
 
 test "a notebook reads back as it was saved" {
   var notebook = Notebook()
   notebook.examine(Slice.of([:phone, :may, :june]))
-  notebook.rerun()
+  notebook.rerun(:button)
   expect json.decode<Notebook>(json.encode(notebook)) == notebook
 }
 
