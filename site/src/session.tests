@@ -61,6 +61,19 @@ test "a tab that missed another's slices doesn't erase them" {
   expect listed(tab) == ["Japan", "Phone", "Everyone"]
 }
 
+test "a slice is put back if another tab saves over it" {
+  tab = open_tab("/")
+  tab.click("Desktop")
+
+  // The other tab read the notebook just before that click, and saves just after it.
+  var other = Notebook()
+  other.examine(Slice.of([:phone]))
+  tab.store(:local, "notebook", json.encode(other))
+  tab.reload()
+  expect listed(tab) == ["Desktop", "Phone", "Everyone"]
+  expect texts(tab, ".slices .tag") == ["Unclear", "Short of the bar", "Unclear"]
+}
+
 // A tab that's frozen, or in the back/forward cache, doesn't hear what the others save.
 fn open_behind_another_tab() -> BrowserTab {
   tab = open_tab("/")
