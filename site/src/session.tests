@@ -74,6 +74,33 @@ test "a slice is put back if another tab saves over it" {
   expect texts(tab, ".slices .tag") == ["Unclear", "Short of the bar", "Unclear"]
 }
 
+const devices = [Segment.phone, :desktop, :tablet]
+
+fn any_run(edit rng: random.Rng) -> Run {
+  Run { experiment: Experiment.all[rng.below(2)], number: 1 }
+}
+
+test "whatever is saved over them, a tab's slices are all there after its next click" {
+  set_time_limit(3m)
+  is_heard = each(true, false)
+  var rng = random.new(1), examined = List<(Run, Slice)>()
+  tab = open_tab("/")
+  for _ in 0..8 {
+    var other = Notebook()
+    for _ in 0..rng.below(3) {
+      other.apply(:examine(any_run(edit rng), Slice.of([devices[rng.below(3)]])))
+    }
+
+    tab.store(:local, "notebook", json.encode(other), is_heard: is_heard)
+    click_all(tab, [any_run(edit rng).experiment.title, devices[rng.below(3)].label])
+
+    now = json.decode<Notebook>(tab.stored(:local, "notebook") else "")
+    examined.push((now.run, now.ledger(now.run).current()))
+    examined.push((other.run, other.ledger(other.run).current()))
+    expect examined.all(it => now.ledger(it.0).slices.has(it.1))
+  }
+}
+
 // A tab that's frozen, or in the back/forward cache, doesn't hear what the others save.
 fn open_behind_another_tab() -> BrowserTab {
   tab = open_tab("/")
