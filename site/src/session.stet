@@ -15,7 +15,11 @@ import ./wording
 
 const hunting_pace = 450ms
 
-live saved = storage.slot("notebook", Notebook(), on.outside_change: hunt.stop())
+live saved = storage.slot("notebook", Notebook(), on.outside_change: follow_other_tab())
+
+// The browser has no lock on its storage, so another tab may save over this one's newest slices.
+// They're put back from this copy.
+var last_written = Notebook()
 
 pub live run = @saved.value.run
 pub live run_count = @saved.value.latest_run(@run.experiment).number
@@ -33,7 +37,24 @@ pub live is_hunting = hunt.running
 fn change_notebook(change: Change) {
   claim Notebook.apply(_, change) called
 
-  @saved.change(notebook => notebook.apply(change))
+  written = @last_written
+  @saved.change(notebook => {
+    notebook.restore(written)
+    notebook.apply(change)
+  })
+
+  @last_written = @saved.value
+}
+
+fn follow_other_tab() {
+  hunt.stop()
+
+  // A newer version of the page may have saved it, and the two would undo each other without end.
+  if @saved.is_unreadable { return }
+
+  var restored = copy @saved.value
+  restored.restore(@last_written)
+  if restored != @saved.value { change_notebook(:open(@run)) }
 }
 
 fn record(chosen: Slice) {

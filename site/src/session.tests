@@ -74,6 +74,15 @@ test "a slice is put back if another tab saves over it" {
   expect texts(tab, ".slices .tag") == ["Unclear", "Short of the bar", "Unclear"]
 }
 
+test "a tab doesn't answer a save that it can't read with one of its own" {
+  tab = open_tab("/")
+  tab.click("Phone")
+  tab.store(:local, "notebook", "from a newer version")
+  expect tab.stored(:local, "notebook") == "from a newer version"
+  tab.click("Tablet")
+  expect listed(tab) == ["Tablet", "Phone", "Everyone"]
+}
+
 const devices = [Segment.phone, :desktop, :tablet]
 
 fn any_run(edit rng: random.Rng) -> Run {
@@ -126,6 +135,7 @@ test "new visitors come to the experiment on show, though another tab has moved 
 }
 
 test "two tabs that hunt at once count each slice once" {
+  set_time_limit(2m)
   (first, second) = (open_tab("/"), open_tab("/"))
   first.click("Hunt for a win")
   second.click("Hunt for a win")

@@ -17,7 +17,7 @@ pub fn Ledger.new() -> Ledger { Ledger { slices: [Slice.everyone()], position: 0
 
 pub fn Ledger.current(self) -> Slice { @slices[@position] }
 
-// This is the only way to change a ledger. Clearing the filters just examines everyone again.
+// Clearing the filters just examines everyone again.
 pub fn Ledger.examine(edit self, slice: Slice) {
   claim @current() == slice
   claim if old @slices.has(slice) { identical(@slices, old @slices) }
@@ -28,5 +28,23 @@ pub fn Ledger.examine(edit self, slice: Slice) {
   } else {
     @position = @slices.size
     @slices.push(slice)
+  }
+}
+
+// Adds whichever of these aren't listed yet, and stays on the same slice.
+pub fn Ledger.include(edit self, others: [Slice]) {
+  claim @current() == old @current()
+  claim @slices.size >= old @slices.size
+  claim every position, slice in old @slices { @slices[position] == slice }
+  claim every slice: Slice {
+    @slices.has(slice) == ((old @slices).has(slice) or others.has(slice))
+  }
+
+  for done, slice in others {
+    invariant every other: Slice {
+      @slices.has(other) == ((old @slices).has(other) or others[..done].has(other))
+    }
+
+    if not @slices.has(slice) { @slices.push(slice) }
   }
 }

@@ -61,6 +61,18 @@ pub fn Notebook.examine(edit self, slice: Slice) {
   @ledgers.get_or_insert(@run, Ledger()).examine(slice)
 }
 
+// Puts back any slices that `earlier` had, and that this notebook lacks.
+pub fn Notebook.restore(edit self, earlier: Notebook) {
+  claim @run == old @run
+  claim every run, ledger in earlier.ledgers {
+    every slice in ledger.slices { @ledger(run).slices.has(slice) }
+  }
+
+  for run, ledger in earlier.ledgers {
+    @ledgers.get_or_insert(run, Ledger()).include(ledger.slices)
+  }
+}
+
 // All that the page's handlers can ask for. Each names what it's about, since another tab may have
 // left the saved notebook open at a different run.
 pub type Change = examine(Run, Slice) | open(Run) | rerun(Experiment)

@@ -1,3 +1,5 @@
+import ./segments { Segment }
+
 const first_run = Run { experiment: :button, number: 1 }
 
 test "each run keeps its own ledger" {
@@ -11,6 +13,17 @@ test "each run keeps its own ledger" {
   expect notebook.ledger(first_run).current() == Slice.of([:phone])
   notebook.rerun(:button)
   expect notebook.run.number == 3
+}
+
+test "restoring adds just what's missing, once, and stays on the same slice" {
+  var notebook = Notebook(), earlier = Notebook()
+  for segment in [Segment.phone, :may] { earlier.examine(Slice.of([segment])) }
+  for segment in [Segment.may, :japan] { notebook.examine(Slice.of([segment])) }
+  for _ in 0..2 { notebook.restore(earlier) }
+
+  ledger = notebook.ledger(first_run)
+  expect ledger.slices[1..] == [Segment.may, :japan, :phone].map(it => Slice.of([it]))
+  expect ledger.current() == Slice.of([:japan])
 }
 
 test "a notebook reads back as it was saved" {
