@@ -16,3 +16,10 @@ test "the check traces the one-page checkout's lost visitors to phones" with tes
   expect texts(tab, "#balance .tag, .shares b") == ["Looks fair", "A 50.7%", "B 49.3%"]
   expect percent_of(tab, ".fair", "left") < percent_of(tab, ".needle", "left") < 50.0
 }
+
+test "a split that's just lopsided isn't rounded into the fair range" with test_tabs {
+  tab = open_tab("/")
+  click_all(tab, ["One-page checkout", "Japan"])
+  expect texts(tab, "#balance .tag, .shares b") == ["Lopsided", "A 52.44%", "B 47.56%"]
+  expect tab.has_text(css("#balance"), "gives each version 47.58% to 52.42%")
+}

@@ -71,3 +71,9 @@ test "a slice that has nobody in it is drawn without any figures" {
   click_all(tab, ["Tablet", "Canada", "Jan", "Used a code", "Lingered"])
   expect texts(tab, ".figure") == ["–", "–", "–"] and tab.is_visible("Nobody is in this slice.")
 }
+
+test "an interval that just leaves out zero isn't rounded to reach it" {
+  tab = open_tab("/")
+  click_all(tab, ["Roomy layout", "Tablet", "Feb"])
+  expect tab.is_visible("95% interval: +0.01 to +23.10")
+}

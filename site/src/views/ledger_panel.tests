@@ -103,3 +103,13 @@ test "a slice that just misses a plain 0.05 isn't rounded down to it" {
   expect texts(tab, ".verdict p")
     == ["Its p-value of 0.0502 wouldn't pass even alone. Chance could explain this gap."]
 }
+
+test "a row that misses the bar doesn't seem to meet the one that's written above it" {
+  tab = open_tab("/")
+  tab.resize(900, 740)
+  click_all(tab, ["Promo box", "Jan", "Feb", "May"])
+  tab.key_down("shift")
+  tab.click("Oct")
+  expect texts(tab, ".p-value")[0] == "0.01002"
+  expect texts(tab, ".bar b, #summary .note") == ["p ≤ 0.01000", "5 examined · bar p ≤ 0.01000"]
+}
