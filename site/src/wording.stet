@@ -5,9 +5,22 @@ import ./rules/holm { PValue }
 import ./rules/review { Finding, Obstacle, Verdict }
 import ./rules/segments { Facet, Segment }
 import ./rules/slice { Slice }
-import ./rules/tally { least_of_each_outcome, least_visitors }
+import ./rules/tally { Tally, least_of_each_outcome, least_visitors }
 
 pub fn percent(share: F64) -> Text { "{(share * 100.0).to_fixed(1)}%" }
+
+// Each version's share of a slice's visitors, and the range that a fair coin would give.
+pub data Split { a: Text, b: Text, least: Text, most: Text }
+
+pub fn split(tally: Tally) -> Split {
+  share_b = F64(tally.b.visitors) / F64(tally.visitors())
+  Split {
+    a: percent(1.0 - share_b),
+    b: percent(share_b),
+    least: percent(0.5 - tally.fair_margin()),
+    most: percent(0.5 + tally.fair_margin()),
+  }
+}
 
 // A difference between two rates, in percentage points.
 pub fn points(difference: F64, places: u8 = 1) -> Text {

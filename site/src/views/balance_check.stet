@@ -29,12 +29,13 @@ pub view BalanceCheck() {
 
 view Split(tally: Tally) {
   live share_b = F64(tally.b.visitors) / F64(tally.visitors())
+  live written = wording.split(tally)
   live margin = tally.fair_margin()
   live axis = Axis { reach: max(2.0 * @margin, 1.2 * (@share_b - 0.5).abs()) }
 
   <p class="shares">
-    <b class="swatch version-a">"A {wording.percent(1.0 - @share_b)}"</b>
-    <b class="swatch version-b">"B {wording.percent(@share_b)}"</b>
+    <b class="swatch version-a">"A {@written.a}"</b>
+    <b class="swatch version-b">"B {@written.b}"</b>
   </p>
   <div aria-hidden="true">
     <div class="gauge">
@@ -48,6 +49,6 @@ view Split(tally: Tally) {
     <p class="scale note"><span>"more in A"</span><span>"even"</span><span>"more in B"</span></p>
   </div>
   <p class="note">
-    "With {tally.visitors().with_noun("visitor", "visitors")}, a fair coin gives each version {wording.percent(0.5 - @margin)} to {wording.percent(0.5 + @margin)}, 999 times in 1,000."
+    "With {tally.visitors().with_noun("visitor", "visitors")}, a fair coin gives each version {@written.least} to {@written.most}, 999 times in 1,000."
   </p>
 }
