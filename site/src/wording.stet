@@ -2,24 +2,49 @@
 
 import ./rules/estimate { Interval }
 import ./rules/holm { PValue }
-import ./rules/review { Finding, Obstacle, Verdict }
+import ./rules/review { Finding, Obstacle, Review, Verdict }
 import ./rules/segments { Facet, Segment }
 import ./rules/slice { Slice }
 import ./rules/tally { Tally, least_of_each_outcome, least_visitors }
 
-pub fn percent(share: F64) -> Text { "{(share * 100.0).to_fixed(1)}%" }
+// A figure that's close to its limit needs more digits than usual, or it would seem to be on the
+// wrong side.
+fn digits_needed(usual: u8, reads_right: fn(u8) -> Bool) -> u8 {
+  var digits = usual
+  while digits < 9 and not reads_right(digits) { digits += 1 }
+  digits
+}
+
+// The number that someone reads in a written chance or percentage.
+fn as_read(written: Str) -> F64 {
+  if written.starts_with("<") { return 0.0 }
+  written.cut('%').0.to_float() else panic("it was written as a number")
+}
+
+pub fn percent(share: F64, places: u8 = 1) -> Text { "{(share * 100.0).to_fixed(places)}%" }
 
 // Each version's share of a slice's visitors, and the range that a fair coin would give.
 pub data Split { a: Text, b: Text, least: Text, most: Text }
 
-pub fn split(tally: Tally) -> Split {
+fn Split.of(tally: Tally, places: u8) -> Split {
   share_b = F64(tally.b.visitors) / F64(tally.visitors())
   Split {
-    a: percent(1.0 - share_b),
-    b: percent(share_b),
-    least: percent(0.5 - tally.fair_margin()),
-    most: percent(0.5 + tally.fair_margin()),
+    a: percent(1.0 - share_b, places: places),
+    b: percent(share_b, places: places),
+    least: percent(0.5 - tally.fair_margin(), places: places),
+    most: percent(0.5 + tally.fair_margin(), places: places),
   }
+}
+
+fn Split.agrees_with(self, tally: Tally) -> Bool {
+  (least, most) = (as_read(@least), as_read(@most))
+  [as_read(@a), as_read(@b)].all(share => (least <= share <= most) != tally.is_lopsided())
+}
+
+pub fn split(tally: Tally) -> Split {
+  require tally.visitors() > 0
+
+  Split.of(tally, digits_needed(1, places => Split.of(tally, places).agrees_with(tally)))
 }
 
 // A difference between two rates, in percentage points.
@@ -29,33 +54,45 @@ pub fn points(difference: F64, places: u8 = 1) -> Text {
   if difference > 0.0 { "+{digits}" } else { "−{digits}" }
 }
 
-pub fn range(interval: Interval) -> Text { "{points(interval.low)} to {points(interval.high)}" }
+pub fn range(interval: Interval) -> Text {
+  clearance = max(interval.low, -interval.high)
+  places = digits_needed(1, it => clearance <= 0.0 or as_read(percent(clearance, places: it)) > 0.0)
+  "{points(interval.low, places: places)} to {points(interval.high, places: places)}"
+}
 
 // A probability, to this many significant digits.
-fn chance(p_value: PValue, digits: Int = 2) -> Text {
+fn chance(p_value: PValue, digits: u8 = 2) -> Text {
   if p_value < 10_000 { return "<0.00001" }
-  places = 9 + digits - "{p_value}".size
+  places = 9 + Int(digits) - "{p_value}".size
   (F64(p_value) / F64(holm.certain)).to_fixed(places)
 }
 
-// A p-value that just misses a limit needs more than two digits, or it would seem to meet it.
-fn digits_needed(p_value: PValue, limit: PValue) -> Int {
-  var digits = 2
-  while digits < 9
-      and p_value > limit
-      and chance(p_value, digits: digits) == chance(limit, digits: digits) {
-    digits += 1
-  }
+fn rounded(p_value: PValue, digits: u8) -> F64 { as_read(chance(p_value, digits: digits)) }
 
-  digits
+// A Holm p reads as 0.05 or less just when it is.
+pub fn adjusted_chance(exact: PValue) -> Text {
+  digits = digits_needed(2, it => (rounded(exact, it) <= 0.05) == holm.clears(exact, 1))
+  chance(exact, digits: digits)
 }
 
-// It reads as 0.05 or less only if it is.
-pub fn listed_chance(exact: PValue) -> Text {
-  chance(exact, digits: digits_needed(exact, holm.five_percent))
+// The bar has enough digits to tell it from the nearest p-value that misses it.
+pub fn bar(review: Review) -> Text {
+  limit = holm.five_percent / review.shares
+  nearest_miss = review.p_values.filter(it => it > limit).min() else return chance(limit)
+  chance(limit, digits: digits_needed(2, it => rounded(nearest_miss, it) > rounded(limit, it)))
 }
 
-pub fn bar(shares: Size) -> Text { chance(holm.five_percent / shares) }
+// A slice's own p-value is read against both a plain 0.05 and the bar as it's written.
+pub fn own_chance(exact: PValue, review: Review) -> Text {
+  written_bar = as_read(bar(review))
+  digits = digits_needed(2, it => {
+    written = rounded(exact, it)
+    (written <= 0.05) == holm.clears(exact, 1)
+      and (written <= written_bar) == holm.clears(exact, review.shares)
+  })
+
+  chance(exact, digits: digits)
+}
 
 pub fn slice_name(slice: Slice) -> Text {
   if slice == Slice.everyone() { return "Everyone" }
@@ -128,15 +165,12 @@ pub fn lost_wins(lost: [Slice]) -> Text {
   "The bar rose, and {lost.size} slices no longer have a winner."
 }
 
-pub fn reason(finding: Finding, shares: Size) -> Text {
-  exact = finding.evidence.p_value()
-  limit = if finding.verdict == :unclear { holm.five_percent } else { holm.five_percent / shares }
-  digits = digits_needed(exact, limit)
-  opening = "Its p-value of {chance(exact, digits: digits)}"
+pub fn reason(finding: Finding, review: Review) -> Text {
+  opening = "Its p-value of {own_chance(finding.evidence.p_value(), review)}"
   match finding.verdict {
     :b_wins | :a_wins =>
-      "{opening} clears the bar of {bar(shares)}. Further slices may raise that bar."
-    :short_of_bar => "{opening} would pass alone, but the slices you've examined have moved the bar to {chance(limit, digits: digits)}."
+      "{opening} clears the bar of {bar(review)}. Further slices may raise that bar."
+    :short_of_bar => "{opening} would pass alone, but the slices you've examined have moved the bar to {bar(review)}."
     :unclear => "{opening} wouldn't pass even alone. Chance could explain this gap."
     :withheld(obstacle) => explain(obstacle)
   }

@@ -11,7 +11,7 @@ pub view LedgerPanel() {
   <section id="ledger" class="panel" aria-label="The list of slices">
     <header>
       <h2>"{@examined.with_noun("slice", "slices")} examined"</h2>
-      <p class="bar">"The bar: " <b>"p ≤ {wording.bar(session.review.shares)}"</b></p>
+      <p class="bar">"The bar: " <b>"p ≤ {wording.bar(session.review)}"</b></p>
     </header>
     <p class="note sum">{explain_bar(@examined, session.review.shares)}</p>
     <RisingBar/>

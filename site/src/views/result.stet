@@ -29,7 +29,7 @@ pub view ResultPanel() {
           ", but the effect fades after the first days"
         }
       </strong>
-      <p>{wording.reason(session.finding, session.review.shares)}</p>
+      <p>{wording.reason(session.finding, session.review)}</p>
     </div>
     <dl class="rates">
       <Rate version={:a} group={@evidence.tally.a}/>
@@ -53,7 +53,7 @@ pub view ResultPanel() {
 view Rate(version: Version, group: Group) {
   <div>
     <dt class="swatch version-{version.name}">"Bought with {version.label()}"</dt>
-    <dd class="figure">{group.rate().map(wording.percent) else "–"}</dd>
+    <dd class="figure">{group.rate().map(it => wording.percent(it)) else "–"}</dd>
     <dd class="note">"{Int(group.buyers).with_commas()} of {Int(group.visitors).with_commas()}"</dd>
   </div>
 }

@@ -37,10 +37,10 @@ pub view SliceList() {
           {entry.difference.map(it => wording.points(it)) else "–"}
         </span>
         "p_value" => <span class="p-value">
-          {entry.p_value.map(wording.listed_chance) else "–"}
+          {entry.p_value.map(it => wording.own_chance(it, session.review)) else "–"}
         </span>
         "adjusted" => <span class="adjusted">
-          {entry.adjusted.map(wording.listed_chance) else "–"}
+          {entry.adjusted.map(wording.adjusted_chance) else "–"}
         </span>
         "verdict" => <span class="tag {wording.tone(entry.verdict)}">
           {wording.verdict_name(entry.verdict)}

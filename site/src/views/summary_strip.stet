@@ -10,7 +10,7 @@ pub view SummaryStrip() {
     <span class="words">
       <b>{wording.slice_name(session.slice)}</b>
       <span class="note">
-        "{session.ledger.slices.size} examined · bar p ≤ {wording.bar(session.review.shares)}"
+        "{session.ledger.slices.size} examined · bar p ≤ {wording.bar(session.review)}"
       </span>
     </span>
     if session.finding.evidence.estimate is some(estimate) {
