@@ -1,5 +1,5 @@
 import test_tabs { BrowserTab, open_tab }
-import ../helpers { percent_of, texts }
+import ../helpers { listed, percent_of, texts }
 
 with test_tabs
 
@@ -40,6 +40,16 @@ test "a touch that turns into a scroll picks nothing" {
   expect texts(tab, "#result h2, .lit") == ["Everyone"]
   tab.tap("Mar")
   expect texts(tab, "#result h2") == ["Signed up Mar"]
+}
+
+test "a second finger on the chart doesn't move a drag" {
+  tab = open_tab("/")
+  tab.finger_down("Mar", 5.0, 20.0)
+  tab.finger_down("Oct", 5.0, 20.0, finger: 2)
+  tab.finger_move("Jan", 5.0, 20.0)
+  tab.finger_up()
+  tab.finger_up(finger: 2)
+  expect listed(tab) == ["Signed up Jan–Mar", "Everyone"]
 }
 
 test "a click or a key picks one month" {
