@@ -1,3 +1,4 @@
+import random
 import test_tabs { BrowserTab, open_tab }
 import ../helpers { listed, percent_of, texts }
 
@@ -50,6 +51,31 @@ test "a second finger on the chart doesn't move a drag" {
   tab.finger_up()
   tab.finger_up(finger: 2)
   expect listed(tab) == ["Signed up Jan–Mar", "Everyone"]
+}
+
+// Two different columns, and the name of the range between them.
+fn any_range(edit rng: random.Rng) -> (Int, Int, Text) {
+  from = rng.below(12)
+  to = (from + 2 + rng.below(9)) % 12
+  (from, to, "Signed up {months[min(from, to)].label}–{months[max(from, to)].label}")
+}
+
+test "a drag counts its own range and no other, whatever a second finger does" {
+  set_time_limit(2m)
+  lifts_first = each(true, false)
+  var rng = random.new(1), expected: List<Text> = ["Everyone"]
+  tab = open_tab("/")
+  for _ in 0..4 {
+    (from, to, name) = any_range(edit rng)
+    tab.finger_down(months[from].label, 5.0, 20.0)
+    tab.finger_down(months[rng.below(12)].label, 5.0, 60.0, finger: 2)
+    tab.finger_move(months[to].label, 5.0, 20.0)
+    tab.finger_move(months[rng.below(12)].label, 5.0, 60.0, finger: 2)
+    for finger in if lifts_first { [2, 1] } else { [1, 2] } { tab.finger_up(finger: finger) }
+
+    if not expected.has(name) { expected.insert(0, name) }
+    expect listed(tab) == expected
+  }
 }
 
 test "a click or a key picks one month" {
