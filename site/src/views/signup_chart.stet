@@ -9,7 +9,7 @@ import ../wording
 const months = Facet.signup.segments()
 
 // The columns where a drag began, and where it is now.
-data Drag { from: Int, to: Int }
+data Drag { pointer: Int, from: Int, to: Int }
 
 fn Drag.first(self) -> Int { min(@from, @to) }
 
@@ -19,11 +19,18 @@ pub view SignupChart() {
   var drag: Drag? = none
   live bars = breakdown.bars(:signup, session.slice, session.population, session.review)
 
+  // A second finger is ignored. A pointer whose release was missed can start again.
+  fn begin(column: Int, event: PointerEvent) {
+    if event.button != 0 or (@drag is some(drag) and drag.pointer != event.id) { return }
+    @drag = Drag { pointer: event.id, from: column, to: column }
+  }
+
   // The pointer's events keep going to the column where it went down.
   fn follow(event: PointerEvent) {
-    from = @drag?.from else return
-    reached = F64(from) + (event.x / max(event.width, 1.0)).floor()
-    @drag = Drag { from, to: reached.to_int_clamped(0, months.size - 1) }
+    held = @drag else return
+    if held.pointer != event.id { return }
+    reached = F64(held.from) + (event.x / max(event.width, 1.0)).floor()
+    @drag = Drag { ..held, to: reached.to_int_clamped(0, months.size - 1) }
   }
 
   fn finish(is_adding: Bool) {
@@ -60,10 +67,10 @@ pub view SignupChart() {
           aria-label={bar.segment.label}
           aria-pressed={bar.is_picked}
           data-tip="{bar.visitors.with_commas()} signed up in {bar.segment.label}"
-          on.pointerdown={if event.button == 0 { @drag = Drag { from: column, to: column } }}
+          on.pointerdown={begin(column, event)}
           on.pointermove={follow(event)}
-          on.pointerup={finish(event.shift)}
-          on.pointercancel={@drag = none}
+          on.pointerup={if @drag?.pointer == event.id { finish(event.shift) }}
+          on.pointercancel={if @drag?.pointer == event.id { @drag = none }}
           on.click={
             if is_from_keyboard(event) { session.pick(bar.segment, is_adding: event.shift) }
           }
