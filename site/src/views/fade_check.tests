@@ -33,3 +33,10 @@ test "only a win gets the warning" {
   expect texts(tab, ".verdict strong, #fading .tag")
     == ["No verdict: this filter depends on what visitors did", "Fades"]
 }
+
+test "a day's difference can be read without a mouse" {
+  tab = open_tab("/")
+  tab.click("Countdown timer")
+  tab.press_in(css("#fading summary"), "enter")
+  expect tab.is_visible("Day 1: +13.7") and tab.is_visible("Day 28: +0.7")
+}

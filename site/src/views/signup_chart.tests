@@ -86,6 +86,16 @@ test "a click or a key picks one month" {
   expect texts(tab, "#result h2") == ["Signed up Feb"]
 }
 
+test "Shift and the arrow keys pick a range, and only its end counts" {
+  tab = open_tab("/")
+  tab.focus("Mar")
+  tab.key_down("shift")
+  for key in ["right", "right", "right", "left"] { tab.press(key) }
+  expect texts(tab, ".lit .month") == ["Mar", "Apr", "May"] and listed(tab) == ["Everyone"]
+  tab.key_up("shift")
+  expect listed(tab) == ["Signed up Mar–May", "Everyone"]
+}
+
 test "the columns follow the other filters" {
   tab = open_tab("/")
   tab.click("Tablet")
