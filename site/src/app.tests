@@ -1,5 +1,5 @@
 import test_tabs { css, open_tab }
-import ./helpers { click_all, percent_of, texts }
+import ./helpers { click_all, listed, percent_of, texts }
 
 with test_tabs
 
@@ -118,6 +118,17 @@ test "nothing on the page names a winner in a lopsided experiment" {
     tab.click(target)
     expect not tab.screen().contains(" wins") and tab.count(css(".tone-win")) == 0
   }
+}
+
+test "every tooltip is on something that Tab reaches, or is written out elsewhere" {
+  tab = open_tab("/")
+  click_all(tab, ["Countdown timer", "Phone"])
+  for label in texts(tab, "summary") { tab.press_in(css("summary", text: label), "enter") }
+
+  (names, tags) = (listed(tab), texts(tab, ".slices .tag"))
+  written = texts(tab, "li") + List.filled_by(names.size, row => "{names[row]}: {tags[row]}")
+  excused = written.map(text => "[data-tip='{text}']").join(", ")
+  expect tab.count(css("[data-tip]:not(button:not([tabindex='-1']), {excused})")) == 0
 }
 
 test "random use never breaks the page" {

@@ -96,6 +96,25 @@ test "Shift and the arrow keys pick a range, and only its end counts" {
   expect listed(tab) == ["Signed up Mar–May", "Everyone"]
 }
 
+test "any range costs a keyboard the same slices as it costs a mouse" {
+  set_time_limit(2m)
+  var rng = random.new(2)
+  (mouse, keyboard) = (open_tab("/"), open_tab("/", browser: "other"))
+  for _ in 0..5 {
+    (from, to, name) = any_range(edit rng)
+    mouse.drag(months[from].label, months[to].label)
+
+    keyboard.focus(months[from].label)
+    keyboard.key_down("shift")
+    for _ in 0..(to - from).abs() {
+      keyboard.press(if to > from { "right" } else { "left" })
+    }
+
+    keyboard.key_up("shift")
+    expect listed(keyboard) == listed(mouse) and texts(keyboard, "#result h2") == [name]
+  }
+}
+
 test "the columns follow the other filters" {
   tab = open_tab("/")
   tab.click("Tablet")
