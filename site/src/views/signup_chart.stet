@@ -1,5 +1,5 @@
-// A chart of signup months, where a drag picks a range. The slice is only examined when the drag
-// ends, so the ranges on the way aren't shown or counted.
+// A chart of signup months, where a drag picks a range, and so do the arrow keys while Shift is
+// held. The slice is only examined at the end, so the ranges on the way aren't shown or counted.
 
 import ../rules/breakdown { Bar }
 import ../rules/segments { Facet }
@@ -8,8 +8,10 @@ import ../wording
 
 const months = Facet.signup.segments()
 
+type Holder = pointer(id: Int) | keyboard
+
 // The columns where a drag began, and where it is now.
-data Drag { pointer: Int, from: Int, to: Int }
+data Drag { holder: Holder, from: Int, to: Int }
 
 fn Drag.first(self) -> Int { min(@from, @to) }
 
@@ -19,27 +21,42 @@ pub view SignupChart() {
   var drag: Drag? = none
   live bars = breakdown.bars(:signup, session.slice, session.population, session.review)
 
+  fn is_held_by(holder: Holder) -> Bool { @drag?.holder == holder }
+
   // A second finger is ignored. A pointer whose release was missed can start again.
   fn begin(column: Int, event: PointerEvent) {
-    if event.button != 0 or (@drag is some(drag) and drag.pointer != event.id) { return }
-    @drag = Drag { pointer: event.id, from: column, to: column }
+    if event.button != 0 or (@drag is not none and not is_held_by(:pointer(event.id))) { return }
+    @drag = Drag { holder: :pointer(event.id), from: column, to: column }
   }
 
   // The pointer's events keep going to the column where it went down.
   fn follow(event: PointerEvent) {
     held = @drag else return
-    if held.pointer != event.id { return }
+    if not is_held_by(:pointer(event.id)) { return }
     reached = F64(held.from) + (event.x / max(event.width, 1.0)).floor()
     @drag = Drag { ..held, to: reached.to_int_clamped(0, months.size - 1) }
   }
 
-  fn finish(is_adding: Bool) {
-    ended = @drag.take() else return
-    if ended.from == ended.to {
-      return session.pick(months[ended.from], is_adding: is_adding)
+  fn extend(column: Int, event: KeyEvent) {
+    if not event.shift { return }
+    step = match event.key {
+      "ArrowLeft" => -1
+      "ArrowRight" => 1
+      else => return
     }
 
-    session.examine(session.slice.picking(:signup, months[ended.first()..=ended.last()]))
+    event.prevent_default()
+    held = @drag else Drag { holder: :keyboard, from: column, to: column }
+    @drag = Drag { ..held, to: (held.to + step).clamp(0, months.size - 1) }
+  }
+
+  fn finish(is_adding: Bool = false) {
+    ended = @drag.take() else return
+    if ended.from != ended.to {
+      session.examine(session.slice.picking(:signup, months[ended.first()..=ended.last()]))
+    } else if ended.holder != :keyboard {
+      session.pick(months[ended.from], is_adding: is_adding)
+    }
   }
 
   task cancel_on_escape {
@@ -52,7 +69,7 @@ pub view SignupChart() {
   <section id="chart-signup" class="panel" aria-label={Facet.signup.label}>
     <header>
       <h3>{Facet.signup.label}</h3>
-      <span class="note">"drag for a range"</span>
+      <span class="note">"drag, or Shift+arrows"</span>
     </header>
     <div class="months">
       for column, bar in @bars key column {
@@ -69,10 +86,15 @@ pub view SignupChart() {
           data-tip="{bar.visitors.with_commas()} signed up in {bar.segment.label}"
           on.pointerdown={begin(column, event)}
           on.pointermove={follow(event)}
-          on.pointerup={if @drag?.pointer == event.id { finish(event.shift) }}
-          on.pointercancel={if @drag?.pointer == event.id { @drag = none }}
+          on.pointerup={if is_held_by(:pointer(event.id)) { finish(is_adding: event.shift) }}
+          on.pointercancel={if is_held_by(:pointer(event.id)) { @drag = none }}
+          on.keydown={extend(column, event)}
+          on.keyup={if not event.shift and is_held_by(:keyboard) { finish() }}
+          on.blur={if is_held_by(:keyboard) { @drag = none }}
           on.click={
-            if is_from_keyboard(event) { session.pick(bar.segment, is_adding: event.shift) }
+            if is_from_keyboard(event) and not is_held_by(:keyboard) {
+              session.pick(bar.segment, is_adding: event.shift)
+            }
           }
         >
           <Column bar={bar}/>

@@ -1,5 +1,5 @@
 import random
-import test_tabs { BrowserTab, open_tab }
+import test_tabs { BrowserTab, css, open_tab }
 import ../helpers { listed, percent_of, texts }
 
 with test_tabs
@@ -94,6 +94,16 @@ test "Shift and the arrow keys pick a range, and only its end counts" {
   expect texts(tab, ".lit .month") == ["Mar", "Apr", "May"] and listed(tab) == ["Everyone"]
   tab.key_up("shift")
   expect listed(tab) == ["Signed up Mar–May", "Everyone"]
+}
+
+test "the keys pick nothing after Escape, Tab or a step back to the start" {
+  set_time_limit(2m)
+  tab = open_tab("/")
+  tab.focus("Feb")
+  tab.key_down("shift")
+  for key in ["left", "left", each("escape", "tab", "right")] { tab.press(key) }
+  tab.key_up("shift")
+  expect listed(tab) == ["Everyone"] and tab.count(css(".lit")) == 0
 }
 
 test "any range costs a keyboard the same slices as it costs a mouse" {
