@@ -37,6 +37,8 @@ pub view FadeCheck() {
 
 fn across(days: F64) -> F64 { (100.0 * days / F64(days_run)).round_to(2) }
 
+fn day_label(day: Int, difference: F64) -> Text { "Day {day + 1}: {wording.points(difference)}" }
+
 view DailyChart(periods: Periods) {
   live differences = session.days.map(tally => tally.difference())
   live widest_day = @differences.filter_map(it => it?.abs()).max() else 0.0
@@ -55,7 +57,7 @@ view DailyChart(periods: Periods) {
       difference = found else continue
       <i
         class="day"
-        data-tip="Day {day + 1}: {wording.points(difference)}"
+        data-tip={day_label(day, difference)}
         style.left="{across(F64(day) + 0.5)}%"
         style.bottom="{@axis.place(difference)}%"
       ></i>
@@ -68,6 +70,14 @@ view DailyChart(periods: Periods) {
     <b>{wording.points(periods.late.difference)}</b>
     ". The bands are 95% intervals."
   </p>
+  <details class="note">
+    <summary>"Each day's difference"</summary>
+    <ul>
+      for day, found in @differences key day {
+        if found is some(difference) { <li>{day_label(day, difference)}</li> }
+      }
+    </ul>
+  </details>
 }
 
 view Band(axis: Axis, estimate: Estimate, from: Int, to: Int) {
