@@ -1,4 +1,5 @@
 import ./helpers { tally_of }
+import ./invent
 
 const level = tally_of((300, 1000), (300, 1000))
 const narrow_win = tally_of((300, 1000), (350, 1000))  // Its p-value is 0.017.
@@ -37,6 +38,16 @@ test "each obstacle stops even a wide win" {
   expect judge(Evidence.of(Slice.of([:may]), wide_win, lopsided_win), 1)
     == :withheld(:lopsided_overall)
   expect verdicts([tally_of((10, 90), (80, 90))]) == [:withheld(:too_few)]
+}
+
+// Its phones are split 9,460 to 8,379, and everyone 19,637 to 19,022, which just passes.
+test "a run that loses visitors on phones has no winner, even if its total hides that" {
+  var ledger = Ledger()
+  ledger.examine(Slice.of([:phone]))
+  ledger.examine(Slice.of([:phone, :india]))
+  review = Review.of(ledger, Population.of(invent.visitors(:one_page, 1719)))
+  expect review.findings.map(it => it.evidence.tally.is_lopsided()) == [false, true, false]
+  expect review.winners().size == 0
 }
 
 test "the history has the bar after each slice" {
