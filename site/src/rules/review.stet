@@ -105,6 +105,15 @@ pub fn Review.of(ledger: Ledger, population: Population) -> Review {
     is_truthful(finding, population.tally(Slice.everyone()))
   }
 
+  // Nothing wins in a run where any one device, country or month is split far beyond chance.
+  claim every segment: Segment {
+    if segment.facet is :device | :country | :signup
+        and population.tally(Slice.only(segment)) returns tally
+        and not is_within_deviations(tally, 5) {
+      every finding in result.findings { not finding.verdict.has_winner() }
+    }
+  }
+
   overall = population.tally(Slice.everyone())
   Review.weighing(ledger.slices.map(slice => Evidence.of(slice, population.tally(slice), overall)))
 }
@@ -210,12 +219,12 @@ pub proof fn ordinary_slices_are_fair(slice: Slice, tally: Tally, overall: Tally
     group.visitors >= 100 and 10 <= group.buyers <= group.visitors - 10
   }
 
-  require is_within_three_deviations(tally), is_within_three_deviations(overall)
+  require is_within_deviations(tally, 3), is_within_deviations(overall, 3)
   claim is_fair(slice, tally, overall)
 }
 
 // The gap that a fair coin leaves has a variance equal to the number of tosses.
-spec fn is_within_three_deviations(tally: Tally) -> Bool {
+spec fn is_within_deviations(tally: Tally, deviations: Int) -> Bool {
   gap = Int(tally.a.visitors) - tally.b.visitors
-  gap * gap <= 9 * (Int(tally.a.visitors) + tally.b.visitors)
+  gap * gap <= deviations * deviations * (Int(tally.a.visitors) + tally.b.visitors)
 }

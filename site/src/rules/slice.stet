@@ -74,6 +74,14 @@ pub fn Slice.toggling(self, segment: Segment) -> Slice {
   @picking(segment.facet, picked)
 }
 
+pub fn Slice.only(segment: Segment) -> Slice {
+  claim every other: Segment {
+    result.keeps(other) == (other == segment or other.facet != segment.facet)
+  }
+
+  Slice.everyone().picking(segment.facet, [segment])
+}
+
 pub fn Slice.of(picked: [Segment]) -> Slice {
   var slice = Slice.everyone()
   for facet in Facet.all { slice = slice.picking(facet, picked) }
