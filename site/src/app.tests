@@ -1,5 +1,7 @@
+import json
 import test_tabs { css, open_tab }
 import ./helpers { click_all, listed, percent_of, texts }
+import ./rules/notebook { Notebook, Run }
 
 with test_tabs
 
@@ -118,6 +120,18 @@ test "nothing on the page names a winner in a lopsided experiment" {
     tab.click(target)
     expect not tab.screen().contains(" wins") and tab.count(css(".tone-win")) == 0
   }
+}
+
+test "the page says where a run is lopsided, if its total doesn't show it" {
+  var notebook = Notebook()
+  notebook.open(Run { experiment: :one_page, number: 934 })
+  tab = open_tab("/")
+  tab.store(:local, "notebook", json.encode(notebook))
+  expect texts(tab, "#result.tone-withheld .verdict > *, .slices .tag.tone-withheld") == [
+    "No verdict: part of the experiment is lopsided",
+    "This slice's own split passes, but it may share a fault that shows in Phone.",
+    "Lopsided",
+  ]
 }
 
 test "every tooltip is on something that Tab reaches, or is written out elsewhere" {

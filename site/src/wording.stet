@@ -118,13 +118,14 @@ fn month_spans(months: [Segment]) -> List<Text> {
 }
 
 pub table verdict_name(verdict: Verdict) -> Str {
-  :b_wins              => "B wins"
-  :a_wins              => "A wins"
-  :short_of_bar        => "Short of the bar"
-  :unclear             => "Unclear"
+  :b_wins                    => "B wins"
+  :a_wins                    => "A wins"
+  :short_of_bar              => "Short of the bar"
+  :unclear                   => "Unclear"
   :withheld(:lopsided) or :withheld(:lopsided_overall) => "Lopsided"
-  :withheld(:behavior) => "Biased filter"
-  :withheld(:too_few)  => "Too few"
+  :withheld(:lopsided_in(_)) => "Lopsided"
+  :withheld(:behavior)       => "Biased filter"
+  :withheld(:too_few)        => "Too few"
 }
 
 pub table headline(verdict: Verdict) -> Str {
@@ -134,6 +135,7 @@ pub table headline(verdict: Verdict) -> Str {
   :unclear                     => "No clear difference"
   :withheld(:lopsided)         => "No verdict: assignment is lopsided"
   :withheld(:lopsided_overall) => "No verdict: the whole experiment is lopsided"
+  :withheld(:lopsided_in(_))   => "No verdict: part of the experiment is lopsided"
   :withheld(:behavior)         => "No verdict: this filter depends on what visitors did"
   :withheld(:too_few)          => "No verdict: too few visitors"
 }
@@ -181,6 +183,8 @@ fn explain(obstacle: Obstacle) -> Text {
     :lopsided => "A fair coin would hardly ever split visitors like this. Whoever is missing could explain the gap."
     :lopsided_overall =>
       "This slice's own split passes, but it may share a fault that shows in the total."
+    :lopsided_in(segment) =>
+      "This slice's own split passes, but it may share a fault that shows in {segment.label}."
     :behavior => "The version can change who ends up in this slice, so A and B may hold different kinds of people."
     :too_few => "Each version needs {least_visitors} visitors, with {least_of_each_outcome} who bought and {least_of_each_outcome} who didn't. The look still counts."
   }

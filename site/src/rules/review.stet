@@ -9,7 +9,7 @@ import ./slice { Slice }
 import ./tally { Group, Tally }
 
 // A reason why a slice can't be tested.
-pub type Obstacle = lopsided | behavior | lopsided_overall | too_few
+pub type Obstacle = lopsided | behavior | lopsided_overall | lopsided_in(Segment) | too_few
 
 // `short_of_bar` would have been a win, had it been the only slice examined.
 pub type Verdict = b_wins | a_wins | short_of_bar | unclear | withheld(Obstacle)
@@ -24,19 +24,45 @@ pub data Finding { evidence: Evidence, verdict: Verdict }
 // The bar is 5% divided by `shares`.
 pub data Review { findings: List<Finding>, p_values: List<PValue>, shares: Size }
 
-fn find_obstacle(slice: Slice, tally: Tally, overall: Tally) -> Obstacle? {
+// A fault in one segment's assignment may be too diluted to show in the total.
+fn find_faulty_segment(population: Population) -> Segment? {
+  claim if result is some(segment) { not is_sound(segment, population) }
+  claim if result is none {
+    every segment: Segment { is_sound(segment, population) }
+  }
+
+  Segment.all.first_where(
+    it => not it.facet.is_after_assignment
+      and population.tally(Slice.only(it)).is_far_beyond_chance()
+  )
+}
+
+spec fn is_sound(segment: Segment, population: Population) -> Bool {
+  if segment.facet is :device | :country | :signup
+      and population.tally(Slice.only(segment)) returns tally {
+    is_within_deviations(tally, 5)
+  }
+}
+
+fn find_obstacle(slice: Slice, tally: Tally, overall: Tally, faulty: Segment?) -> Obstacle? {
   // A version may change how many people behave in some way, with no fault in the assignment.
   if slice.depends_on_behavior() { return :behavior }
   if tally.is_lopsided() { return :lopsided }
 
   // A small slice can share the experiment's fault, and have too few visitors to reveal it.
   if overall.is_lopsided() { return :lopsided_overall }
+  if faulty is some(segment) { return :lopsided_in(segment) }
   if not tally.is_large_enough() { return :too_few }
   none
 }
 
-pub fn Evidence.of(slice: Slice, tally: Tally, overall: Tally) -> Evidence {
-  obstacle = find_obstacle(slice, tally, overall)
+pub fn Evidence.of(
+  slice: Slice,
+  tally: Tally,
+  overall: Tally,
+  faulty: Segment? = none,
+) -> Evidence {
+  obstacle = find_obstacle(slice, tally, overall, faulty)
   Evidence { slice, tally, estimate: Estimate.of(tally), obstacle }
 }
 
@@ -86,7 +112,12 @@ pub fn Review.of(ledger: Ledger, population: Population) -> Review {
 
   claim every position, slice in ledger.slices {
     if population.tally(slice) returns tally {
-      result.p_values[position] == own_p_value(slice, tally, population.tally(Slice.everyone()))
+      result.p_values[position] == own_p_value(
+        slice,
+        tally,
+        population.tally(Slice.everyone()),
+        find_faulty_segment(population),
+      )
     }
   }
 
@@ -97,50 +128,53 @@ pub fn Review.of(ledger: Ledger, population: Population) -> Review {
 
   claim every position, slice in ledger.slices {
     if population.tally(slice) returns tally and result.findings[position].verdict.has_winner() {
-      is_fair(slice, tally, population.tally(Slice.everyone()))
+      is_fair(slice, tally, population.tally(Slice.everyone()), find_faulty_segment(population))
     }
   }
 
   claim every finding in result.findings {
-    is_truthful(finding, population.tally(Slice.everyone()))
+    is_truthful(finding, population.tally(Slice.everyone()), find_faulty_segment(population))
   }
 
   // Nothing wins in a run where any one device, country or month is split far beyond chance.
   claim every segment: Segment {
-    if segment.facet is :device | :country | :signup
-        and population.tally(Slice.only(segment)) returns tally
-        and not is_within_deviations(tally, 5) {
+    if not is_sound(segment, population) {
       every finding in result.findings { not finding.verdict.has_winner() }
     }
   }
 
   overall = population.tally(Slice.everyone())
-  Review.weighing(ledger.slices.map(slice => Evidence.of(slice, population.tally(slice), overall)))
+  faulty = find_faulty_segment(population)
+  Review.weighing(
+    ledger.slices.map(slice => Evidence.of(slice, population.tally(slice), overall, faulty: faulty))
+  )
 }
 
-spec fn is_fair(slice: Slice, tally: Tally, overall: Tally) -> Bool {
+spec fn is_fair(slice: Slice, tally: Tally, overall: Tally, faulty: Segment?) -> Bool {
   tally.is_large_enough()
+    and faulty is none
     and not (slice.depends_on_behavior() or tally.is_lopsided() or overall.is_lopsided())
 }
 
-spec fn own_p_value(slice: Slice, tally: Tally, overall: Tally) -> PValue {
-  if not is_fair(slice, tally, overall) { return holm.certain }
+spec fn own_p_value(slice: Slice, tally: Tally, overall: Tally, faulty: Segment?) -> PValue {
+  if not is_fair(slice, tally, overall, faulty) { return holm.certain }
   if not (sells_more(tally.a, tally.b) or sells_more(tally.b, tally.a)) { return holm.certain }
   (Estimate.of(tally) else never).p_value()
 }
 
 // What each verdict tells the analyst.
-spec fn is_truthful(finding: Finding, overall: Tally) -> Bool {
+spec fn is_truthful(finding: Finding, overall: Tally, faulty: Segment?) -> Bool {
   Evidence { slice, tally, .. } = finding.evidence
   passes_alone = finding.evidence.p_value() <= holm.five_percent
   match finding.verdict {
     :b_wins => sells_more(tally.b, tally.a)
     :a_wins => sells_more(tally.a, tally.b)
-    :short_of_bar => is_fair(slice, tally, overall) and passes_alone
-    :unclear => is_fair(slice, tally, overall) and not passes_alone
+    :short_of_bar => is_fair(slice, tally, overall, faulty) and passes_alone
+    :unclear => is_fair(slice, tally, overall, faulty) and not passes_alone
     :withheld(:behavior) => slice.depends_on_behavior()
     :withheld(:lopsided) => tally.is_lopsided() and not slice.depends_on_behavior()
     :withheld(:lopsided_overall) => overall.is_lopsided() and not tally.is_lopsided()
+    :withheld(:lopsided_in(segment)) => faulty == segment and not tally.is_lopsided()
     :withheld(:too_few) => not tally.is_large_enough()
   }
 }
@@ -209,7 +243,7 @@ pub proof fn bad_splits_are_caught(tally: Tally) {
 
 // Checks that refused everything would keep those rules too. But a filter on device, country and
 // month is fair if it has enough visitors, and if it and the whole experiment are split about
-// evenly.
+// evenly, with no faulty segment.
 pub proof fn ordinary_slices_are_fair(slice: Slice, tally: Tally, overall: Tally) {
   require every segment in [Segment.used_code, :no_code, :hurried, :lingered] {
     slice.keeps(segment)
@@ -220,7 +254,7 @@ pub proof fn ordinary_slices_are_fair(slice: Slice, tally: Tally, overall: Tally
   }
 
   require is_within_deviations(tally, 3), is_within_deviations(overall, 3)
-  claim is_fair(slice, tally, overall)
+  claim is_fair(slice, tally, overall, none)
 }
 
 // The gap that a fair coin leaves has a variance equal to the number of tosses.

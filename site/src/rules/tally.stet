@@ -60,6 +60,13 @@ pub fn Tally.is_lopsided(self) -> Bool {
   gap * gap * 1000 > chi_squared_thousandths * @visitors()
 }
 
+// A fair coin strays by five standard deviations less than once in a million times, so every
+// segment can be checked without raising false alarms.
+pub fn Tally.is_far_beyond_chance(self) -> Bool {
+  gap = i128(@a.visitors) - @b.visitors
+  gap * gap > 25 * @visitors()
+}
+
 // How far from a half either version's share may be, before it's lopsided.
 pub fn Tally.fair_margin(self) -> F64 {
   chi_squared = F64(chi_squared_thousandths) / 1000.0
