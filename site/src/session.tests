@@ -30,6 +30,15 @@ test "the page starts afresh if what's saved can't be read" {
   expect texts(tab, "#ledger h2") == ["2 slices examined"]
 }
 
+test "the page says so if it has lost count" {
+  tab = open_tab("/")
+  click_all(tab, ["Desktop", "Tablet"])
+  expect tab.count(css("#lost-lists")) == 0
+  tab.store(:local, "notebook", "[nonsense", is_heard: false)
+  tab.reload()
+  expect tab.has_text(css("#lost-lists"), "couldn't be read")
+}
+
 test "clearing a filter on behavior keeps every list" {
   tab = open_tab("/")
   click_all(tab, ["Roomy layout", "Tablet", "Green button"])
