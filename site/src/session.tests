@@ -39,6 +39,25 @@ test "the page says so if it has lost count" {
   expect tab.has_text(css("#lost-lists"), "couldn't be read")
 }
 
+test "however the saved text is damaged, a slice only regains its win beside a warning" {
+  set_time_limit(3m)
+  var notebook = Notebook(), rng = random.new(1)
+  for device in devices { notebook.examine(Slice.of([device])) }
+  whole = json.encode(notebook)
+
+  tab = open_tab("/")
+  for round in 0..6 {
+    tab.store(:local, "notebook", whole, is_heard: false)
+    tab.reload()
+    cut = rng.below(whole.size)
+    tab.store(:local, "notebook", whole[..cut] + whole[cut + 1..])
+    if round % 2 == 0 { tab.reload() }
+
+    tab.click("Phone")
+    expect texts(tab, ".verdict strong") != ["B wins"] or tab.is_visible(css("#lost-lists"))
+  }
+}
+
 test "clearing a filter on behavior keeps every list" {
   tab = open_tab("/")
   click_all(tab, ["Roomy layout", "Tablet", "Green button"])
