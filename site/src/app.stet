@@ -26,6 +26,11 @@ view Page() {
       </div>
       <ExperimentTabs/>
     </header>
+    if session.has_lost_lists {
+      <p id="lost-lists" class="alert warning" role="alert">
+        "The lists saved in this browser couldn't be read. Slices that you examined before may be missing, which makes the bar too easy."
+      </p>
+    }
     <tabs.Panel id="experiments" class="dashboard">
       <div class="brief">
         <p>{experiments.pitch(session.run.experiment)}</p>

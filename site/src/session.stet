@@ -21,6 +21,15 @@ live saved = storage.slot("notebook", Notebook(), on.outside_change: follow_othe
 // They're put back from this copy.
 var last_written = Notebook()
 
+// Saving makes the notebook readable again, but doesn't bring back what it had.
+pub var has_lost_lists = false
+
+task notice_lost_lists {
+  run while @saved.is_unreadable
+
+  @has_lost_lists = true
+}
+
 pub live run = @saved.value.run
 pub live run_count = @saved.value.latest_run(@run.experiment).number
 pub live ledger = @saved.value.ledger(@run)
