@@ -38,3 +38,13 @@ test "the single bar and the adjusted p-values agree with Holm's walk" (
     expect (adjusted[position] <= five_percent) == findings.has(p_value)
   }
 }
+
+test "an adjusted p-value is the largest step of the walk up to it" (numbers: List<u8>) {
+  p_values = from_thousandths(numbers.map(it => Int(it)))
+  adjusted = adjust(p_values)
+  steps = Map.of(p_values, step => (step, step * p_values.count(it => it >= step)))
+  for position, p_value in p_values {
+    largest = steps.filter((step, _) => step <= p_value).values().max()
+    expect largest.map(it => min(it, certain)) == Int(adjusted[position])
+  }
+}

@@ -88,6 +88,13 @@ pub fn Slice.of(picked: [Segment]) -> Slice {
   slice
 }
 
+// Nobody is left out of "everyone", and one bar's slice has just the visitors in that bar.
+pub proof fn a_bar_admits_its_own(segment: Segment, profile: Profile) {
+  claim Slice.everyone().admits(profile)
+  claim Slice.only(segment).admits(profile)
+    == [profile.device, profile.country, profile.signup, profile.promo, profile.pace].has(segment)
+}
+
 // Two slices are equal exactly when no possible visitor is in one and not in the other.
 pub proof fn same_visitors_same_slice(first: Slice, second: Slice) {
   claim (first == second)
