@@ -28,3 +28,24 @@ test "where B does nothing, 40 slices usually fool a plain 0.05 and seldom fool 
   // A risk of 5% would give 10 runs, with a standard deviation of 3.
   expect fooled_plain > 140 and 1 <= fooled_page <= 16
 }
+
+// README.md and the truth's dialog quote this. Holm's 5% doesn't cover a list that stops at a win.
+test "where B does nothing, a hunt ends in a false win in about one run of nine" {
+  set_time_limit(3m)
+  var all = Ledger(), fooled = 0
+  while next_lead(all) is some(lead) { all.examine(lead) }
+
+  for run in 1..=200 {
+    population = Population.of(invent.visitors(:button, run))
+    var hunted = Ledger()
+    for finding in Review.of(all, population).findings[1..] {
+      hunted.examine(finding.evidence.slice)
+      if finding.evidence.looks_like_a_win() { break }
+    }
+
+    if with_checks(Review.of(hunted, population), :button).mistaken > 0 { fooled += 1 }
+  }
+
+  // One in nine would give 22 runs, with a standard deviation of 4.4.
+  expect 14 <= fooled <= 30
+}
