@@ -2,7 +2,7 @@
 
 It's easy to slice an A/B test until something looks like a win. This page lets you slice as freely as you like, lists every slice that you examine, and raises the bar for a finding as the list grows, by Holm's correction. It has five invented experiments on a checkout, with about 40,000 visitors each.
 
-- **Click a bar** to see that slice's difference and uncertainty. Tick or Shift-click to combine bars, and drag across the months for a range.
+- **Click a bar** to see that slice's difference and uncertainty. Tick or Shift-click to combine bars, and drag across the months for a range. With a keyboard, hold Shift and press the arrow keys on a month.
 - **Hunt for a win** tries slices for you until one looks good. They all count.
 - **Reveal the truth** says what B really does, and how many of your wins were false.
 - **New visitors** runs the experiment again. Each run has its own list, and the browser keeps them all.
@@ -16,6 +16,13 @@ For a quick tour, click Phone and then Desktop, and watch Phone lose its win.
 
 It's written in Stet, whose pages are experimental, and has only been tried in Chromium. In site/src, rules/ has the plain functions and their claims, wording.stet and listing.stet turn their answers into words and rows, session.stet has the state, and views/ draws it.
 
+## Questions for the owner
+
+- **Should the risk of a false win stay at 5% however someone explores?** The page uses Holm's correction, as the brief asks, and its 5% is for a list that's chosen in advance. Where B does nothing, about one hunt in nine ends in a false win, and the truth's dialog says so. A bar that spends the 5% a slice at a time would hold for any stopping point, but it's harsher, and it isn't Holm's.
+- **Should a win that fades still be a win?** It is now. The headline warns of it, while the list and the summary strip just say "B wins", and a small slice may be too noisy to get the warning. They could be marked too, or the win withheld.
+- **Should the fading chart count as a look?** It shows each day's difference, and the first week's with a plain 95% interval. None of those joins the list or gets a verdict.
+- **Should each tab keep its own place?** Tabs share the lists, and also follow each other to the same experiment and slice, so two can't be compared side by side.
+
 ## The rules, and what's proved
 
 These are proved for every call that returns.
@@ -23,35 +30,35 @@ These are proved for every call that returns.
 | Rule | What's proved | Where |
 |-|-|-|
 | Revisiting a slice never counts again. | Two slices are equal just when they admit the same possible visitors. The list never has two equal slices, and the current slice is always on it. | slice, ledger |
-| Clearing the filters never erases the list. | Examining any slice, including everyone, leaves the list as it was or adds that slice to its end, and touches no other run. No method of the notebook removes or reorders any run's slices. The compiler checks that every handler writes to storage only through `change_notebook`, which applies such a method. | ledger, notebook, session, app |
-| Each slice is judged by its own visitors. | A slice's totals of visitors and buyers are those that counting them one by one gives. Its estimate and p-value are worked out from those totals, and the p-value is 1 if the rates tie or the verdict is withheld. | population, review |
+| Clearing the filters never erases the list. | Examining any slice, including everyone, leaves the list as it was or adds that slice to its end, and touches no other run. No method of the notebook removes or reorders any run's slices. The compiler checks that every handler writes to storage only through `change_notebook`, which applies such a method. A change goes to the run that it names, whichever was open, and restoring from an earlier notebook puts back all of its slices. | ledger, notebook, session, app |
+| Each slice is judged by its own visitors. | One bar's slice admits just the visitors in that bar. A slice's totals of visitors and buyers are those that counting them one by one gives. Its estimate and p-value are worked out from those totals, and the p-value is 1 if the rates tie or the verdict is withheld. | slice, population, review |
 | The verdicts tighten as the list grows. | The bar is where Holm's procedure stops, given each listed slice's p-value. A slice has a winner just when its p-value clears that bar. Examining a new slice never lowers the bar, gives a winner to a listed slice that had none, or turns a win for one version into a win for the other. | holm, review |
-| The winner is the version that sold more. | The winner's rate in that slice is strictly higher. The words for a verdict's headline and tag have "A wins" just for a win by A, and "B wins" just for one by B. Only a win is given a win's color. | review, wording |
+| The winner is the version that sold more. | The winner's rate in that slice is strictly higher. The words for a verdict's headline and tag have "A wins" just for a win by A, and "B wins" just for one by B. No other verdict is given a win's color. | review, wording |
 | The list agrees with the verdicts. | Each slice has a row with its own verdict, and its own p-value unless that verdict is withheld. Its Holm p, before rounding, is 0.05 or less just where the row has a winner. | holm, listing |
-| There's no winner where assignment is badly lopsided. | A winner's slice and its whole experiment both pass the check for a lopsided split. So a winner's split is never as bad as 62 to 38, nor 52 to 48 from 7,000 visitors up. | review |
+| There's no winner where assignment is badly lopsided. | A winner's slice and its whole experiment both pass the check for a lopsided split. So a winner's split is never as bad as 62 to 38, nor 52 to 48 from 7,000 visitors up. Nothing wins in a run where any one device, country or month is more than five standard deviations from even. | review |
 | There's no winner where the filter depends on what visitors did. | Whether someone is in a winner's slice depends only on their device, country and signup month. | review |
-| A verdict is only withheld for a reason. | The reason that's chosen is true of the slice. A filter on device, country and month gets a verdict if it has enough visitors, and if its split and the experiment's are within three standard deviations of even. | review |
+| A verdict is only withheld for a reason. | The reason that's chosen is true of the slice. A filter on device, country and month gets a verdict if it has enough visitors, if its split and the experiment's are within three standard deviations of even, and if every device, country and month is within five. | review |
 
 ## Where the proofs stop, and what's only tested
 
-- **Drawing.** No claim says what a view shows. The page tests read back each of the eight verdicts in the headline, the list, the summary strip and the charts' dots. Their figures were worked out separately, in Python. A slice's name and the rounding of numbers are only tested too.
-- **Handlers.** Which slice a click or a drag picks is only tested, partly against a plain model of the lists. So is the one line of `change_notebook`: it's proved to apply the change, but no claim stops it from doing more.
-- **Storage.** Saving, reloading, several tabs and a full disk are only tested. A saved list is checked against the ledger's rules each time it's read, and the page starts afresh if it fails. If two tabs save within a few milliseconds, the browser may lose one's new slice.
-- **Statistics.** The formulas for the estimate, its p-value and its intervals are only tested, and the claims call the same ones as the code. So are the test of whether a slice admits a visitor, and a Holm p's exact value.
+- **Drawing.** No claim says what a view shows. The page tests read back all nine verdicts in the headline and the list, and all but "part of the experiment is lopsided" in the summary strip and the charts' dots. Their figures were worked out separately, in Python. A slice's name and the rounding of numbers are only tested too.
+- **Handlers.** Which slice and run a click, a drag or a key picks is only tested, partly against a plain model of the lists. So is `change_notebook`: it's proved to apply the change, but no claim stops it from doing more, such as replacing the notebook.
+- **Storage.** Saving, reloading, several tabs and a full disk are only tested. A saved list is checked against the ledger's rules each time it's read, and if any fails, the page starts them all afresh and says so. If one tab saves over another's slices, that tab puts them back, as long as it's still open. A browser that's killed may lose the last minute's slices.
+- **Statistics.** The formulas for the estimate, its p-value and its intervals are only tested, and the claims call the same ones as the code. Whom a slice of several bars admits is only tested too, and so is a Holm p's exact value.
 - **The rest.** The counts by day, the check for fading, the invented visitors, the hunt and the score are only tested. Over 200 runs in which B does nothing, a fixed list of 40 slices fools a plain 0.05 in more than 140, and the page in no more than 16.
 
 ## Choices that the brief left open
 
 - **Everyone is the first slice,** and counts like any other.
-- **Lopsided** means that a fair coin would give such a split less than once in 1,000 times. If the whole experiment is lopsided, no slice of it has a winner, since a small slice can share the fault without revealing it.
+- **Lopsided** means that a fair coin would give such a split less than once in 1,000 times. If the whole experiment is lopsided, no slice of it has a winner, since a small slice can share the fault without revealing it. The same goes if one device, country or month is more than five standard deviations from even, since the total can hide such a fault.
 - **A slice needs** 100 visitors in each version, with 10 who bought and 10 who didn't. It gets a two-sided z-test of the difference in rates.
 - **A slice that gets no verdict still counts,** with a p-value of 1.
-- **P-values have two significant digits,** or more where one would otherwise seem to meet a limit that it misses. In the list that limit is 0.05, and in the sentence under the headline it's the one that the sentence is about.
-- **Fading** means that the first 7 days show a difference, and that it then drops, each at the 1% level. That adds a warning to a win and doesn't withdraw it. Neither this check nor the one for a lopsided split is corrected for the number of slices.
+- **P-values have two significant digits,** and percentages have one decimal place. A p-value, the bar, a split or an interval gets more where it would otherwise seem to be on the wrong side of its limit.
+- **Fading** means that the first 7 days show a difference, and that it then drops, each at the 1% level. That adds a warning to a win's headline, and doesn't withdraw it. Neither this check nor the one for a lopsided split is corrected for the number of slices.
 - **The charts that filter only count visitors.** A chart of who bought would show many slices without counting them.
 - **The first two experiments' seeds were picked** to have lucky slices close at hand in their first runs. Later runs are left to chance.
 
-Holm's 5% holds for a list that's chosen in advance. Following up a lucky slice, or stopping at the first win, adds risk that it doesn't cover. The widened interval leaves out zero just when the slice's own p-value clears the bar, but it isn't a simultaneous confidence interval.
+The widened interval leaves out zero just when the slice's own p-value clears the bar, but it isn't a simultaneous confidence interval.
 
 ## Stet's parts
 
