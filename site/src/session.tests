@@ -102,6 +102,16 @@ test "a slice is put back if another tab saves over it" {
   expect texts(tab, ".slices .tag") == ["Unclear", "Short of the bar", "Unclear"]
 }
 
+test "two tabs that both put slices back settle on one list" {
+  set_time_limit(2m)
+  (first, second) = (open_tab("/"), open_tab("/"))
+  first.click("Phone")
+  second.click("Tablet")
+  first.store(:local, "notebook", json.encode(Notebook()))
+  wait(1s)
+  expect listed(first) == ["Tablet", "Phone", "Everyone"] and listed(second) == listed(first)
+}
+
 test "a tab doesn't answer a save that it can't read with one of its own" {
   tab = open_tab("/")
   tab.click("Phone")
