@@ -16,13 +16,6 @@ For a quick tour, click Phone and then Desktop, and watch Phone lose its win.
 
 It's written in Stet, whose pages are experimental, and has only been tried in Chromium. In site/src, rules/ has the plain functions and their claims, wording.stet and listing.stet turn their answers into words and rows, session.stet has the state, and views/ draws it.
 
-## Questions for the owner
-
-- **Should the risk of a false win stay at 5% however someone explores?** The page uses Holm's correction, as the brief asks, and its 5% is for a list that's chosen in advance. Where B does nothing, about one hunt in nine ends in a false win, and the truth's dialog says so. A bar that spends the 5% a slice at a time would hold for any stopping point, but it's harsher, and it isn't Holm's.
-- **Should a win that fades still be a win?** It is now. The headline warns of it, while the list and the summary strip just say "B wins", and a small slice may be too noisy to get the warning. They could be marked too, or the win withheld.
-- **Should the fading chart count as a look?** It shows each day's difference, and the first week's with a plain 95% interval. None of those joins the list or gets a verdict.
-- **Should each tab keep its own place?** Tabs share the lists, and also follow each other to the same experiment and slice, so two can't be compared side by side.
-
 ## The rules, and what's proved
 
 These are proved for every call that returns.
@@ -54,7 +47,11 @@ These are proved for every call that returns.
 - **A slice needs** 100 visitors in each version, with 10 who bought and 10 who didn't. It gets a two-sided z-test of the difference in rates.
 - **A slice that gets no verdict still counts,** with a p-value of 1.
 - **P-values have two significant digits,** and percentages have one decimal place. A p-value, the bar, a split or an interval gets more where it would otherwise seem to be on the wrong side of its limit.
-- **Fading** means that the first 7 days show a difference, and that it then drops, each at the 1% level. That adds a warning to a win's headline, and doesn't withdraw it. Neither this check nor the one for a lopsided split is corrected for the number of slices.
+- **Fading** means that the first 7 days show a difference, and that it then drops, each at the 1% level. Neither this check nor the one for a lopsided split is corrected for the number of slices.
+- **A win that fades is still a win, but it's marked,** wherever its verdict is named, and has a warning color in place of green. It's "B wins, fades" if its own slice fades. Otherwise it's "B wins, may fade" if Everyone fades in that run, even if the slice is too small for its own check, and its fading panel then says why. Wins for A are marked in the same way. A slice with no winner gets neither a mark nor that note, and a mark changes no p-value, bar, count or winner.
+- **The fading chart's days aren't looks,** since they get no verdict.
+- **The correction is Holm's,** whose 5% is for a list that's chosen in advance. Where B does nothing, about one hunt in nine ends in a false win, and the truth's dialog warns of that.
+- **Tabs follow each other** to the same experiment and slice, as well as sharing the lists.
 - **The charts that filter only count visitors.** A chart of who bought would show many slices without counting them.
 - **The first two experiments' seeds were picked** to have lucky slices close at hand in their first runs. Later runs are left to chance.
 
