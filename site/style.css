@@ -39,7 +39,7 @@ figure { margin: 0 }
 
 /* A verdict has the same color wherever it's drawn. */
 .tone-win { --tone: var(--success-mark); --tone-ink: var(--success); --tone-soft: var(--success-soft) }
-.tone-short { --tone: var(--warning-mark); --tone-ink: var(--warning); --tone-soft: var(--warning-soft) }
+.tone-short, .tone-fading { --tone: var(--warning-mark); --tone-ink: var(--warning); --tone-soft: var(--warning-soft) }
 .tone-plain { --tone: var(--input); --tone-ink: var(--foreground); --tone-soft: var(--secondary) }
 .tone-withheld { --tone: var(--destructive); --tone-ink: var(--destructive); --tone-soft: var(--destructive-soft) }
 

@@ -49,6 +49,20 @@ const one_of_each_verdict = [
     reason: "Its p-value of 0.010 clears the bar of 0.025.",
   },
   Showing {
+    clicks: ["Countdown timer", "Phone"],
+    headline: "B wins, but the effect fades after the first days",
+    tag: "B wins, fades",
+    tone: "fading",
+    reason: "clears the bar of 0.050.",
+  },
+  Showing {
+    clicks: ["Countdown timer", "Germany", "Jan"],
+    headline: "B wins, but the whole experiment's effect fades",
+    tag: "B wins, may fade",
+    tone: "fading",
+    reason: "clears the bar of 0.050.",
+  },
+  Showing {
     clicks: ["Desktop", "Phone"],
     headline: "Looks like a win, but it's short of the bar",
     tag: "Short of the bar",
@@ -93,7 +107,7 @@ const one_of_each_verdict = [
 ]
 
 test "each verdict has the right words and color, everywhere that it's drawn" {
-  set_time_limit(2m)
+  set_time_limit(3m)
   showing = one_of_each_verdict[each(0..one_of_each_verdict.size)]
   tone = ".tone-{showing.tone}"
   tab = open_tab("/")

@@ -118,8 +118,12 @@ fn month_spans(months: [Segment]) -> List<Text> {
 }
 
 pub table verdict_name(verdict: Verdict) -> Str {
-  :b_wins                    => "B wins"
-  :a_wins                    => "A wins"
+  :b_wins(:plain)            => "B wins"
+  :b_wins(:fades)            => "B wins, fades"
+  :b_wins(:may_fade)         => "B wins, may fade"
+  :a_wins(:plain)            => "A wins"
+  :a_wins(:fades)            => "A wins, fades"
+  :a_wins(:may_fade)         => "A wins, may fade"
   :short_of_bar              => "Short of the bar"
   :unclear                   => "Unclear"
   :withheld(:lopsided) or :withheld(:lopsided_overall) => "Lopsided"
@@ -129,8 +133,12 @@ pub table verdict_name(verdict: Verdict) -> Str {
 }
 
 pub table headline(verdict: Verdict) -> Str {
-  :b_wins                      => "B wins"
-  :a_wins                      => "A wins"
+  :b_wins(:plain)              => "B wins"
+  :b_wins(:fades)              => "B wins, but the effect fades after the first days"
+  :b_wins(:may_fade)           => "B wins, but the whole experiment's effect fades"
+  :a_wins(:plain)              => "A wins"
+  :a_wins(:fades)              => "A wins, but the effect fades after the first days"
+  :a_wins(:may_fade)           => "A wins, but the whole experiment's effect fades"
   :short_of_bar                => "Looks like a win, but it's short of the bar"
   :unclear                     => "No clear difference"
   :withheld(:lopsided)         => "No verdict: assignment is lopsided"
@@ -141,22 +149,32 @@ pub table headline(verdict: Verdict) -> Str {
 }
 
 pub table tone(verdict: Verdict) -> Literal {
-  :b_wins or :a_wins              => "tone-win"
-  :short_of_bar                   => "tone-short"
-  :unclear or :withheld(:too_few) => "tone-plain"
-  :withheld(_)                    => "tone-withheld"
+  :b_wins(:plain) or :a_wins(:plain) => "tone-win"
+  :b_wins(_) or :a_wins(_)           => "tone-fading"
+  :short_of_bar                      => "tone-short"
+  :unclear or :withheld(:too_few)    => "tone-plain"
+  :withheld(_)                       => "tone-withheld"
 }
 
-// Only a win is worded or colored as one, and it names the version that won.
+// Only a win is worded as one, and it names the version that won.
 claim every verdict: Verdict {
   every words in [verdict_name(verdict), headline(verdict)] {
-    words.contains("A wins") == (verdict == :a_wins)
-      and words.contains("B wins") == (verdict == :b_wins)
+    words.contains("A wins") == (verdict is :a_wins(_))
+      and words.contains("B wins") == (verdict is :b_wins(_))
   }
 }
 
+// A marked win's tag ends with its mark, and no other tag has one.
 claim every verdict: Verdict {
-  (tone(verdict) == "tone-win") == (verdict is :a_wins | :b_wins)
+  verdict_name(verdict).ends_with(", fades") == (verdict.mark() == :fades)
+    and verdict_name(verdict).ends_with(", may fade") == (verdict.mark() == :may_fade)
+}
+
+// Only a plain win is green, or has a headline with no warning.
+claim every verdict: Verdict {
+  is_plain_win = verdict is :a_wins(:plain) | :b_wins(:plain)
+  (tone(verdict) == "tone-win") == is_plain_win
+    and (headline(verdict) is "A wins" | "B wins") == is_plain_win
 }
 
 pub fn lost_wins(lost: [Slice]) -> Text {
@@ -170,7 +188,7 @@ pub fn lost_wins(lost: [Slice]) -> Text {
 pub fn reason(finding: Finding, review: Review) -> Text {
   opening = "Its p-value of {own_chance(finding.evidence.p_value(), review)}"
   match finding.verdict {
-    :b_wins | :a_wins =>
+    :b_wins(_) | :a_wins(_) =>
       "{opening} clears the bar of {bar(review)}. Further slices may raise that bar."
     :short_of_bar => "{opening} would pass alone, but the slices you've examined have moved the bar to {bar(review)}."
     :unclear => "{opening} wouldn't pass even alone. Chance could explain this gap."

@@ -1,6 +1,8 @@
 // Checks whether a difference wears off after the first days. This warns, and never names a winner.
 
 import ./estimate { Estimate }
+import ./population { Population }
+import ./slice { Slice }
 import ./tally { Tally }
 
 pub const early_days = 7
@@ -24,4 +26,9 @@ pub fn Periods.is_fading(self) -> Bool {
   drop = (@early.difference - @late.difference) * @early.difference.sign()
   was_clear = @early.difference.abs() > telling_errors * @early.standard_error
   was_clear and drop > telling_errors * @early.standard_error.hypot(@late.standard_error)
+}
+
+// A slice that's too small for the check isn't said to fade.
+pub fn is_seen_in(slice: Slice, population: Population) -> Bool {
+  Periods.of(population.tally_by_day(slice))?.is_fading() else false
 }

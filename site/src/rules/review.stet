@@ -1,6 +1,7 @@
 // Gives a verdict on every slice in a ledger.
 
 import ./estimate { Estimate }
+import ./fading { Periods }
 import ./holm { PValue }
 import ./ledger { Ledger }
 import ./population { Population }
@@ -11,10 +12,17 @@ import ./tally { Group, Tally }
 // A reason why a slice can't be tested.
 pub type Obstacle = lopsided | behavior | lopsided_overall | lopsided_in(Segment) | too_few
 
-// `short_of_bar` would have been a win, had it been the only slice examined.
-pub type Verdict = b_wins | a_wins | short_of_bar | unclear | withheld(Obstacle)
+// A win `fades` if its own slice does, and otherwise `may_fade` if the whole experiment does.
+pub type Mark = plain | fades | may_fade
 
-pub fn Verdict.has_winner(self) -> Bool { self is :a_wins | :b_wins }
+// `short_of_bar` would have been a win, had it been the only slice examined.
+pub type Verdict = b_wins(Mark) | a_wins(Mark) | short_of_bar | unclear | withheld(Obstacle)
+
+pub fn Verdict.has_winner(self) -> Bool { self is :a_wins(_) | :b_wins(_) }
+
+pub fn Verdict.mark(self) -> Mark? {
+  if self is :a_wins(mark) | :b_wins(mark) { mark } else { none }
+}
 
 // What one slice shows, before it's weighed against the others.
 pub data Evidence { slice: Slice, tally: Tally, estimate: Estimate?, obstacle: Obstacle? }
@@ -79,17 +87,20 @@ pub fn Evidence.looks_like_a_win(self) -> Bool {
   @estimate is some(estimate) and holm.clears(estimate.p_value(), 1)
 }
 
-fn judge(evidence: Evidence, shares: Size) -> Verdict {
+// Counting a slice day by day is slow, so only a winner's mark is asked for.
+fn judge(evidence: Evidence, shares: Size, mark_of: fn(Slice) -> Mark) -> Verdict {
   if evidence.obstacle is some(obstacle) { return :withheld(obstacle) }
   if not holm.clears(evidence.p_value(), 1) { return :unclear }
   if not holm.clears(evidence.p_value(), shares) { return :short_of_bar }
-  if evidence.tally.leader() == :b { :b_wins } else { :a_wins }
+
+  mark = mark_of(evidence.slice)
+  if evidence.tally.leader() == :b { :b_wins(mark) } else { :a_wins(mark) }
 }
 
-fn Review.weighing(evidence: [Evidence]) -> Review {
+fn Review.weighing(evidence: [Evidence], mark_of: fn(Slice) -> Mark) -> Review {
   p_values = evidence.map(it => it.p_value())
   shares = holm.count_shares(p_values)
-  findings = evidence.map(it => Finding { evidence: it, verdict: judge(it, shares) })
+  findings = evidence.map(it => Finding { evidence: it, verdict: judge(it, shares, mark_of) })
   Review { findings, p_values, shares }
 }
 
@@ -143,11 +154,33 @@ pub fn Review.of(ledger: Ledger, population: Population) -> Review {
     }
   }
 
+  // A win is plain just when neither its own slice nor the whole experiment fades.
+  claim every position, slice in ledger.slices {
+    if result.findings[position].verdict is :a_wins(mark) | :b_wins(mark) {
+      (mark == :plain) == not (fades(slice, population) or fades(Slice.everyone(), population))
+        and (mark == :fades) == fades(slice, population)
+    }
+  }
+
   overall = population.tally(Slice.everyone())
   faulty = find_faulty_segment(population)
+  shared_mark: Mark = if fading.is_seen_in(Slice.everyone(), population) {
+    :may_fade
+  } else {
+    :plain
+  }
+
   Review.weighing(
-    ledger.slices.map(slice => Evidence.of(slice, population.tally(slice), overall, faulty: faulty))
+    ledger.slices.map(
+      slice => Evidence.of(slice, population.tally(slice), overall, faulty: faulty)
+    ),
+    slice => if fading.is_seen_in(slice, population) { :fades } else { shared_mark },
   )
+}
+
+// Whether the slice's fading panel says "Fades".
+spec fn fades(slice: Slice, population: Population) -> Bool {
+  Periods.of(population.tally_by_day(slice)) is some(periods) and periods.is_fading()
 }
 
 spec fn is_fair(slice: Slice, tally: Tally, overall: Tally, faulty: Segment?) -> Bool {
@@ -167,8 +200,8 @@ spec fn is_truthful(finding: Finding, overall: Tally, faulty: Segment?) -> Bool 
   Evidence { slice, tally, .. } = finding.evidence
   passes_alone = finding.evidence.p_value() <= holm.five_percent
   match finding.verdict {
-    :b_wins => sells_more(tally.b, tally.a)
-    :a_wins => sells_more(tally.a, tally.b)
+    :b_wins(_) => sells_more(tally.b, tally.a)
+    :a_wins(_) => sells_more(tally.a, tally.b)
     :short_of_bar => is_fair(slice, tally, overall, faulty) and passes_alone
     :unclear => is_fair(slice, tally, overall, faulty) and not passes_alone
     :withheld(:behavior) => slice.depends_on_behavior()

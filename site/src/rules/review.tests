@@ -1,5 +1,6 @@
 import ./helpers { tally_of }
 import ./invent
+import ./population { Visitor }
 
 const level = tally_of((300, 1000), (300, 1000))
 const narrow_win = tally_of((300, 1000), (350, 1000))  // Its p-value is 0.017.
@@ -8,34 +9,35 @@ const lopsided_win = tally_of((300, 1000), (400, 800))
 
 fn verdicts(tallies: [Tally]) -> List<Verdict> {
   evidence = tallies.map(tally => Evidence.of(Slice.everyone(), tally, level))
-  Review.weighing(evidence).findings.map(it => it.verdict)
+  Review.weighing(evidence, _ => :plain).findings.map(it => it.verdict)
 }
 
 test "a narrow win is lost to the third slice, and a wide one isn't" {
-  expect verdicts([narrow_win, level]) == [:b_wins, :unclear]
+  expect verdicts([narrow_win, level]) == [:b_wins(:plain), :unclear]
   expect verdicts([narrow_win, level, level]) == [:short_of_bar, :unclear, :unclear]
-  expect verdicts([wide_win, level, level])[0] == :b_wins
+  expect verdicts([wide_win, level, level])[0] == :b_wins(:plain)
 }
 
 test "the winner has the higher rate, and not the most buyers" {
-  expect verdicts([tally_of((60, 100), (61, 140))]) == [:a_wins]
+  expect verdicts([tally_of((60, 100), (61, 140))]) == [:a_wins(:plain)]
 }
 
 test "level rates have no winner, and get the p-value that the z-test would give" {
   tied = Evidence.of(Slice.everyone(), tally_of((330, 990), (350, 1050)), level)
-  expect judge(tied, 1) == :unclear
+  expect judge(tied, 1, _ => :plain) == :unclear
   expect tied.p_value() == holm.certain and tied.estimate?.p_value() == holm.certain
 }
 
 test "a slice with no verdict keeps its share, though a winner gives its own up" {
-  expect verdicts([narrow_win, level, wide_win])[0] == :b_wins
+  expect verdicts([narrow_win, level, wide_win])[0] == :b_wins(:plain)
   expect verdicts([narrow_win, level, lopsided_win])
     == [:short_of_bar, :unclear, :withheld(:lopsided)]
 }
 
 test "each obstacle stops even a wide win" {
-  expect judge(Evidence.of(Slice.of([:hurried]), wide_win, level), 1) == :withheld(:behavior)
-  expect judge(Evidence.of(Slice.of([:may]), wide_win, lopsided_win), 1)
+  expect judge(Evidence.of(Slice.of([:hurried]), wide_win, level), 1, _ => :plain)
+    == :withheld(:behavior)
+  expect judge(Evidence.of(Slice.of([:may]), wide_win, lopsided_win), 1, _ => :plain)
     == :withheld(:lopsided_overall)
   expect verdicts([tally_of((10, 90), (80, 90))]) == [:withheld(:too_few)]
 }
@@ -53,5 +55,58 @@ test "a run that loses visitors on phones has no winner, even if its total hides
 test "the history has the bar after each slice" {
   evidence =
     [level, narrow_win, level, wide_win].map(it => Evidence.of(Slice.everyone(), it, level))
-  expect Review.weighing(evidence).history() == [1, 1, 3, 3]
+  expect Review.weighing(evidence, _ => :plain).history() == [1, 1, 3, 3]
+}
+
+fn review_after(picks: [List<Segment>], visitors: [Visitor]) -> Review {
+  var ledger = Ledger()
+  for picked in picks { ledger.examine(Slice.of(picked)) }
+  Review.of(ledger, Population.of(visitors))
+}
+
+// Phone fades, Germany doesn't clearly, and Germany in January is too small to check.
+const timer_wins: List<List<Segment>> = [[:phone], [:germany], [:germany, :january]]
+const timer_marks = [Mark.fades, :fades, :may_fade, :may_fade]
+
+test "a win is marked by its own slice's fading, or else by the whole experiment's" {
+  review = review_after(timer_wins, invent.visitors(:timer, 1))
+  expect review.findings.map(it => it.verdict) == timer_marks.map(it => Verdict.b_wins(it))
+}
+
+test "with the versions swapped, A's wins get the same marks" {
+  swapped = invent.visitors(:timer, 1)
+    .map(it => Visitor { ..it, version: if it.version == :a { :b } else { :a } })
+  review = review_after(timer_wins, swapped)
+  expect review.findings.map(it => it.verdict) == timer_marks.map(it => Verdict.a_wins(it))
+}
+
+test "with the days reversed, the marks go and nothing else changes" {
+  visitors = invent.visitors(:timer, 1)
+  picks = timer_wins + [[Segment.india]]
+  marked = review_after(picks, visitors)
+  plain = review_after(picks, visitors.map(it => Visitor { ..it, day: 27 - it.day }))
+  expect Set.of(plain.findings.filter_map(it => it.verdict.mark())) == Set.of([Mark.plain])
+  expect plain.p_values == marked.p_values and plain.shares == marked.shares
+  expect plain.winners() == marked.winners()
+}
+
+// On each day A sells to 30 of 100, and B to `early` of 100 in the first week and `late` after it.
+fn visitors_on(device: Segment, early: Int, late: Int) -> List<Visitor> {
+  profile = Profile { device, country: :usa, signup: :may, promo: :no_code, pace: :hurried }
+  var visitors = List<Visitor>()
+  for day in 0..28 {
+    buyers = if day < 7 { early } else { late }
+    for number in 0..100 {
+      visitors.push(Visitor { profile, version: :a, day, has_bought: number < 30 })
+      visitors.push(Visitor { profile, version: :b, day, has_bought: number < buyers })
+    }
+  }
+
+  visitors
+}
+
+test "a slice that fades is marked alone, if the whole experiment doesn't fade" {
+  visitors = visitors_on(:phone, 50, 30) + visitors_on(:tablet, 30, 50)
+  review = review_after([[:phone], [:tablet]], visitors)
+  expect review.findings.filter_map(it => it.verdict.mark()) == [:plain, :fades, :plain]
 }

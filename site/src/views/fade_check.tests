@@ -1,4 +1,4 @@
-import test_tabs { css, open_tab }
+import test_tabs { BoundingBox, css, open_tab }
 import ../helpers { click_all, percent_of, texts }
 
 with test_tabs
@@ -23,6 +23,8 @@ test "a lasting win isn't said to fade, and a tiny slice isn't judged" {
   tab = open_tab("/")
   click_all(tab, ["Roomy layout", "Tablet"])
   expect texts(tab, ".verdict strong, #fading .tag") == ["B wins", "No clear fading"]
+  expect texts(tab, "#result.tone-win .figure")[2] == "+8.0"
+  expect texts(tab, ".slices tr:has([aria-current]) .tag.tone-win") == ["B wins"]
   click_all(tab, ["Canada", "May"])
   expect texts(tab, "#fading .tag") == ["Too few"]
 }
@@ -39,4 +41,58 @@ test "a day's difference can be read without a mouse" {
   tab.click("Countdown timer")
   tab.press_in(css("#fading summary"), "enter")
   expect tab.is_visible("Day 1: +13.7") and tab.is_visible("Day 28: +0.7")
+}
+
+test "a win that fades is marked in the list and the strip, and isn't green" {
+  tab = open_tab("/")
+  tab.resize(390, 800)
+  tab.click("Countdown timer")
+  expect texts(tab, ".difference, .p-value") == ["+1.8", "0.00026"]
+  expect texts(tab, ":is(.slices, #summary) .tag.tone-fading") == ["B wins, fades", "B wins, fades"]
+  expect tab.count(css(".tone-win")) == 0
+}
+
+test "a win that doesn't clearly fade is marked if the whole experiment does" {
+  tab = open_tab("/")
+  click_all(tab, ["Countdown timer", "Germany"])
+  expect texts(tab, ".difference, .p-value") == ["+2.9", "0.019", "+1.8", "0.00026"]
+  expect texts(tab, ".verdict strong, #fading .tag")
+    == ["B wins, but the whole experiment's effect fades", "No clear fading"]
+  expect texts(tab, ".slices .tag") == ["B wins, may fade", "B wins, fades"]
+  expect texts(tab, "#ledger h2, .bar b") == ["2 slices examined", "p ≤ 0.050"]
+}
+
+test "a slice with no winner isn't marked, even if it fades or had a mark before" {
+  tab = open_tab("/")
+  click_all(tab, ["Countdown timer", "Germany", "India", "Brazil"])
+  expect texts(tab, "#fading .tag, #ledger h2, .bar b")
+    == ["Fades", "4 slices examined", "p ≤ 0.017"]
+  expect texts(tab, ".p-value")[0] == "0.070"
+  expect texts(tab, ".slices .tag") == ["Unclear", "Unclear", "Short of the bar", "B wins, fades"]
+}
+
+fn fits_across(inner: BoundingBox, outer: BoundingBox) -> Bool {
+  outer.x <= inner.x and inner.x + inner.width <= outer.x + outer.width
+}
+
+test "the longest tag can be read in full, beside a long name" {
+  set_time_limit(2m)
+  tab = open_tab("/")
+  click_all(tab, [
+    "Countdown timer", "Germany", "Include Canada", "Include Phone", "Include Desktop",
+  ])
+  for width in [390, 1120, 1440] {
+    tab.resize(width, 800)
+    cell = ".slices tr:has([aria-current]) td:has(.tag)"
+    holders: List<Text> = if width == 390 { [cell, "#summary"] } else { [cell] }
+    for holder in holders {
+      expect texts(tab, "{holder} .tag") == ["B wins, may fade"]
+      tag = tab.bounding_box(css("{holder} .tag"))
+      expect [holder, "#ledger"].all(it => fits_across(tag, tab.bounding_box(css(it))))
+      expect not tab.overflows_horizontally(css(holder))
+    }
+
+    expect not tab.overflows_horizontally(css("html"))
+    expect not tab.overflows_horizontally(css("#slices"))
+  }
 }

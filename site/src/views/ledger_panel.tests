@@ -113,3 +113,9 @@ test "a row that misses the bar doesn't seem to meet the one that's written abov
   expect texts(tab, ".p-value")[0] == "0.01002"
   expect texts(tab, ".bar b, #summary .note") == ["p ≤ 0.01000", "5 examined · bar p ≤ 0.01000"]
 }
+
+test "sorting by verdict keeps the marked wins together" {
+  tab = open_tab("/")
+  click_all(tab, ["Countdown timer", "India", "Phone", "India", css("th button", text: "Verdict")])
+  expect texts(tab, ".slices .tag") == ["B wins, fades", "B wins, fades", "Unclear", "Unclear"]
+}

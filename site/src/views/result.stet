@@ -23,12 +23,7 @@ pub view ResultPanel() {
       </button>
     </header>
     <div class="verdict" role="status">
-      <strong>
-        {wording.headline(session.finding.verdict)}
-        if session.finding.verdict.has_winner() and session.is_fading {
-          ", but the effect fades after the first days"
-        }
-      </strong>
+      <strong>{wording.headline(session.finding.verdict)}</strong>
       <p>{wording.reason(session.finding, session.review)}</p>
     </div>
     <dl class="rates">

@@ -1,6 +1,9 @@
 /* The list takes whatever height the column beside it leaves. */
 .slices { flex: 1 1 0; min-height: 16rem; font-size: 0.85rem }
 .slices :global(th), .slices :global(td) { padding-inline: 0.4rem }
+
+/* In a narrow panel the names give way, so that no verdict is cut off. */
+.slices :global(table) { min-width: 0 }
 .row-link { text-align: start; white-space: normal; cursor: pointer }
 
 @media (width < 70rem) {

@@ -6,12 +6,12 @@ import ../session
 import ../wording
 
 const columns = [
-  data_table.column("number", "#", width: 56, cell_class: "wide-only"),
+  data_table.column("number", "#", width: 48, cell_class: "wide-only"),
   data_table.column("name", "Slice", cell_class: "wrap card-top"),
-  data_table.column("difference", "B − A", width: 76),
-  data_table.column("p_value", "p", width: 84),
+  data_table.column("difference", "B − A", width: 68),
+  data_table.column("p_value", "p", width: 80),
   data_table.column("adjusted", "Holm p", width: 84),
-  data_table.column("verdict", "Verdict", width: 132, cell_class: "card-top"),
+  data_table.column("verdict", "Verdict", width: 136, cell_class: "card-top"),
 ]
 
 pub view SliceList() {
