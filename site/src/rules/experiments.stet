@@ -27,7 +27,7 @@ pub table pitch(experiment: Experiment) -> Str {
 pub table truth(experiment: Experiment) -> Str {
   :button    => "The color does nothing, for anybody. Every difference that you saw was chance."
   :layout    => "B adds 6 points on tablets, and nothing on other devices. A real effect can survive the correction."
-  :timer     => "B adds 14 points on the first day, and 2 fewer on each day after. From day 8 it does nothing."
+  :timer     => "B adds 14 points on the first day, and 2 fewer on each day after. From day 8 it does nothing, so its real wins don't last."
   :one_page  => "B sells no more than A. It loads so slowly on phones that a fifth of the people who give up there are never recorded, which flatters B."
   :promo_box => "B sells no more than A. It only changes who uses a code: keen buyers notice the box more, and idle browsers notice it less."
 }

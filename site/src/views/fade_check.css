@@ -11,6 +11,8 @@
 
 .day { width: 6px; height: 6px; border-radius: 50%; background: var(--muted-foreground); translate: -50% 50% }
 
+.shared { color: var(--warning) }
+
 details { margin: 0; padding: 0; border: 0 }
 ul { columns: 6rem; margin: 0.4rem 0 0; padding: 0; list-style: none }
 li { margin: 0 }

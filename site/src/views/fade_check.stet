@@ -32,6 +32,11 @@ pub view FadeCheck() {
         "There are too few visitors to compare the first {early_days} days with the rest."
       </p>
     }
+    if session.finding.verdict.mark() == :may_fade {
+      <p class="note shared">
+        "The whole experiment fades, which a slice may share without showing it."
+      </p>
+    }
   </section>
 }
 

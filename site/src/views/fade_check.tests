@@ -71,6 +71,20 @@ test "a slice with no winner isn't marked, even if it fades or had a mark before
   expect texts(tab, ".slices .tag") == ["Unclear", "Unclear", "Short of the bar", "B wins, fades"]
 }
 
+test "the panel explains a win that may fade, even one that's too small to check" {
+  note = "The whole experiment fades, which a slice may share without showing it."
+  tab = open_tab("/")
+  tab.click("Countdown timer")
+  expect texts(tab, "#fading :is(.tag, .shared)") == ["Fades"]
+  tab.click("Germany")
+  expect texts(tab, "#fading :is(.tag, .shared)") == ["No clear fading", note]
+  tab.click("Jan")
+  expect texts(tab, "#fading :is(.tag, .shared)") == ["Too few", note]
+  click_all(tab, ["Clear filters", "India"])
+  expect texts(tab, ".verdict strong, #fading :is(.tag, .shared)")
+    == ["No clear difference", "No clear fading"]
+}
+
 fn fits_across(inner: BoundingBox, outer: BoundingBox) -> Bool {
   outer.x <= inner.x and inner.x + inner.width <= outer.x + outer.width
 }

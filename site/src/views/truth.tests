@@ -21,3 +21,10 @@ test "a verdict that was withheld isn't scored as one of the page's wins" {
   expect texts(tab, ".truth dt") == ["By p ≤ 0.05 alone", "By this page"]
   expect texts(tab, ".truth dd") == ["1 false win", "0 real wins", "0 false wins", "0 real wins"]
 }
+
+test "the timer's marked wins are real, and the truth says that they don't last" {
+  tab = open_tab("/")
+  click_all(tab, ["Countdown timer", "Germany", "Reveal the truth"])
+  expect texts(tab, ".truth dd") == ["0 false wins", "2 real wins", "0 false wins", "2 real wins"]
+  expect tab.has_text(css(".answer"), "its real wins don't last")
+}
