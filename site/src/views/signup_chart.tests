@@ -26,6 +26,19 @@ test "a drag in either direction picks a range, and only its end counts" {
   expect tab.is_visible("Widened to the bar: −3.3 to +1.5")
 }
 
+test "a drag with Shift adds its months to those that are picked, as one slice" {
+  tab = open_tab("/")
+  tab.click("Jan")
+  tab.key_down("shift")
+  tab.drag("Jun", "Aug")
+  expect texts(tab, "#result h2, #ledger h2") == ["Signed up Jan, Jun–Aug", "3 slices examined"]
+  expect tab.is_visible("2,094 of 5,476") and tab.is_visible("2,201 of 5,653")
+  tab.drag("Aug", "Jul")
+  expect texts(tab, "#result h2, #ledger h2") == ["Signed up Jan, Jun–Aug", "3 slices examined"]
+  tab.drag("Feb", "Dec")
+  expect texts(tab, "#result h2, #ledger h2") == ["Everyone", "3 slices examined"]
+}
+
 test "Escape abandons a drag" {
   tab = open_tab("/")
   begin_drag(tab, "Mar", "May")
