@@ -138,6 +138,58 @@ test "any range costs a keyboard the same slices as it costs a mouse" {
   }
 }
 
+type Gesture = click | shift_click | drag | shift_drag | shift_arrows
+
+fn perform(tab: BrowserTab, gesture: Gesture, from: Int, to: Int) {
+  has_shift = gesture is not :click | :drag
+  if has_shift { tab.key_down("shift") }
+  match gesture {
+    :click | :shift_click => tab.click(months[from].label)
+    :drag | :shift_drag => tab.drag(months[from].label, months[to].label)
+    :shift_arrows => {
+      tab.focus(months[from].label)
+      for _ in 0..(to - from).abs() {
+        tab.press(if to > from { "right" } else { "left" })
+      }
+    }
+  }
+
+  if has_shift { tab.key_up("shift") }
+}
+
+// A plain model of the columns that are picked after a gesture. All twelve are the same as none.
+fn picked_after(before: [Int], gesture: Gesture, from: Int, to: Int) -> List<Int> {
+  after = List.filled_by(12, it => it).filter(column => {
+    is_in_range = min(from, to) <= column <= max(from, to)
+    match gesture {
+      :click => column == from and before != [from]
+      :shift_click => before.has(column) != (column == from)
+      :drag | :shift_arrows => is_in_range
+      :shift_drag => before.has(column) or is_in_range
+    }
+  })
+
+  if after.size == 12 { [] } else { after }
+}
+
+test "any gesture on the months picks what a plain model does, and counts no other slice" {
+  set_time_limit(3m)
+  var rng = random.new(each(1, 2)), picked = List<Int>(), seen = Set.of([List<Int>()])
+  tab = open_tab("/")
+  tab.click("Phone")
+  for step in 0..20 {
+    gesture: Gesture = if step % 2 == 0 { :shift_drag } else { Gesture.all[step / 2 % 5] }
+    (from, to, _) = any_range(edit rng)
+    perform(tab, gesture, from, to)
+    picked = picked_after(picked, gesture, from, to)
+    seen.add(picked)
+
+    expect texts(tab, "[aria-pressed=true] .month") == picked.map(it => "{months[it].label}")
+    expect texts(tab, "#ledger h2") == ["{seen.size + 1} slices examined"]
+    expect tab.is_checked("Include Phone")
+  }
+}
+
 test "the columns follow the other filters" {
   tab = open_tab("/")
   tab.click("Tablet")
