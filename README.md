@@ -2,7 +2,7 @@
 
 It's easy to slice an A/B test until something looks like a win. This page lets you slice as freely as you like, lists every slice that you examine, and raises the bar for a finding as the list grows, by Holm's correction. It has five invented experiments on a checkout, with about 40,000 visitors each.
 
-- **Click a bar** to see that slice's difference and uncertainty. Tick or Shift-click to combine bars, and drag across the months for a range. With a keyboard, hold Shift and press the arrow keys on a month.
+- **Click a bar** to see that slice's difference and uncertainty. Tick or Shift-click to combine bars, and drag across the months for a range. Shift-drag adds a range to the months that are picked, as one slice. With a keyboard, hold Shift and press the arrow keys on a month.
 - **Hunt for a win** tries slices for you until one looks good. They all count.
 - **Reveal the truth** says what B really does, and how many of your wins were false.
 - **New visitors** runs the experiment again. Each run has its own list, and the browser keeps them all.
@@ -52,6 +52,7 @@ These are proved for every call that returns.
 - **The fading chart's days aren't looks,** since they get no verdict.
 - **The correction is Holm's,** whose 5% is for a list that's chosen in advance. Where B does nothing, about one hunt in nine ends in a false win, and the truth's dialog warns of that.
 - **Tabs follow each other** to the same experiment and slice, as well as sharing the lists.
+- **A drag adds its months if Shift is held when it ends,** and the chart lights those that it would pick. One that ends on the month where it began is a click.
 - **The charts that filter only count visitors.** A chart of who bought would show many slices without counting them.
 - **The first two experiments' seeds were picked** to have lucky slices close at hand in their first runs. Later runs are left to chance.
 

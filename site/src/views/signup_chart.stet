@@ -2,7 +2,8 @@
 // held. The slice is only examined at the end, so the ranges on the way aren't shown or counted.
 
 import ../rules/breakdown { Bar }
-import ../rules/segments { Facet }
+import ../rules/segments { Facet, Segment }
+import ../rules/slice { Slice }
 import ../session
 import ../wording
 
@@ -13,12 +14,15 @@ type Holder = pointer(id: Int) | keyboard
 // The columns where a drag began, and where it is now.
 data Drag { holder: Holder, from: Int, to: Int }
 
-fn Drag.first(self) -> Int { min(@from, @to) }
-
-fn Drag.last(self) -> Int { max(@from, @to) }
+// Shift adds a pointer's range to the months that are picked. The arrow keys always have it held.
+fn Drag.picks(self, slice: Slice, has_shift: Bool) -> List<Segment> {
+  range = months[min(@from, @to)..=max(@from, @to)]
+  if has_shift and @holder != :keyboard { slice.picked(:signup) + range } else { range }
+}
 
 pub view SignupChart() {
   var drag: Drag? = none
+  var has_shift = false
   live bars = breakdown.bars(:signup, session.slice, session.population, session.review)
 
   fn is_held_by(holder: Holder) -> Bool { @drag?.holder == holder }
@@ -27,6 +31,7 @@ pub view SignupChart() {
   fn begin(column: Int, event: PointerEvent) {
     if event.button != 0 or (@drag is not none and not is_held_by(:pointer(event.id))) { return }
     @drag = Drag { holder: :pointer(event.id), from: column, to: column }
+    @has_shift = event.shift
   }
 
   // The pointer's events keep going to the column where it went down.
@@ -35,9 +40,11 @@ pub view SignupChart() {
     if not is_held_by(:pointer(event.id)) { return }
     reached = F64(held.from) + (event.x / max(event.width, 1.0)).floor()
     @drag = Drag { ..held, to: reached.to_int_clamped(0, months.size - 1) }
+    @has_shift = event.shift
   }
 
   fn extend(column: Int, event: KeyEvent) {
+    @has_shift = event.shift
     if not event.shift { return }
     step = match event.key {
       "ArrowLeft" => -1
@@ -50,10 +57,15 @@ pub view SignupChart() {
     @drag = Drag { ..held, to: (held.to + step).clamp(0, months.size - 1) }
   }
 
+  fn release_key(event: KeyEvent) {
+    @has_shift = event.shift
+    if not event.shift and is_held_by(:keyboard) { finish() }
+  }
+
   fn finish(is_adding: Bool = false) {
     ended = @drag.take() else return
     if ended.from != ended.to {
-      session.examine(session.slice.picking(:signup, months[ended.first()..=ended.last()]))
+      session.examine(session.slice.picking(:signup, ended.picks(session.slice, is_adding)))
     } else if ended.holder != :keyboard {
       session.pick(months[ended.from], is_adding: is_adding)
     }
@@ -74,7 +86,7 @@ pub view SignupChart() {
     <div class="months">
       for column, bar in @bars key column {
         is_lit = if @drag is some(drag) {
-          drag.first() <= column <= drag.last()
+          drag.picks(session.slice, @has_shift).has(bar.segment)
         } else {
           bar.is_picked
         }
@@ -89,7 +101,7 @@ pub view SignupChart() {
           on.pointerup={if is_held_by(:pointer(event.id)) { finish(is_adding: event.shift) }}
           on.pointercancel={if is_held_by(:pointer(event.id)) { @drag = none }}
           on.keydown={extend(column, event)}
-          on.keyup={if not event.shift and is_held_by(:keyboard) { finish() }}
+          on.keyup={release_key(event)}
           on.blur={if is_held_by(:keyboard) { @drag = none }}
           on.click={
             if is_from_keyboard(event) and not is_held_by(:keyboard) {

@@ -39,6 +39,20 @@ test "a drag with Shift adds its months to those that are picked, as one slice" 
   expect texts(tab, "#result h2, #ledger h2") == ["Everyone", "3 slices examined"]
 }
 
+test "a drag lights the months that it would pick, as Shift comes and goes" {
+  tab = open_tab("/")
+  tab.click("Jan")
+  tab.key_down("shift")
+  begin_drag(tab, "Jun", "Jul")
+  expect texts(tab, ".lit .month") == ["Jan", "Jun", "Jul"]
+  tab.key_up("shift")
+  expect texts(tab, ".lit .month") == ["Jun", "Jul"]
+  tab.key_down("shift")
+  expect texts(tab, ".lit .month") == ["Jan", "Jun", "Jul"]
+  tab.pointer_up()
+  expect listed(tab) == ["Signed up Jan, Jun–Jul", "Signed up Jan", "Everyone"]
+}
+
 test "Escape abandons a drag" {
   tab = open_tab("/")
   begin_drag(tab, "Mar", "May")
