@@ -23,3 +23,13 @@ test "a split that's just lopsided isn't rounded into the fair range" with test_
   expect texts(tab, "#balance .tag, .shares b") == ["Lopsided", "A 52.44%", "B 47.56%"]
   expect tab.has_text(css("#balance"), "gives each version 47.58% to 52.42%")
 }
+
+test "a slice with nobody in it isn't said to look fair" with test_tabs {
+  tab = open_tab("/")
+  click_all(tab, ["Tablet", "Canada", "Jan", "Used a code"])
+  expect texts(tab, "#balance .tag") == ["Looks fair"]
+  tab.click("Lingered")
+  expect texts(tab, "#balance :is(.tag, .note)") == ["Too few", "Nobody is in this slice."]
+  expect texts(tab, ".slices .tag")[0] == "Biased filter"
+  expect texts(tab, "#ledger h2") == ["6 slices examined"]
+}
