@@ -47,6 +47,16 @@ pub fn split(tally: Tally) -> Split {
   Split.of(tally, digits_needed(1, places => Split.of(tally, places).agrees_with(tally)))
 }
 
+pub fn split_name(tally: Tally) -> Str {
+  // A split is judged just when there's someone to judge it by.
+  spec is_empty = tally.a.visitors == 0 and tally.b.visitors == 0
+  claim (result == "Too few") == is_empty
+  claim (result == "Lopsided") == tally.is_lopsided()
+  claim (result == "Looks fair") == not (is_empty or tally.is_lopsided())
+
+  if tally.is_lopsided() { "Lopsided" } else { "Looks fair" }
+}
+
 // A difference between two rates, in percentage points.
 pub fn points(difference: F64, places: u8 = 1) -> Text {
   digits = (difference.abs() * 100.0).to_fixed(places)

@@ -15,9 +15,7 @@ pub view BalanceCheck() {
   >
     <header>
       <h3>"A fair split?"</h3>
-      <span class="tag">
-        if @tally.is_lopsided() { "Lopsided" } else { "Looks fair" }
-      </span>
+      <span class="tag">{wording.split_name(@tally)}</span>
     </header>
     if @tally.visitors() == 0 {
       <p class="note">"Nobody is in this slice."</p>
