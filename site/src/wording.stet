@@ -54,6 +54,7 @@ pub fn split_name(tally: Tally) -> Str {
   claim (result == "Lopsided") == tally.is_lopsided()
   claim (result == "Looks fair") == not (is_empty or tally.is_lopsided())
 
+  if tally.visitors() == 0 { return "Too few" }
   if tally.is_lopsided() { "Lopsided" } else { "Looks fair" }
 }
 
