@@ -1,4 +1,4 @@
-import test_tabs { open_tab }
+import test_tabs { BrowserTab, css, open_tab }
 import ../helpers { click_all, listed, texts }
 
 with test_tabs
@@ -44,4 +44,23 @@ test "a filter on behavior has no winner, however good it looks" {
   expect texts(tab, ".verdict strong") == ["No verdict: this filter depends on what visitors did"]
   tab.click("Phone")
   expect texts(tab, ".slices .tag") == ["Biased filter", "Biased filter", "Unclear"]
+}
+
+// Makes run 2, and then changes its number wherever it's saved.
+fn open_with_run_number(number: Str) -> BrowserTab {
+  tab = open_tab("/")
+  tab.click("New visitors")
+  saved = tab.stored(:local, "notebook") else panic("the new run was saved")
+  tab.store(:local, "notebook", saved.replace(`"number":2`, `"number":` + number), is_heard: false)
+  tab.reload()
+  tab
+}
+
+test "a saved run number outside 1 to 9,999 is unreadable, and New visitors still works" {
+  set_time_limit(2m)
+  tab = open_with_run_number(each("9223372036854775807", "10000", "0", "-1"))
+  expect tab.has_text(css("#lost-lists"), "couldn't be read")
+  expect tab.is_visible("7,526 of 19,924") and tab.count(css("select[aria-label=Run]")) == 0
+  tab.click("New visitors")
+  expect tab.value("Run") == "2"
 }
