@@ -43,6 +43,7 @@ pub fn Notebook.open(edit self, run: Run) {
 }
 
 pub fn Notebook.rerun(edit self, experiment: Experiment) {
+  claim never panics
   claim @run.experiment == experiment and not (old @ledgers).has(@run)
   claim every other, ledger in old @ledgers { @ledgers.get(other) == ledger }
 

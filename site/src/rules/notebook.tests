@@ -44,3 +44,16 @@ test "a saved ledger that breaks the rules isn't read" {
   expect read_ledger([`"june", "may"`, `"may", "june"`], 0) is none
   expect read_ledger([`"hurried", "lingered"`], 0) is none
 }
+
+// A run's number is saved for the run that's open, and for each one that has a list.
+fn read_notebook(open: Int, listed: Int) -> Notebook? {
+  runs = [open, listed].map(it => "\{\"experiment\": \"button\", \"number\": {it}}")
+  ledgers = "[[{runs[1]}, {json.encode(Ledger())}]]"
+  json.try_decode<Notebook>("\{\"run\": {runs[0]}, \"ledgers\": {ledgers}}")
+}
+
+test "a notebook is read just when its runs are numbered from 1 to 9,999" (drawn: Int) {
+  number = each(drawn, 0, 1, 9999, 10_000)
+  (open, listed) = each((number, number), (number, 1), (1, number))
+  expect (read_notebook(open, listed) is not none) == (1 <= number <= 9999)
+}
