@@ -5,7 +5,7 @@ It's easy to slice an A/B test until something looks like a win. This page lets 
 - **Click a bar** to see that slice's difference and uncertainty. Tick or Shift-click to combine bars, and drag across the months for a range. Shift-drag adds a range to the months that are picked, as one slice. With a keyboard, hold Shift and press the arrow keys on a month.
 - **Hunt for a win** tries slices for you until one looks good. They all count.
 - **Reveal the truth** says what B really does, and how many of your wins were false.
-- **New visitors** runs the experiment again. Each run has its own list, and the browser keeps them all.
+- **New visitors** runs the experiment again. Each run has its own list, and the browser keeps them all. An experiment has runs 1 to 9,999, and the button is disabled once it has the last. Saved data with any other run number is unreadable.
 
 For a quick tour, click Phone and then Desktop, and watch Phone lose its win.
 

@@ -6,7 +6,11 @@ import ./experiments { Experiment }
 import ./ledger { Ledger }
 import ./slice { Slice }
 
-pub data Run { experiment: Experiment, number: Int }
+pub const max_runs = 9999
+
+pub type RunNumber = Int where 1 <= it <= max_runs
+
+pub data Run { experiment: Experiment, number: RunNumber }
 pub Run is Json
 
 pub type Notebook { pub readonly run: Run, ledgers: Map<Run, Ledger> }
@@ -30,7 +34,8 @@ pub fn Notebook.new() -> Notebook {
 pub fn Notebook.ledger(self, run: Run) -> Ledger { @ledgers.get(run) else Ledger() }
 
 pub fn Notebook.latest_run(self, experiment: Experiment) -> Run {
-  numbers = @ledgers.keys().filter(run => run.experiment == experiment).map(run => run.number)
+  runs = @ledgers.keys() + [@run]
+  numbers = runs.filter(run => run.experiment == experiment).map(run => run.number)
   Run { experiment, number: numbers.max() else 1 }
 }
 
@@ -42,13 +47,21 @@ pub fn Notebook.open(edit self, run: Run) {
   if not @ledgers.has(run) { @ledgers[run] = Ledger() }
 }
 
+// A tab that missed another's save may ask for a run after the last one, and is shown the last.
 pub fn Notebook.rerun(edit self, experiment: Experiment) {
   claim never panics
-  claim @run.experiment == experiment and not (old @ledgers).has(@run)
+  claim is_rerun_of(@run, experiment, old self)
   claim every other, ledger in old @ledgers { @ledgers.get(other) == ledger }
 
   latest = @latest_run(experiment)
-  @open(Run { ..latest, number: latest.number + 1 })
+  @open(if latest.number < max_runs { Run { ..latest, number: latest.number + 1 } } else { latest })
+}
+
+// The run is a new one, unless the experiment has had its last.
+pub spec fn is_rerun_of(run: Run, experiment: Experiment, earlier: Notebook) -> Bool {
+  last = Run { experiment, number: 9999 }
+  if earlier.run == last or earlier.ledgers.has(last) { return run == last }
+  run.experiment == experiment and not earlier.ledgers.has(run)
 }
 
 pub fn Notebook.examine(edit self, slice: Slice) {
@@ -83,7 +96,7 @@ pub fn Notebook.apply(edit self, change: Change) {
   claim match change {
     :examine(run, slice) => @run == run and @ledger(run).current() == slice
     :open(run) => @run == run
-    :rerun(experiment) => @run.experiment == experiment and not (old @ledgers).has(@run)
+    :rerun(experiment) => is_rerun_of(@run, experiment, old self)
   }
 
   claim every other: Run {

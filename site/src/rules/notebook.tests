@@ -57,3 +57,15 @@ test "a notebook is read just when its runs are numbered from 1 to 9,999" (drawn
   (open, listed) = each((number, number), (number, 1), (1, number))
   expect (read_notebook(open, listed) is not none) == (1 <= number <= 9999)
 }
+
+test "a notebook that was saved before runs had a limit is still read" {
+  saved = `{"run":{"experiment":"timer","number":2},"ledgers":[[{"experiment":"timer","number":1},{"slices":[{"left_out":[]},{"left_out":["usa","india","brazil","japan","canada"]}],"position":1}],[{"experiment":"timer","number":2},{"slices":[{"left_out":[]}],"position":0}]]}`
+  var notebook = Notebook()
+  notebook.apply(:examine(Run { experiment: :timer, number: 1 }, Slice.of([:germany])))
+  notebook.rerun(:timer)
+  expect json.decode_saved<Notebook>(saved) == notebook and json.encode(notebook) == saved
+}
+
+test "the open run is an experiment's latest, even if it has no list yet" {
+  expect read_notebook(9999, 2)?.latest_run(:button).number == 9999
+}

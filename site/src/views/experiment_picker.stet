@@ -3,7 +3,7 @@
 import icons { Icon }
 import widgets/tabs
 import ../rules/experiments { Experiment }
-import ../rules/notebook { Run }
+import ../rules/notebook { Run, max_runs }
 import ../session
 
 pub view ExperimentTabs() {
@@ -19,6 +19,8 @@ pub view ExperimentTabs() {
 }
 
 pub view RunPicker() {
+  live is_full = session.run_count == max_runs
+
   if session.run_count > 1 {
     <select
       aria-label="Run"
@@ -31,8 +33,14 @@ pub view RunPicker() {
   <button
     class="ghost"
     data-tip="Run this experiment again. New visitors get their own list, and this one is kept."
+    disabled={@is_full}
     on.click={session.rerun()}
   >
     <Icon name={icons.dices}/>"New visitors"
   </button>
+  if @is_full {
+    <span id="run-limit" class="note" role="status">
+      "This experiment has reached its limit of {max_runs.with_commas()} runs."
+    </span>
+  }
 }

@@ -64,3 +64,29 @@ test "a saved run number outside 1 to 9,999 is unreadable, and New visitors stil
   tab.click("New visitors")
   expect tab.value("Run") == "2"
 }
+
+test "run 9,999 is an experiment's last, whichever run is open, and the page says so" {
+  set_time_limit(2m)
+  tab = open_with_run_number("9999")
+  expect tab.value("Run") == "9999" and tab.count(css("#lost-lists")) == 0
+  expect tab.is_disabled("New visitors")
+  expect texts(tab, "#run-limit") == ["This experiment has reached its limit of 9,999 runs."]
+  tab.type("Run", "Run 1")
+  expect tab.is_visible("7,526 of 19,924") and tab.is_disabled("New visitors")
+
+  click_all(tab, ["Roomy layout", "New visitors"])
+  expect tab.value("Run") == "2" and tab.count(css("#run-limit")) == 0
+}
+
+test "the last run is made once, though two tabs ask for it" {
+  set_time_limit(2m)
+  tab = open_with_run_number("9998")
+  if each(false, true) {
+    // The other tab got there first, and this one hasn't heard.
+    saved = tab.stored(:local, "notebook") else panic("run 9,998 was saved")
+    tab.store(:local, "notebook", saved.replace("9998", "9999"), is_heard: false)
+  }
+
+  tab.click("New visitors")
+  expect tab.value("Run") == "9999" and tab.is_disabled("New visitors")
+}
