@@ -38,7 +38,7 @@ pub live population = Population.of(invent.visitors(@run.experiment, @run.number
 pub live review = Review.of(@ledger, @population)
 pub live finding = @review.findings[@ledger.position]
 pub live days = @population.tally_by_day(@slice)
-pub live periods = Periods.of(@days)
+pub live periods = Periods.of(@population.tally_by_period(@slice))
 pub live is_fading = @periods?.is_fading() else false
 pub live is_hunting = hunt.running
 

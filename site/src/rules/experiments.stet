@@ -4,6 +4,7 @@ import json { Json }
 import ./segments { Segment }
 
 pub const days_run = 28
+pub const early_days = 7
 
 // The first two seeds were picked so that their first runs have a lucky slice within easy reach.
 pub table Experiment | title: Str          | seed: Int {

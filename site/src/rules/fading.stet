@@ -5,19 +5,15 @@ import ./population { Population }
 import ./slice { Slice }
 import ./tally { Tally }
 
-pub const early_days = 7
-
 // A swing of this many standard errors comes by chance once in a hundred times.
 const telling_errors = 2.576
 
 pub data Periods { early: Estimate, late: Estimate }
 
 // It's none if either period has too few visitors.
-pub fn Periods.of(days: [Tally]) -> Periods? {
-  Periods {
-    early: try Estimate.of(Tally.total(days[..early_days])),
-    late: try Estimate.of(Tally.total(days[early_days..])),
-  }
+pub fn Periods.of(tallies: (Tally, Tally)) -> Periods? {
+  (early, late) = tallies
+  Periods { early: try Estimate.of(early), late: try Estimate.of(late) }
 }
 
 // There has to be a clear difference at first, and a clear drop from it. It isn't enough that the
@@ -30,5 +26,5 @@ pub fn Periods.is_fading(self) -> Bool {
 
 // A slice that's too small for the check isn't said to fade.
 pub fn is_seen_in(slice: Slice, population: Population) -> Bool {
-  Periods.of(population.tally_by_day(slice))?.is_fading() else false
+  Periods.of(population.tally_by_period(slice))?.is_fading() else false
 }

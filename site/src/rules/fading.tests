@@ -2,9 +2,9 @@ import ./helpers { tally_of }
 
 // A sells to 300 of 1,000 on every day, and B to these many.
 fn periods(early: u32, late: u32) -> Periods {
-  days =
-    List.filled_by(28, day => tally_of((300, 1000), (if day < 7 { early } else { late }, 1000)))
-  Periods.of(days) else panic("there are enough visitors")
+  tallies =
+    (tally_of((2100, 7000), (7 * early, 7000)), tally_of((6300, 21_000), (21 * late, 21_000)))
+  Periods.of(tallies) else panic("there are enough visitors")
 }
 
 test "the first seven days are compared with the rest" {
@@ -35,4 +35,4 @@ test "the early difference and the drop each have to reach the 1% level" {
   expect fades(2.58 * 0.05, 0.0) and not fades(2.57 * 0.05, 0.0)
 }
 
-expect Periods.of(List.filled(28, tally_of((4, 14), (5, 14)))) is none
+expect Periods.of((tally_of((28, 98), (35, 98)), tally_of((84, 294), (105, 294)))) is none

@@ -1,4 +1,4 @@
-import ./experiments { days_run }
+import ./experiments { days_run, early_days }
 import ./segments { Profile }
 import ./slice { Slice }
 import ./tally { Group, Tally, Version }
@@ -8,7 +8,22 @@ pub type Day = Int where 0 <= it < days_run
 pub data Visitor { profile: Profile, version: Version, day: Day, has_bought: Bool }
 
 // Visitors whom no filter can tell apart. Counting them in advance makes a long ledger quick.
-type Cohort { total: Tally = Tally {}, days: List<Tally> = List.filled(days_run, Tally {}) }
+type Cohort {
+  total: Tally = Tally {},
+  early: Tally = Tally {},
+  late: Tally = Tally {},
+  days: List<Tally> = List.filled(days_run, Tally {}),
+}
+
+fn Cohort.add(edit self, added: Tally, day: Day) {
+  claim every figure: Figure {
+    figure.of(@total) == figure.of(old @total) + figure.of(added)
+  }
+
+  @total.add(added)
+  if day < early_days { @early.add(added) } else { @late.add(added) }
+  @days[day].add(added)
+}
 
 pub type Population { cohorts: Map<Profile, Cohort> }
 
@@ -30,9 +45,7 @@ pub fn Population.of(visitors: [Visitor]) -> Population {
 
     alone = Group { visitors: 1, buyers: if visitor.has_bought { 1 } else { 0 } }
     added = if visitor.version == :a { Tally { a: alone } } else { Tally { b: alone } }
-    edit cohort = cohorts.get_or_insert(visitor.profile, Cohort {})
-    cohort.total.add(added)
-    cohort.days[visitor.day].add(added)
+    cohorts.get_or_insert(visitor.profile, Cohort {}).add(added, visitor.day)
   }
 
   Population { cohorts }
@@ -47,6 +60,18 @@ pub fn Population.tally(self, slice: Slice) -> Tally {
   }
 
   total
+}
+
+// The early days, and then the rest.
+pub fn Population.tally_by_period(self, slice: Slice) -> (Tally, Tally) {
+  var early = Tally {}, late = Tally {}
+  for profile, cohort in @cohorts {
+    if not slice.admits(profile) { continue }
+    early.add(cohort.early)
+    late.add(cohort.late)
+  }
+
+  (early, late)
 }
 
 pub fn Population.tally_by_day(self, slice: Slice) -> List<Tally> {

@@ -12,6 +12,8 @@ test "cohorts add up to the same as counting visitors one by one" {
 
   expect population.tally(Slice.everyone()) == count(visitors)
   expect population.tally(slice) == count(chosen)
+  expect population.tally_by_period(slice)
+    == (count(chosen.filter(it => it.day < 7)), count(chosen.filter(it => it.day >= 7)))
   expect population.tally_by_day(slice)
     == List.filled_by(28, day => count(chosen.filter(it => it.day == day)))
 }

@@ -87,7 +87,7 @@ pub fn Evidence.looks_like_a_win(self) -> Bool {
   @estimate is some(estimate) and holm.clears(estimate.p_value(), 1)
 }
 
-// Counting a slice day by day is slow, so only a winner's mark is asked for.
+// The mark is only asked for once a slice has won, so it can't decide who wins.
 fn judge(evidence: Evidence, shares: Size, mark_of: fn(Slice) -> Mark) -> Verdict {
   if evidence.obstacle is some(obstacle) { return :withheld(obstacle) }
   if not holm.clears(evidence.p_value(), 1) { return :unclear }
@@ -180,7 +180,7 @@ pub fn Review.of(ledger: Ledger, population: Population) -> Review {
 
 // Whether the slice's fading panel says "Fades".
 spec fn fades(slice: Slice, population: Population) -> Bool {
-  Periods.of(population.tally_by_day(slice)) is some(periods) and periods.is_fading()
+  Periods.of(population.tally_by_period(slice)) is some(periods) and periods.is_fading()
 }
 
 spec fn is_fair(slice: Slice, tally: Tally, overall: Tally, faulty: Segment?) -> Bool {

@@ -32,12 +32,6 @@ pub fn Tally.add(edit self, other: Tally) {
   @b = @b.plus(other.b)
 }
 
-pub fn Tally.total(tallies: [Tally]) -> Tally {
-  var total = Tally {}
-  for tally in tallies { total.add(tally) }
-  total
-}
-
 pub fn Tally.visitors(self) -> Int { Int(@a.visitors) + @b.visitors }
 
 pub fn Tally.difference(self) -> F64? { (try @b.rate()) - (try @a.rate()) }

@@ -1,8 +1,8 @@
 // Shows the slice's difference day by day, and compares its first days with the rest.
 
 import ../rules/estimate { Estimate }
-import ../rules/experiments { days_run }
-import ../rules/fading { Periods, early_days }
+import ../rules/experiments { days_run, early_days }
+import ../rules/fading { Periods }
 import ../session
 import ../wording
 import ./axis { Axis }
