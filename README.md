@@ -26,19 +26,23 @@ These are proved for every call that returns.
 | Clearing the filters never erases the list. | Examining any slice, including everyone, leaves the list as it was or adds that slice to its end, and touches no other run. No method of the notebook removes or reorders any run's slices. The compiler checks that every handler writes to storage only through `change_notebook`, which applies such a method. A change goes to the run that it names, whichever was open, and restoring from an earlier notebook puts back all of its slices. | ledger, notebook, session, app |
 | Each slice is judged by its own visitors. | One bar's slice admits just the visitors in that bar. A slice's totals of visitors and buyers are those that counting them one by one gives. Its estimate and p-value are worked out from those totals, and the p-value is 1 if the rates tie or the verdict is withheld. | slice, population, review |
 | The verdicts tighten as the list grows. | The bar is where Holm's procedure stops, given each listed slice's p-value. A slice has a winner just when its p-value clears that bar. Examining a new slice never lowers the bar, gives a winner to a listed slice that had none, or turns a win for one version into a win for the other. | holm, review |
-| The winner is the version that sold more. | The winner's rate in that slice is strictly higher. The words for a verdict's headline and tag have "A wins" just for a win by A, and "B wins" just for one by B. No other verdict is given a win's color. | review, wording |
+| The winner is the version that sold more. | The winner's rate in that slice is strictly higher. The words for a verdict's headline and tag have "A wins" just for a win by A, and "B wins" just for one by B. | review, wording |
+| A win that fades says so. | A win is plain just when the check for fading fires for neither its slice nor Everyone. Its tag ends in "fades" just when the check fires for its slice, and any other marked win's ends in "may fade". Only a plain win is given a win's color, or a bare "A wins" or "B wins" for a headline. The check itself is only tested. | review, wording |
+| A mark changes nothing else. | The p-values, the bar and the winners follow from the listed slices' totals, and the totals that are checked for a lopsided split, whichever days the visitors came on. | review |
 | The list agrees with the verdicts. | Each slice has a row with its own verdict, and its own p-value unless that verdict is withheld. Its Holm p, before rounding, is 0.05 or less just where the row has a winner. | holm, listing |
 | There's no winner where assignment is badly lopsided. | A winner's slice and its whole experiment both pass the check for a lopsided split. So a winner's split is never as bad as 62 to 38, nor 52 to 48 from 7,000 visitors up. Nothing wins in a run where any one device, country or month is more than five standard deviations from even. | review |
 | There's no winner where the filter depends on what visitors did. | Whether someone is in a winner's slice depends only on their device, country and signup month. | review |
 | A verdict is only withheld for a reason. | The reason that's chosen is true of the slice. A filter on device, country and month gets a verdict if it has enough visitors, if its split and the experiment's are within three standard deviations of even, and if every device, country and month is within five. | review |
+| An empty slice isn't said to look fair. | A split's tag is "Too few" just when nobody is in the slice. Otherwise it's "Lopsided" or "Looks fair", as the check says. | wording |
+| New visitors stop at run 9,999. | Adding a run to the notebook never panics. It gives a run that had no list, unless the experiment already has run 9,999, and then it opens that one. | notebook |
 
 ## Where the proofs stop, and what's only tested
 
-- **Drawing.** No claim says what a view shows. The page tests read back all nine verdicts in the headline and the list, and all but "part of the experiment is lopsided" in the summary strip and the charts' dots. Their figures were worked out separately, in Python. A slice's name and the rounding of numbers are only tested too.
+- **Drawing.** No claim says what a view shows. The page tests read back all nine verdicts in the headline and the list, and all but "part of the experiment is lopsided" in the summary strip and the charts' dots. They read back both marks on a win for B in all of those places. Their figures were worked out separately, in Python, or given by the owner. A slice's name and the rounding of numbers are only tested too.
 - **Handlers.** Which slice and run a click, a drag or a key picks is only tested, partly against a plain model of the lists. So is `change_notebook`: it's proved to apply the change, but no claim stops it from doing more, such as replacing the notebook.
-- **Storage.** Saving, reloading, several tabs and a full disk are only tested. A saved list is checked against the ledger's rules each time it's read, and if any fails, the page starts them all afresh and says so. If one tab saves over another's slices, that tab puts them back, as long as it's still open. A browser that's killed may lose the last minute's slices.
+- **Storage.** Saving, reloading, several tabs and a full disk are only tested. A saved list is checked against the ledger's rules each time it's read, as is its run's number against the limit, and if any fails, the page starts them all afresh and says so. If one tab saves over another's slices, that tab puts them back, as long as it's still open. A browser that's killed may lose the last minute's slices.
 - **Statistics.** The formulas for the estimate, its p-value and its intervals are only tested, and the claims call the same ones as the code. Whom a slice of several bars admits is only tested too, and so is a Holm p's exact value.
-- **The rest.** The counts by day, the check for fading, the invented visitors, the hunt and the score are only tested. Over 200 runs in which B does nothing, a fixed list of 40 slices fools a plain 0.05 in more than 140, and the page in no more than 16.
+- **The rest.** The counts by day and by period, the check for fading, the invented visitors, the hunt and the score are only tested. Over 200 runs in which B does nothing, a fixed list of 40 slices fools a plain 0.05 in more than 140, and the page in no more than 16.
 
 ## Choices that the brief left open
 
@@ -55,6 +59,8 @@ These are proved for every call that returns.
 - **A drag adds its months if Shift is held when it ends,** and the chart lights those that it would pick. One that ends on the month where it began is a click.
 - **The charts that filter only count visitors.** A chart of who bought would show many slices without counting them.
 - **The first two experiments' seeds were picked** to have lucky slices close at hand in their first runs. Later runs are left to chance.
+
+The owner has accepted the limit of five standard deviations, the uncorrected checks for fading and for lopsided splits, and the minute that a killed browser may lose.
 
 The widened interval leaves out zero just when the slice's own p-value clears the bar, but it isn't a simultaneous confidence interval.
 

@@ -1,5 +1,5 @@
 // The figures in the page tests were worked out in Python, from a printout of the invented
-// visitors.
+// visitors, or given by the owner.
 
 import test_tabs { BrowserTab, css }
 
