@@ -1,7 +1,9 @@
 import json
 import test_tabs { css, open_tab }
 import ./helpers { click_all, listed, percent_of, texts }
+import ./rules/leads { next_lead }
 import ./rules/notebook { Notebook, Run }
+import ./rules/slice { Slice }
 
 with test_tabs
 
@@ -28,6 +30,22 @@ test "the page fits a phone, and keeps the gist of the result in view" {
     == ["Phone · USA", "3 examined · bar p ≤ 0.017", "+2.6", "Short of the bar"]
   expect tab.bounding_box(css("#summary")).y < 700.0
   expect not tab.overflows_horizontally(css("html"))
+}
+
+test "the strip's longest tag doesn't cut off the bar" {
+  var notebook = Notebook()
+  notebook.open(Run { experiment: :timer, number: 1 })
+  for _ in 0..60 {
+    notebook.examine(next_lead(notebook.ledger(notebook.run)) else break)
+  }
+
+  notebook.examine(Slice.of([:phone, :brazil]))
+
+  tab = open_tab("/")
+  tab.resize(390, 800)
+  tab.store(:local, "notebook", json.encode(notebook))
+  expect texts(tab, "#summary .tag") == ["B wins, may fade"]
+  expect not tab.overflows_horizontally(css("#summary .note"))
 }
 
 // Some clicks that lead to a verdict, and how the page should then put it.

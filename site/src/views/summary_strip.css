@@ -14,7 +14,7 @@ button {
 }
 
 .words { display: grid; flex: 1 }
-.words > * { overflow: hidden; text-overflow: ellipsis; white-space: nowrap }
+.words > b { overflow: hidden; text-overflow: ellipsis; white-space: nowrap }
 
 @media (width >= 70rem) {
   button { display: none }
