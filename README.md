@@ -4,6 +4,7 @@ It's easy to slice an A/B test until something looks like a win. This page lets 
 
 - **Click a bar** to see that slice's difference and uncertainty. Tick or Shift-click to combine bars, and drag across the months for a range. Shift-drag adds a range to the months that are picked, as one slice. With a keyboard, hold Shift and press the arrow keys on a month.
 - **Hunt for a win** tries slices for you until one looks good. They all count.
+- **Plan a retest** tries the findings that you pick on fresh visitors, once for each run.
 - **Reveal the truth** says what B really does, and how many of your wins were false.
 - **New visitors** runs the experiment again. Each run has its own list, and the browser keeps them all. An experiment has runs 1 to 9,999, and the button is disabled once it has the last. Saved data with any other run number is unreadable.
 
@@ -15,6 +16,23 @@ For a quick tour, click Phone and then Desktop, and watch Phone lose its win.
     stet release        # writes the site to site/dist
 
 It's written in Stet, whose pages are experimental, and has only been tried in Chromium. In site/src, rules/ has the plain functions and their claims, wording.stet and listing.stet turn their answers into words and rows, session.stet has the state, and views/ draws it.
+
+## Retests
+
+A slice that was picked because it looked good is partly luck. So each run has one retest, which is planned before anything of it is seen. Once it has started, nothing changes its plan or its outcomes, and it never changes the run's list, bar or verdicts.
+
+**Planning** stops a hunt, and offers the listed slices that have a winner or are "Short of the bar". Each shows the smallest difference that a retest would find four times in five: (z + 0.8416) × its standard error, where z is the two-sided cutoff for 0.05 ÷ the number ticked, or ÷ 1 if none is. Nothing is used up or revealed until you start, which takes at least one tick.
+
+**Judging.** Run N is retested on the visitors that run N + 10,000 would have, and only the planned slices show any of their figures. A slice's p-value comes from those visitors alone, and is 1 if it's withheld, or unless the version that first led leads again. Holm's correction runs over the whole plan, and nothing else. The outcome is the first that fits:
+
+1. **Lopsided** or **Too few,** by the usual checks on the fresh visitors, including those on the whole experiment.
+2. **B confirmed** or **A confirmed,** if it clears the retest's bar. That ends in ", fades" if the slice fades in the run or the retest, and otherwise in ", may fade" if Everyone does. Only an unmarked one is green.
+3. **Overstated,** if the first difference favors its leader by more than the whole fresh 95% interval does, before rounding.
+4. **Inconclusive.**
+
+**Afterward,** the outcome is shown in the Retest panel and beside the slice's verdict, even if the slice loses its win, and the truth's dialog scores the confirmations. Later slices can't join. If several runs of an experiment retested a slice, its row says how many of them confirmed that row's version.
+
+**Tabs.** An open plan closes if another tab starts that run's retest or changes the run, and a retest that another tab saves over is put back. The browser has no lock on its storage, so two tabs can start different plans in the same instant. They then settle on one, and the other's outcomes may have been on show for a moment.
 
 ## The rules, and what's proved
 
