@@ -45,7 +45,7 @@ fn find_faulty_segment(population: Population) -> Segment? {
   )
 }
 
-spec fn is_sound(segment: Segment, population: Population) -> Bool {
+pub spec fn is_sound(segment: Segment, population: Population) -> Bool {
   if segment.facet is :device | :country | :signup
       and population.tally(Slice.only(segment)) returns tally {
     is_within_deviations(tally, 5)
@@ -72,6 +72,13 @@ pub fn Evidence.of(
 ) -> Evidence {
   obstacle = find_obstacle(slice, tally, overall, faulty)
   Evidence { slice, tally, estimate: Estimate.of(tally), obstacle }
+}
+
+// What each slice shows among these visitors.
+pub fn gather(slices: [Slice], population: Population) -> List<Evidence> {
+  overall = population.tally(Slice.everyone())
+  faulty = find_faulty_segment(population)
+  slices.map(slice => Evidence.of(slice, population.tally(slice), overall, faulty: faulty))
 }
 
 // A slice that can't be tested still takes its share. It counts as no evidence at all, or a biased
@@ -162,8 +169,6 @@ pub fn Review.of(ledger: Ledger, population: Population) -> Review {
     }
   }
 
-  overall = population.tally(Slice.everyone())
-  faulty = find_faulty_segment(population)
   shared_mark: Mark = if fading.is_seen_in(Slice.everyone(), population) {
     :may_fade
   } else {
@@ -171,15 +176,13 @@ pub fn Review.of(ledger: Ledger, population: Population) -> Review {
   }
 
   Review.weighing(
-    ledger.slices.map(
-      slice => Evidence.of(slice, population.tally(slice), overall, faulty: faulty)
-    ),
+    gather(ledger.slices, population),
     slice => if fading.is_seen_in(slice, population) { :fades } else { shared_mark },
   )
 }
 
 // Whether the slice's fading panel says "Fades".
-spec fn fades(slice: Slice, population: Population) -> Bool {
+pub spec fn fades(slice: Slice, population: Population) -> Bool {
   Periods.of(population.tally_by_period(slice)) is some(periods) and periods.is_fading()
 }
 
@@ -213,7 +216,7 @@ spec fn is_truthful(finding: Finding, overall: Tally, faulty: Segment?) -> Bool 
 }
 
 // Compares two rates of buying exactly, as fractions.
-spec fn sells_more(group: Group, other: Group) -> Bool {
+pub spec fn sells_more(group: Group, other: Group) -> Bool {
   group.buyers * other.visitors > other.buyers * group.visitors
 }
 
