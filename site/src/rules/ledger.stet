@@ -1,13 +1,22 @@
 import json { Json }
+import ./plan { Plan }
 import ./slice { Slice }
 
 // Every slice that has been examined, in order. The slice on show is a position in this list, so
 // there's no way to show one without counting it.
-pub type Ledger { pub readonly slices: List<Slice>, pub readonly position: Int }
+pub type Ledger {
+  pub readonly slices: List<Slice>,
+  pub readonly position: Int,
+  pub readonly plan: Plan? = none,
+}
   claim 0 <= @position < @slices.size
   // allow(slow-guard): Slices are examined by hand, so there are hundreds at most.
   claim every later in 0..@slices.size {
     every earlier in 0..later { @slices[earlier] != @slices[later] }
+  }
+  // allow(slow-guard): A retest only has listed slices, so there are no more of those.
+  claim if @plan is some(plan) {
+    every slice in plan.slices { @slices.has(slice) }
   }
 
 pub Ledger is Json
@@ -47,4 +56,13 @@ pub fn Ledger.include(edit self, others: [Slice]) {
 
     if not @slices.has(slice) { @slices.push(slice) }
   }
+}
+
+// It does nothing if there has been a retest, or if any of the plan's slices isn't listed.
+pub fn Ledger.start_retest(edit self, plan: Plan) {
+  spec is_allowed = old @plan is none and every slice in plan.slices { (old @slices).has(slice) }
+  claim identical(@plan, if is_allowed { some(plan) } else { old @plan })
+  claim identical(@slices, old @slices) and @position == old @position
+
+  if @plan is none and plan.slices.all(slice => @slices.has(slice)) { @plan = plan }
 }

@@ -4,6 +4,7 @@
 import json { Json }
 import ./experiments { Experiment }
 import ./ledger { Ledger }
+import ./plan { Plan }
 import ./slice { Slice }
 
 pub const max_runs = 9999
@@ -15,6 +16,7 @@ pub Run is Json
 
 pub type Notebook { pub readonly run: Run, ledgers: Map<Run, Ledger> }
   claim every method { @keeps_lists_of(old self) }
+  claim every method { @keeps_retests_of(old self) }
 
 pub Notebook is Json
 
@@ -24,6 +26,13 @@ pub spec fn Notebook.keeps_lists_of(self, earlier: Notebook) -> Bool {
     @ledgers.get(run) is some(now)
       and now.slices.size >= before.slices.size
       and every position, slice in before.slices { now.slices[position] == slice }
+  }
+}
+
+// Each run that had a retest still has that one.
+pub spec fn Notebook.keeps_retests_of(self, earlier: Notebook) -> Bool {
+  every run, before in earlier.ledgers {
+    before.plan is none or (@ledgers.get(run) is some(now) and identical(now.plan, before.plan))
   }
 }
 
@@ -75,32 +84,49 @@ pub fn Notebook.examine(edit self, slice: Slice) {
   @ledgers.get_or_insert(@run, Ledger()).examine(slice)
 }
 
-// Puts back any slices that `earlier` had, and that this notebook lacks.
+// Puts back any slices and retests that `earlier` had, and that this notebook lacks.
 pub fn Notebook.restore(edit self, earlier: Notebook) {
   claim @run == old @run
   claim every run, ledger in earlier.ledgers {
     every slice in ledger.slices { @ledger(run).slices.has(slice) }
   }
 
+  claim every run, ledger in earlier.ledgers {
+    if (old self).ledger(run).plan is none { identical(@ledger(run).plan, ledger.plan) }
+  }
+
   for run, ledger in earlier.ledgers {
-    @ledgers.get_or_insert(run, Ledger()).include(ledger.slices)
+    edit restored = @ledgers.get_or_insert(run, Ledger())
+    restored.include(ledger.slices)
+    if ledger.plan is some(plan) { restored.start_retest(plan) }
   }
 }
 
 // All that the page's handlers can ask for. Each names what it's about, since another tab may have
 // left the saved notebook open at a different run.
-pub type Change = examine(Run, Slice) | open(Run) | rerun(Experiment)
+pub type Change = examine(Run, Slice) | open(Run) | rerun(Experiment) | retest(Run, Plan)
 
 pub fn Notebook.apply(edit self, change: Change) {
   // Whichever run was open, a change shows what it names, and adds to no other run's list.
   claim match change {
     :examine(run, slice) => @run == run and @ledger(run).current() == slice
-    :open(run) => @run == run
+    :open(run) | :retest(run, _) => @run == run
     :rerun(experiment) => is_rerun_of(@run, experiment, old self)
   }
 
   claim every other: Run {
     other == @run or @ledgers.get(other) == (old @ledgers).get(other)
+  }
+
+  // Only starting a retest gives a run one, and that leaves its list and its filters alone.
+  claim if change is :retest(run, plan) {
+    (was, now) = ((old self).ledger(run), @ledger(run))
+    is_allowed = was.plan is none and every slice in plan.slices { was.slices.has(slice) }
+    identical(now.plan, if is_allowed { some(plan) } else { was.plan })
+      and identical(now.slices, was.slices)
+      and now.position == was.position
+  } else {
+    identical(@ledger(@run).plan, (old self).ledger(@run).plan)
   }
 
   match change {
@@ -110,5 +136,9 @@ pub fn Notebook.apply(edit self, change: Change) {
     }
     :open(run) => @open(run)
     :rerun(experiment) => @rerun(experiment)
+    :retest(run, plan) => {
+      @open(run)
+      @ledgers[run].start_retest(plan)
+    }
   }
 }

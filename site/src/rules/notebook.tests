@@ -69,3 +69,53 @@ test "a notebook that was saved before runs had a limit is still read" {
 test "the open run is an experiment's latest, even if it has no list yet" {
   expect read_notebook(9999, 2)?.latest_run(:button).number == 9999
 }
+
+fn plan_of(segments: [Segment]) -> Plan { Plan { slices: segments.map(Slice.only) } }
+
+fn after_examining(segments: [Segment]) -> Notebook {
+  var notebook = Notebook()
+  for segment in segments { notebook.examine(Slice.only(segment)) }
+  notebook
+}
+
+test "a run keeps its first retest, and a new run has none" {
+  var notebook = after_examining([:phone, :may])
+  notebook.apply(:retest(first_run, plan_of([:phone, :japan])))
+  expect notebook.ledger(first_run).plan is none
+
+  notebook.apply(:retest(first_run, plan_of([:phone])))
+  notebook.apply(:examine(first_run, Slice.only(:japan)))
+  notebook.apply(:retest(first_run, plan_of([:phone, :japan])))
+  notebook.apply(:rerun(:button))
+  expect notebook.ledger(first_run).plan == plan_of([:phone])
+  expect notebook.ledger(notebook.run).plan is none
+}
+
+test "restoring puts back a retest with its slices, unless the run has another" {
+  var earlier = after_examining([:phone]), lacking = Notebook(), rival = after_examining([:may])
+  earlier.apply(:retest(first_run, plan_of([:phone])))
+  rival.apply(:retest(first_run, plan_of([:may])))
+  lacking.restore(earlier)
+  rival.restore(earlier)
+  expect lacking.ledger(first_run).plan == plan_of([:phone])
+  expect rival.ledger(first_run).plan == plan_of([:may])
+}
+
+test "a retest reads back in its order" {
+  var notebook = after_examining([:may, :phone, :japan])
+  notebook.apply(:retest(first_run, plan_of([:may, :phone, :japan])))
+  read_back = json.decode<Notebook>(json.encode(notebook))
+  expect read_back.ledger(first_run).plan == plan_of([:may, :phone, :japan])
+}
+
+fn read_planned(left_out: [Str]) -> Ledger? {
+  slices = left_out.map(it => "\{\"left_out\": [{it}]}").join(",")
+  plan = "\{\"slices\": [{slices}]}"
+  json.try_decode<Ledger>(`{"slices": [{"left_out": []}], "position": 0, "plan": ` + plan + "}")
+}
+
+test "a saved plan isn't read if it's empty, or has a slice that's unlisted or repeated" {
+  expect read_planned([""])?.plan?.slices.size == 1
+  expect read_planned([]) is none and read_planned(["", `"may"`]) is none
+  expect read_planned(["", ""]) is none
+}
