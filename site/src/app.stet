@@ -10,11 +10,12 @@ import ./views/filters { Filters }
 import ./views/hunt_button { HuntButton }
 import ./views/ledger_panel { LedgerPanel }
 import ./views/result { ResultPanel }
+import ./views/retest_panel { RetestPanel }
 import ./views/summary_strip { SummaryStrip }
 import ./views/truth { TruthButton }
 
 // No handler can replace or erase the notebook. It can only ask for a `Change`, and each of those
-// is proved to keep every list.
+// is proved to keep every list and every retest.
 claim never uses Storage.set except [session.change_notebook]
 
 view Page() {
@@ -47,6 +48,7 @@ view Page() {
         </div>
         <LedgerPanel/>
       </div>
+      <RetestPanel/>
     </tabs.Panel>
     <SummaryStrip/>
     <toasts.ToastList/>

@@ -7,7 +7,9 @@ import ./rules/fading { Periods }
 import ./rules/leads { next_lead }
 import ./rules/invent
 import ./rules/notebook { Change, Notebook, Run }
+import ./rules/plan { Plan }
 import ./rules/population { Population }
+import ./rules/retest
 import ./rules/review { Review }
 import ./rules/segments { Segment }
 import ./rules/slice { Slice }
@@ -40,6 +42,8 @@ pub live finding = @review.findings[@ledger.position]
 pub live days = @population.tally_by_day(@slice)
 pub live periods = Periods.of(@population.tally_by_period(@slice))
 pub live is_fading = @periods?.is_fading() else false
+pub live candidates = retest.candidates(@review)
+pub live plan = @ledger.plan
 pub live is_hunting = hunt.running
 
 // The claim in app.stet makes this the only way to write to the browser's storage.
@@ -101,6 +105,10 @@ pub fn rerun() {
   hunt.stop()
   change_notebook(:rerun(@run.experiment))
 }
+
+pub fn start_retest(planned: [Slice]) { change_notebook(:retest(@run, Plan { slices: planned })) }
+
+pub fn stop_hunt() { hunt.stop() }
 
 pub fn toggle_hunt() {
   if hunt.running { hunt.stop() } else { hunt() }

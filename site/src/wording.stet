@@ -58,9 +58,14 @@ pub fn split_name(tally: Tally) -> Str {
   if tally.is_lopsided() { "Lopsided" } else { "Looks fair" }
 }
 
-// A difference between two rates, in percentage points.
+// How large a difference between two rates is, in percentage points.
+pub fn size_in_points(difference: F64, places: u8 = 1) -> Text {
+  (difference.abs() * 100.0).to_fixed(places)
+}
+
+// The same, with its sign.
 pub fn points(difference: F64, places: u8 = 1) -> Text {
-  digits = (difference.abs() * 100.0).to_fixed(places)
+  digits = size_in_points(difference, places: places)
   if digits.to_float() == 0.0 { return digits }
   if difference > 0.0 { "+{digits}" } else { "−{digits}" }
 }

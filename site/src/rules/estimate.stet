@@ -32,6 +32,14 @@ pub fn Estimate.within(self, errors: F64) -> Interval {
   Interval { low: @difference - margin, high: @difference + margin }
 }
 
+// A draw lands less than this many standard errors below the truth four times in five.
+const errors_for_power = 0.8416
+
+// The smallest difference that a sample like this would find four times in five, with one share.
+pub fn Estimate.smallest_found(self, shares: Size) -> F64 {
+  (errors_needed(0.05 / F64(shares)) + errors_for_power) * @standard_error
+}
+
 // How far the interval gets from zero.
 pub fn Interval.reach(self) -> F64 { max(@low.abs(), @high.abs()) }
 

@@ -7,6 +7,8 @@ test "30% of 1,000 against 35% of 1,100" {
   expect estimate.p_value() == 14323575
   expect estimate.interval().low.is_near(0.0099851, 1e-7)
   expect estimate.interval(shares: 10).high.is_near(0.1073088, 1e-7)
+  expect estimate.smallest_found(1).is_near(0.0571971, 1e-7)
+  expect estimate.smallest_found(10).is_near(0.0744910, 1e-7)
 }
 
 test "there's no estimate without visitors, or without any variation" {

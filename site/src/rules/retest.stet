@@ -4,7 +4,7 @@ import ./fading
 import ./holm { PValue }
 import ./notebook { Run }
 import ./population { Population }
-import ./review { Evidence, Mark, Obstacle }
+import ./review { Evidence, Mark, Obstacle, Review }
 import ./slice { Slice }
 import ./tally { Version }
 
@@ -15,6 +15,13 @@ pub data Trial { first: Evidence, fresh: Evidence, outcome: Outcome }
 
 // The bar is 5% divided by `shares`.
 pub data Retest { trials: List<Trial>, p_values: List<PValue>, shares: Size }
+
+// The slices that a plan may have, in the order that they were examined.
+pub fn candidates(review: Review) -> List<Evidence> {
+  review.findings
+    .filter(finding => finding.verdict.has_winner() or finding.verdict == :short_of_bar)
+    .map(finding => finding.evidence)
+}
 
 // The number of the run whose visitors a retest gets.
 pub fn fresh_number(run: Run) -> Int { run.number + 10_000 }

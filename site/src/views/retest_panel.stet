@@ -1,0 +1,49 @@
+// The run's one retest, or the way to plan it.
+
+import icons { Icon }
+import ../session
+import ./retest_plan { PlanDialog }
+
+pub view RetestPanel() {
+  var is_planning = false
+
+  fn open_plan() {
+    session.stop_hunt()
+    @is_planning = true
+  }
+
+  // A plan is for one run, and is over once any tab starts that run's retest.
+  task close_plan {
+    restart on session.run, session.plan
+
+    if not @is_planning { return }
+    @is_planning = false
+
+    // The dialog would hand the focus back to a button that may now be disabled.
+    await next_draw()
+    Window.focus("retest")
+  }
+
+  <section id="retest" class="panel" aria-label="Retest" tabindex="-1">
+    <header>
+      <h2>"Retest"</h2>
+      <button
+        aria-describedby="retest-state"
+        disabled={session.plan is not none or session.candidates.is_empty()}
+        on.click={open_plan()}
+      >
+        <Icon name={icons.repeat}/>"Plan a retest"
+      </button>
+    </header>
+    <p id="retest-state" class="note">
+      if session.plan is not none {
+        "This run has had its one retest, so no other can be planned."
+      } else if session.candidates.is_empty() {
+        "There's nothing to retest, since no listed slice has a winner or is short of the bar."
+      } else {
+        "A slice that stood out may just have been lucky. Each run has one chance to try its findings on fresh visitors."
+      }
+    </p>
+    if @is_planning { <PlanDialog on.close={@is_planning = false}/> }
+  </section>
+}
