@@ -18,3 +18,11 @@ pub fn click_all(tab: BrowserTab, targets: [Text]) {
 }
 
 pub fn listed(tab: BrowserTab) -> List<Text> { texts(tab, ".slices .row-link") }
+
+pub fn start_retest(tab: BrowserTab, names: [Text]) {
+  tab.click("Plan a retest")
+  for name in names { tab.click("Select {name}") }
+  tab.click("Start the retest")
+}
+
+pub fn outcomes(tab: BrowserTab) -> List<Text> { texts(tab, ".trials .tag") }

@@ -1,10 +1,13 @@
-// The rows of the list of slices.
+// The rows of the list of slices, and of the retest.
 
 import fields
+import ./rules/estimate { Estimate }
 import ./rules/holm { PValue, five_percent }
 import ./rules/ledger { Ledger }
 import ./rules/population { Population }
+import ./rules/retest { Outcome, Retest }
 import ./rules/review { Review, Verdict }
+import ./rules/tally { Tally }
 import ./wording
 
 // A slice that can't be tested has no p-values.
@@ -57,4 +60,47 @@ pub proof fn holm_column_matches_verdicts(ledger: Ledger, population: Population
       entry.verdict.has_winner() == (entry.adjusted is some(adjusted) and adjusted <= five_percent)
     }
   }
+}
+
+// A withheld slice has its fresh visitors counted, and no other fresh figure.
+pub data TrialRow {
+  name: Text,
+  first: F64?,
+  tally: Tally,
+  fresh: Estimate?,
+  p_value: PValue?,
+  outcome: Outcome,
+}
+
+pub TrialRow is fields.Fields
+
+pub fn trial_rows(retest: Retest) -> List<TrialRow> {
+  // Every planned slice has a row, with its own outcome and figures.
+  claim result.size == retest.trials.size
+  claim every position, row in result {
+    trial = retest.trials[position]
+    row.outcome == trial.outcome and row.tally == trial.fresh.tally
+  }
+
+  claim every position, row in result {
+    if row.outcome is :withheld(_) {
+      row.fresh is none and row.p_value is none
+    } else {
+      identical(row.fresh, retest.trials[position].fresh.estimate)
+        and row.p_value == retest.p_values.get(position)
+    }
+  }
+
+  List.filled_by(retest.trials.size, position => {
+    trial = retest.trials[position]
+    is_tested = trial.outcome is not :withheld(_)
+    TrialRow {
+      name: wording.slice_name(trial.first.slice),
+      first: trial.first.estimate?.difference,
+      tally: trial.fresh.tally,
+      fresh: if is_tested { trial.fresh.estimate } else { none },
+      p_value: if is_tested { retest.p_values[position] } else { none },
+      outcome: trial.outcome,
+    }
+  })
 }

@@ -9,7 +9,7 @@ import ./rules/invent
 import ./rules/notebook { Change, Notebook, Run }
 import ./rules/plan { Plan }
 import ./rules/population { Population }
-import ./rules/retest
+import ./rules/retest { Retest, fresh_number }
 import ./rules/review { Review }
 import ./rules/segments { Segment }
 import ./rules/slice { Slice }
@@ -44,7 +44,12 @@ pub live periods = Periods.of(@population.tally_by_period(@slice))
 pub live is_fading = @periods?.is_fading() else false
 pub live candidates = retest.candidates(@review)
 pub live plan = @ledger.plan
+pub live retested = @plan.map(it => carry_out(it.slices, @run, @population))
 pub live is_hunting = hunt.running
+
+fn carry_out(planned: [Slice], run: Run, first: Population) -> Retest {
+  Retest.of(planned, first, Population.of(invent.visitors(run.experiment, fresh_number(run))))
+}
 
 // The claim in app.stet makes this the only way to write to the browser's storage.
 fn change_notebook(change: Change) {

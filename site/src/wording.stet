@@ -2,10 +2,11 @@
 
 import ./rules/estimate { Interval }
 import ./rules/holm { PValue }
+import ./rules/retest { Outcome }
 import ./rules/review { Finding, Obstacle, Review, Verdict }
 import ./rules/segments { Facet, Segment }
 import ./rules/slice { Slice }
-import ./rules/tally { Tally, least_of_each_outcome, least_visitors }
+import ./rules/tally { Group, Tally, least_of_each_outcome, least_visitors }
 
 // A figure that's close to its limit needs more digits than usual, or it would seem to be on the
 // wrong side.
@@ -92,22 +93,32 @@ pub fn adjusted_chance(exact: PValue) -> Text {
 }
 
 // The bar has enough digits to tell it from the nearest p-value that misses it.
-pub fn bar(review: Review) -> Text {
-  limit = holm.five_percent / review.shares
-  nearest_miss = review.p_values.filter(it => it > limit).min() else return chance(limit)
+pub fn bar_among(p_values: [PValue], shares: Size) -> Text {
+  limit = holm.five_percent / shares
+  nearest_miss = p_values.filter(it => it > limit).min() else return chance(limit)
   chance(limit, digits: digits_needed(2, it => rounded(nearest_miss, it) > rounded(limit, it)))
 }
 
+pub fn bar(review: Review) -> Text { bar_among(review.p_values, review.shares) }
+
 // A slice's own p-value is read against both a plain 0.05 and the bar as it's written.
-pub fn own_chance(exact: PValue, review: Review) -> Text {
-  written_bar = as_read(bar(review))
+pub fn chance_among(exact: PValue, p_values: [PValue], shares: Size) -> Text {
+  written_bar = as_read(bar_among(p_values, shares))
   digits = digits_needed(2, it => {
     written = rounded(exact, it)
     (written <= 0.05) == holm.clears(exact, 1)
-      and (written <= written_bar) == holm.clears(exact, review.shares)
+      and (written <= written_bar) == holm.clears(exact, shares)
   })
 
   chance(exact, digits: digits)
+}
+
+pub fn own_chance(exact: PValue, review: Review) -> Text {
+  chance_among(exact, review.p_values, review.shares)
+}
+
+pub fn buyers(group: Group) -> Text {
+  "{Int(group.buyers).with_commas()} of {Int(group.visitors).with_commas()}"
 }
 
 pub fn slice_name(slice: Slice) -> Text {
@@ -191,6 +202,37 @@ claim every verdict: Verdict {
   is_plain_win = verdict is :a_wins(:plain) | :b_wins(:plain)
   (tone(verdict) == "tone-win") == is_plain_win
     and (headline(verdict) is "A wins" | "B wins") == is_plain_win
+}
+
+pub table outcome_name(outcome: Outcome) -> Str {
+  :confirmed(:b, :plain)    => "B confirmed"
+  :confirmed(:b, :fades)    => "B confirmed, fades"
+  :confirmed(:b, :may_fade) => "B confirmed, may fade"
+  :confirmed(:a, :plain)    => "A confirmed"
+  :confirmed(:a, :fades)    => "A confirmed, fades"
+  :confirmed(:a, :may_fade) => "A confirmed, may fade"
+  :overstated               => "Overstated"
+  :inconclusive             => "Inconclusive"
+  :withheld(obstacle)       => verdict_name(:withheld(obstacle))
+}
+
+pub table outcome_tone(outcome: Outcome) -> Literal {
+  :confirmed(_, :plain) => "tone-win"
+  :confirmed(_, _)      => "tone-fading"
+  :overstated           => "tone-short"
+  :inconclusive         => "tone-plain"
+  :withheld(obstacle)   => tone(:withheld(obstacle))
+}
+
+// Only a confirmation is worded as one. It names its version, ends with its mark, and is green just
+// when it has none.
+claim every outcome: Outcome {
+  name = outcome_name(outcome)
+  name.contains("A confirmed") == (outcome is :confirmed(:a, _))
+    and name.contains("B confirmed") == (outcome is :confirmed(:b, _))
+    and name.ends_with(", fades") == (outcome is :confirmed(_, :fades))
+    and name.ends_with(", may fade") == (outcome is :confirmed(_, :may_fade))
+    and (outcome_tone(outcome) == "tone-win") == (outcome is :confirmed(_, :plain))
 }
 
 pub fn lost_wins(lost: [Slice]) -> Text {

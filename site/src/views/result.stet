@@ -49,7 +49,7 @@ view Rate(version: Version, group: Group) {
   <div>
     <dt class="swatch version-{version.name}">"Bought with {version.label()}"</dt>
     <dd class="figure">{group.rate().map(it => wording.percent(it)) else "–"}</dd>
-    <dd class="note">"{Int(group.buyers).with_commas()} of {Int(group.visitors).with_commas()}"</dd>
+    <dd class="note">{wording.buyers(group)}</dd>
   </div>
 }
 

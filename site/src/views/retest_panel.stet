@@ -2,7 +2,9 @@
 
 import icons { Icon }
 import ../session
+import ../wording
 import ./retest_plan { PlanDialog }
+import ./retest_results { RetestResults }
 
 pub view RetestPanel() {
   var is_planning = false
@@ -27,6 +29,11 @@ pub view RetestPanel() {
   <section id="retest" class="panel" aria-label="Retest" tabindex="-1">
     <header>
       <h2>"Retest"</h2>
+      if session.retested is some(retest) {
+        <p class="limit">
+          "The retest's bar: " <b>"p ≤ {wording.bar_among(retest.p_values, retest.shares)}"</b>
+        </p>
+      }
       <button
         aria-describedby="retest-state"
         disabled={session.plan is not none or session.candidates.is_empty()}
@@ -44,6 +51,7 @@ pub view RetestPanel() {
         "A slice that stood out may just have been lucky. Each run has one chance to try its findings on fresh visitors."
       }
     </p>
+    if session.retested is some(retest) { <RetestResults key={session.run} retest={retest}/> }
     if @is_planning { <PlanDialog on.close={@is_planning = false}/> }
   </section>
 }
