@@ -81,3 +81,12 @@ pub fn Retest.of(planned: [Slice], first: Population, fresh: Population) -> Rete
 fn fades_in_either(slice: Slice, first: Population, fresh: Population) -> Bool {
   fading.is_seen_in(slice, first) or fading.is_seen_in(slice, fresh)
 }
+
+pub fn Retest.outcome_of(self, slice: Slice) -> Outcome? {
+  claim (result is none) == every trial in @trials { trial.first.slice != slice }
+  claim if result is some(outcome) {
+    any trial in @trials { trial.first.slice == slice and trial.outcome == outcome }
+  }
+
+  @trials.first_where(trial => trial.first.slice == slice)?.outcome
+}

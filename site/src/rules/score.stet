@@ -1,21 +1,29 @@
 // Marks the verdicts against what the experiment really did.
 
 import ./experiments { Experiment }
-import ./review { Evidence, Finding, Review }
+import ./retest { Retest }
+import ./review { Evidence, Review }
 import ./segments { Facet }
 
 pub data Score { real: Int, mistaken: Int }
 
 pub fn with_checks(review: Review, experiment: Experiment) -> Score {
-  mark(review.findings.filter(finding => finding.verdict.has_winner()), experiment)
+  wins = review.findings.filter(finding => finding.verdict.has_winner())
+  mark(wins.map(win => win.evidence), experiment)
 }
 
 pub fn without_checks(review: Review, experiment: Experiment) -> Score {
-  mark(review.findings.filter(finding => finding.evidence.looks_like_a_win()), experiment)
+  wins = review.findings.filter(finding => finding.evidence.looks_like_a_win())
+  mark(wins.map(win => win.evidence), experiment)
 }
 
-fn mark(wins: [Finding], experiment: Experiment) -> Score {
-  real = wins.count(win => is_real(win.evidence, experiment))
+pub fn by_retest(retest: Retest, experiment: Experiment) -> Score {
+  wins = retest.trials.filter(trial => trial.outcome is :confirmed(_, _))
+  mark(wins.map(win => win.fresh), experiment)
+}
+
+fn mark(wins: [Evidence], experiment: Experiment) -> Score {
+  real = wins.count(win => is_real(win, experiment))
   Score { real, mistaken: wins.size - real }
 }
 

@@ -10,7 +10,8 @@ header button { flex: none }
   transition: background 0.3s;
 }
 
-.verdict strong { color: var(--tone-ink); font-size: 1.1rem }
+.verdict strong { margin-inline-end: 0.6rem; color: var(--tone-ink); font-size: 1.1rem }
+.verdict :global(.tag) { border: 1px solid var(--tone) }
 .verdict p { max-width: none }
 
 .rates { display: grid; grid-template-columns: repeat(3, 1fr); gap: 0.5rem; margin: 0 }

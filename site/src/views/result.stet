@@ -7,6 +7,7 @@ import ../rules/tally { Group, Version }
 import ../session
 import ../wording
 import ./axis { Axis }
+import ./outcome_tag { OutcomeTag }
 
 pub view ResultPanel() {
   live evidence = session.finding.evidence
@@ -24,6 +25,7 @@ pub view ResultPanel() {
     </header>
     <div class="verdict" role="status">
       <strong>{wording.headline(session.finding.verdict)}</strong>
+      <OutcomeTag slice={@evidence.slice}/>
       <p>{wording.reason(session.finding, session.review)}</p>
     </div>
     <dl class="rates">

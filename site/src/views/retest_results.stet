@@ -63,7 +63,7 @@ pub view RetestResults(retest: Retest) {
     </div>
     <div>
       <dt>"Inconclusive"</dt>
-      <dd>"It wasn't confirmed, but the fresh visitors don't rule out the first difference."</dd>
+      <dd>"It wasn't confirmed, but the effect may still be as large as it first seemed."</dd>
     </div>
     <div>
       <dt>"Lopsided or Too few"</dt>

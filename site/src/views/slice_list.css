@@ -6,6 +6,10 @@
 .slices :global(table) { min-width: 0 }
 .row-link { text-align: start; white-space: normal; cursor: pointer }
 
+/* A retest's outcome goes under the verdict, and wraps if the column is too narrow for it. */
+.tags { display: inline-flex; flex-wrap: wrap; align-items: center; gap: 0.2rem 0.4rem }
+.tags :global(.outcome .tag) { border-radius: 0.7rem; white-space: normal }
+
 @media (width < 70rem) {
   .slices { flex: none; min-height: 0; max-height: 26rem }
 }

@@ -4,6 +4,7 @@ import extra/data_table
 import ../listing { Entry, entries }
 import ../session
 import ../wording
+import ./outcome_tag { OutcomeTag }
 
 const columns = [
   data_table.column("number", "#", width: 48, cell_class: "wide-only"),
@@ -42,8 +43,11 @@ pub view SliceList() {
         "adjusted" => <span class="adjusted">
           {entry.adjusted.map(wording.adjusted_chance) else "–"}
         </span>
-        "verdict" => <span class="tag {wording.tone(entry.verdict)}">
-          {wording.verdict_name(entry.verdict)}
+        "verdict" => <span class="tags">
+          <span class="tag {wording.tone(entry.verdict)}">
+            {wording.verdict_name(entry.verdict)}
+          </span>
+          if session.ledger.slices.get(entry.number - 1) is some(slice) { <OutcomeTag slice={slice}/> }
         </span>
         else => <span class="note">{entry.number}</span>
       }

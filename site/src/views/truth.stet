@@ -29,9 +29,12 @@ view Truth(on.close) {
           score={score.without_checks(session.review, @experiment)}
         />
         <Scorecard judge="By this page" score={score.with_checks(session.review, @experiment)}/>
+        if session.retested is some(retest) {
+          <Scorecard judge="By the retest" score={score.by_retest(retest, @experiment)}/>
+        }
       </dl>
       <p class="note">
-        "Holm's correction holds the risk of any false win to 5% for a list that's chosen in advance. Chasing a lucky slice, or stopping as soon as one wins, adds to that risk: where B does nothing, about one hunt in nine ends in a false win. So try a finding again on new visitors."
+        "Holm's correction holds the risk of any false win to 5% for a list that's chosen in advance. Chasing a lucky slice, or stopping as soon as one wins, adds to that risk: where B does nothing, about one hunt in nine ends in a false win. So retest a finding on fresh visitors."
       </p>
       <button on.click={on.close()}>"Close"</button>
     </div>

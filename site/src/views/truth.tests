@@ -1,5 +1,5 @@
 import test_tabs { css, open_tab }
-import ../helpers { click_all, texts }
+import ../helpers { click_all, start_retest, texts }
 
 with test_tabs
 
@@ -27,4 +27,46 @@ test "the timer's marked wins are real, and the truth says that they don't last"
   click_all(tab, ["Countdown timer", "Germany", "Reveal the truth"])
   expect texts(tab, ".truth dd") == ["0 false wins", "2 real wins", "0 false wins", "2 real wins"]
   expect tab.has_text(css(".answer"), "its real wins don't last")
+}
+
+test "the retest is scored once there is one, and can see through a false win" {
+  tab = open_tab("/")
+  click_all(tab, ["Phone", "Plan a retest", "Select Phone", "Close", "Reveal the truth"])
+  expect texts(tab, ".truth dt") == ["By p ≤ 0.05 alone", "By this page"]
+  tab.click("Close")
+  start_retest(tab, ["Phone"])
+  tab.click("Reveal the truth")
+  expect texts(tab, ".truth dt")[1..] == ["By this page", "By the retest"]
+  expect texts(tab, ".truth dd")[2..]
+    == ["1 false win", "0 real wins", "0 false wins", "0 real wins"]
+}
+
+data Scored { clicks: List<Text>, planned: List<Text>, score: List<Text> }
+
+const scored_retests = [
+  Scored {
+    clicks: ["Roomy layout", "Tablet", "USA", "Tablet"],
+    planned: ["Tablet", "Tablet · USA"],
+    score: ["0 false wins", "2 real wins"],
+  },
+  Scored {
+    clicks: ["Promo box", "Used a code", "Clear filters", "Canada", "Apr"],
+    planned: ["Canada · Signed up Apr"],
+    score: ["1 false win", "0 real wins"],
+  },
+  Scored {
+    clicks: ["Countdown timer", "May"],  // Its confirmation is marked.
+    planned: ["Signed up May"],
+    score: ["0 false wins", "1 real win"],
+  },
+]
+
+test "confirmations are scored as wins are" {
+  set_time_limit(2m)
+  scored = scored_retests[each(0..scored_retests.size)]
+  tab = open_tab("/")
+  click_all(tab, scored.clicks)
+  start_retest(tab, scored.planned)
+  tab.click("Reveal the truth")
+  expect texts(tab, ".truth dd")[4..] == scored.score
 }

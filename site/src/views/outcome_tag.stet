@@ -1,0 +1,16 @@
+// A slice's outcome, to go beside its verdict. It's blank unless the run's retest had that slice.
+
+import ../rules/slice { Slice }
+import ../session
+import ../wording
+
+pub view OutcomeTag(slice: Slice) {
+  live found = session.retested?.outcome_of(slice)
+
+  if @found is some(outcome) {
+    <span class="outcome">
+      <span class="note">"Retest: "</span>
+      <span class="tag {wording.outcome_tone(outcome)}">{wording.outcome_name(outcome)}</span>
+    </span>
+  }
+}
