@@ -64,6 +64,7 @@ pub proof fn holm_column_matches_verdicts(ledger: Ledger, population: Population
 
 // A withheld slice has its fresh visitors counted, and no other fresh figure.
 pub data TrialRow {
+  position: Int,
   name: Text,
   first: F64?,
   tally: Tally,
@@ -79,7 +80,7 @@ pub fn trial_rows(retest: Retest) -> List<TrialRow> {
   claim result.size == retest.trials.size
   claim every position, row in result {
     trial = retest.trials[position]
-    row.outcome == trial.outcome and row.tally == trial.fresh.tally
+    row.position == position and row.outcome == trial.outcome and row.tally == trial.fresh.tally
   }
 
   claim every position, row in result {
@@ -95,6 +96,7 @@ pub fn trial_rows(retest: Retest) -> List<TrialRow> {
     trial = retest.trials[position]
     is_tested = trial.outcome is not :withheld(_)
     TrialRow {
+      position,
       name: wording.slice_name(trial.first.slice),
       first: trial.first.estimate?.difference,
       tally: trial.fresh.tally,

@@ -7,7 +7,6 @@ import ./rules/fading { Periods }
 import ./rules/leads { next_lead }
 import ./rules/invent
 import ./rules/notebook { Change, Notebook, Run }
-import ./rules/plan { Plan }
 import ./rules/population { Population }
 import ./rules/retest { Retest, fresh_number }
 import ./rules/review { Review }
@@ -45,6 +44,7 @@ pub live is_fading = @periods?.is_fading() else false
 pub live candidates = retest.candidates(@review)
 pub live plan = @ledger.plan
 pub live retested = @plan.map(it => carry_out(it.slices, @run, @population))
+pub live experiment_plans = @saved.value.plans(@run.experiment)
 pub live is_hunting = hunt.running
 
 fn carry_out(planned: [Slice], run: Run, first: Population) -> Retest {
@@ -111,7 +111,9 @@ pub fn rerun() {
   change_notebook(:rerun(@run.experiment))
 }
 
-pub fn start_retest(planned: [Slice]) { change_notebook(:retest(@run, Plan { slices: planned })) }
+pub fn start_retest(planned: [Slice]) {
+  change_notebook(:retest(@run, carry_out(planned, @run, @population).to_save()))
+}
 
 pub fn stop_hunt() { hunt.stop() }
 

@@ -48,6 +48,16 @@ pub fn Notebook.latest_run(self, experiment: Experiment) -> Run {
   Run { experiment, number: numbers.max() else 1 }
 }
 
+// The retests of all of an experiment's runs.
+pub fn Notebook.plans(self, experiment: Experiment) -> List<Plan> {
+  var plans = List<Plan>()
+  for run, ledger in @ledgers {
+    if run.experiment == experiment and ledger.plan is some(plan) { plans.push(plan) }
+  }
+
+  plans
+}
+
 pub fn Notebook.open(edit self, run: Run) {
   claim @run == run
   claim every other, ledger in old @ledgers { @ledgers.get(other) == ledger }

@@ -1,4 +1,5 @@
 import ./segments { Segment }
+import ./tally { Version }
 
 const first_run = Run { experiment: :button, number: 1 }
 
@@ -70,7 +71,12 @@ test "the open run is an experiment's latest, even if it has no list yet" {
   expect read_notebook(9999, 2)?.latest_run(:button).number == 9999
 }
 
-fn plan_of(segments: [Segment]) -> Plan { Plan { slices: segments.map(Slice.only) } }
+fn plan_of(segments: [Segment]) -> Plan {
+  Plan {
+    slices: segments.map(Slice.only),
+    confirmed: segments.map(it => if it == :phone { some(Version.b) } else { none }),
+  }
+}
 
 fn after_examining(segments: [Segment]) -> Notebook {
   var notebook = Notebook()
@@ -110,7 +116,7 @@ test "a retest reads back in its order" {
 
 fn read_planned(left_out: [Str]) -> Ledger? {
   slices = left_out.map(it => "\{\"left_out\": [{it}]}").join(",")
-  plan = "\{\"slices\": [{slices}]}"
+  plan = "\{\"slices\": [{slices}], \"confirmed\": [{left_out.map(_ => "null").join(",")}]}"
   json.try_decode<Ledger>(`{"slices": [{"left_out": []}], "position": 0, "plan": ` + plan + "}")
 }
 
@@ -118,4 +124,20 @@ test "a saved plan isn't read if it's empty, or has a slice that's unlisted or r
   expect read_planned([""])?.plan?.slices.size == 1
   expect read_planned([]) is none and read_planned(["", `"may"`]) is none
   expect read_planned(["", ""]) is none
+}
+
+test "an experiment's plans are those of its own runs" {
+  var notebook = Notebook()
+  for (experiment, segment) in [
+    (Experiment.button, Segment.phone),
+    (:timer, :may),
+    (:button, :usa),
+  ] {
+    notebook.rerun(experiment)
+    notebook.examine(Slice.only(segment))
+    notebook.apply(:retest(copy notebook.run, plan_of([segment])))
+  }
+
+  notebook.rerun(:button)
+  expect notebook.plans(:button) == [plan_of([:phone]), plan_of([:usa])]
 }

@@ -2,9 +2,13 @@
 
 import json { Json }
 import ./slice { Slice }
+import ./tally { Version }
 
-// The slices are in the order that they were examined.
-pub data Plan { slices: List<Slice> } where not slices.is_empty() and are_distinct(slices)
+// The slices are in the order that they were examined, and `confirmed` has the version, if any,
+// that each was confirmed for. That follows from the visitors, but counting over many runs would
+// mean inventing them all again.
+pub data Plan { slices: List<Slice>, confirmed: List<Version?> }
+  where not slices.is_empty() and are_distinct(slices) and confirmed.size == slices.size
 
 pub Plan is Json
 
@@ -14,4 +18,16 @@ fn are_distinct(slices: [Slice]) -> Bool {
   }
 
   true
+}
+
+// How often a slice has been retested, and how many of those times one version was confirmed.
+pub data TrackRecord { confirmations: Int, retests: Int }
+
+pub fn TrackRecord.of(slice: Slice, version: Version, plans: [Plan]) -> TrackRecord {
+  TrackRecord {
+    confirmations: plans.count(
+      plan => plan.slices.find(slice) is some(at) and plan.confirmed[at] == version
+    ),
+    retests: plans.count(plan => plan.slices.has(slice)),
+  }
 }

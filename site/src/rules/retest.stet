@@ -3,6 +3,7 @@
 import ./fading
 import ./holm { PValue }
 import ./notebook { Run }
+import ./plan { Plan }
 import ./population { Population }
 import ./review { Evidence, Mark, Obstacle, Review }
 import ./slice { Slice }
@@ -89,4 +90,11 @@ pub fn Retest.outcome_of(self, slice: Slice) -> Outcome? {
   }
 
   @trials.first_where(trial => trial.first.slice == slice)?.outcome
+}
+
+pub fn Retest.to_save(self) -> Plan {
+  Plan {
+    slices: @trials.map(trial => trial.first.slice),
+    confirmed: @trials.map(trial => if trial.outcome is :confirmed(version, _) { some(version) } else { none }),
+  }
 }

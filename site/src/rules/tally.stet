@@ -1,10 +1,13 @@
 // Counts of visitors and buyers, and the checks that need nothing else.
 
+import json { Json }
+
 // With fewer than these in either version, the normal approximation can't be trusted.
 pub const least_visitors = 100
 pub const least_of_each_outcome = 10
 
 pub type Version = a | b
+pub Version is Json
 
 pub fn Version.label(self) -> Str {
   if self == :a { "A" } else { "B" }

@@ -1,4 +1,5 @@
 .trials { max-height: 32rem; font-size: 0.85rem }
+.record { display: block; font-weight: normal }
 p { max-width: none }
 
 .meanings { display: grid; grid-template-columns: repeat(auto-fit, minmax(13rem, 1fr)); gap: 0.5rem 1.5rem; margin: 0 }

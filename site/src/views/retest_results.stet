@@ -2,7 +2,10 @@
 
 import extra/data_table
 import ../listing { TrialRow, trial_rows }
+import ../rules/plan { TrackRecord }
 import ../rules/retest { Retest }
+import ../rules/review { Evidence }
+import ../session
 import ../wording
 
 const columns = [
@@ -37,7 +40,10 @@ pub view RetestResults(retest: Retest) {
   <data_table.Table table={@table} label="Slices retested" class="trials in-pane">
     view cell(row, field) {
       match field {
-        "name" => <b class="name">{row.name}</b>
+        "name" => {
+          <b class="name">{row.name}</b>
+          if retest.trials.get(row.position) is some(trial) { <OtherRuns first={trial.first}/> }
+        }
         "outcome" => <span class="tag {wording.outcome_tone(row.outcome)}">
           {wording.outcome_name(row.outcome)}
         </span>
@@ -72,4 +78,15 @@ pub view RetestResults(retest: Retest) {
       </dd>
     </div>
   </dl>
+}
+
+// Trying again in run after run will confirm anything in the end, so the misses are shown too.
+view OtherRuns(first: Evidence) {
+  live record = TrackRecord.of(first.slice, first.tally.leader(), session.experiment_plans)
+
+  if @record.retests > 1 {
+    <span class="record note">
+      "Confirmed in {@record.confirmations.with_commas()} of {@record.retests.with_commas()} retests"
+    </span>
+  }
 }

@@ -1,7 +1,11 @@
 import json
 import test_tabs { BrowserTab, css, open_tab }
 import ../helpers { click_all, listed, outcomes, start_retest, texts }
+import ../rules/experiments { Experiment }
 import ../rules/notebook { Notebook, Run }
+import ../rules/plan { Plan }
+import ../rules/slice { Slice }
+import ../rules/tally { Version }
 
 with test_tabs
 
@@ -99,4 +103,43 @@ test "nothing is confirmed if the fresh visitors are lopsided" {
   tab.click("Tablet")
   start_retest(tab, ["Tablet"])
   expect rows(tab) == ["Tablet | +6.4 | 991 of 2,724 | 1,248 of 2,784 | – | – | – | Lopsided"]
+}
+
+test "each run has its own retest, and a slice's row counts them all" {
+  set_time_limit(2m)
+  tab = open_tab("/")
+  click_all(tab, ["Roomy layout", "Tablet", "Dec"])
+  start_retest(tab, ["Tablet · Signed up Dec"])
+  expect figures(tab, "Fresh B − A") + figures(tab, "p") == ["+12.0", "0.00077"]
+  expect outcomes(tab) == ["B confirmed"] and tab.count(css(".record")) == 0
+
+  click_all(tab, ["New visitors", "Tablet", "Dec"])
+  expect rows(tab).is_empty() and tab.count(css(".outcome")) == 0
+  start_retest(tab, ["Tablet · Signed up Dec"])
+  expect figures(tab, "First B − A") == ["+10.7"]
+  expect rows(tab)[0].ends_with(" | +6.9 | −0.3 to +14.1 | 0.060 | Inconclusive")
+  expect texts(tab, ".record") == ["Confirmed in 1 of 2 retests"]
+
+  click_all(tab, ["Green button", "Roomy layout"])
+  tab.reload()
+  tab.type("Run", "Run 1")
+  expect outcomes(tab) == ["B confirmed"]
+    and texts(tab, ".record") == ["Confirmed in 1 of 2 retests"]
+}
+
+test "a row counts confirmations for its own version, in its own experiment" {
+  var notebook = Notebook()
+  slice = Slice.of([:canada, :april])
+  for experiment in [Experiment.button, :promo_box, :promo_box] {
+    notebook.rerun(experiment)
+    notebook.examine(slice)
+    notebook.apply(:retest(copy notebook.run, Plan { slices: [slice], confirmed: [Version.b] }))
+  }
+
+  notebook.apply(:examine(Run { experiment: :promo_box, number: 1 }, slice))
+  tab = open_tab("/")
+  tab.store(:local, "notebook", json.encode(notebook))
+  start_retest(tab, ["Canada · Signed up Apr"])
+  expect outcomes(tab) == ["A confirmed"]
+    and texts(tab, ".record") == ["Confirmed in 1 of 3 retests"]
 }
