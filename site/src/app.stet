@@ -29,7 +29,7 @@ view Page() {
     </header>
     if session.has_lost_lists {
       <p id="lost-lists" class="alert warning" role="alert">
-        "The lists saved in this browser couldn't be read. Slices that you examined before may be missing, which makes the bar too easy."
+        "The lists saved in this browser couldn't be read. Slices that you examined before may be missing, which makes the bar too easy, and so may retests."
       </p>
     }
     <tabs.Panel id="experiments" class="dashboard">

@@ -18,9 +18,26 @@ const hunting_pace = 450ms
 
 live saved = storage.slot("notebook", Notebook(), on.outside_change: follow_other_tab())
 
-// The browser has no lock on its storage, so another tab may save over this one's newest slices.
-// They're put back from this copy.
+// The browser has no lock on its storage, so another tab may save over this one's newest slices, or
+// over a retest. They're put back from this copy.
 var last_written = Notebook()
+
+live all_plans = Experiment.all.flat_map(experiment => @saved.value.plans(experiment))
+
+// The copy follows the saved retests, whichever tab started them. So if two were started at once,
+// the tab whose plan was saved over forgets it, and can't bring it back later.
+task remember_retests {
+  run while not @all_plans.is_empty()
+  restart on @all_plans
+
+  @last_written = restored()
+}
+
+fn restored() -> Notebook {
+  var notebook = copy @saved.value
+  notebook.restore(@last_written)
+  notebook
+}
 
 // Saving makes the notebook readable again, but doesn't bring back what it had.
 pub var has_lost_lists = false
@@ -70,9 +87,7 @@ fn follow_other_tab() {
   // A newer version of the page may have saved it, and the two would undo each other without end.
   if @saved.is_unreadable { return }
 
-  var restored = copy @saved.value
-  restored.restore(@last_written)
-  if restored != @saved.value { change_notebook(:open(@run)) }
+  if restored() != @saved.value { change_notebook(:open(@run)) }
 }
 
 fn record(chosen: Slice) {
@@ -113,6 +128,9 @@ pub fn rerun() {
 
 pub fn start_retest(planned: [Slice]) {
   change_notebook(:retest(@run, carry_out(planned, @run, @population).to_save()))
+  if @plan is some(kept) and kept.slices != planned {
+    toasts.show("Another tab had already started this run's retest.", kind: :warning)
+  }
 }
 
 pub fn stop_hunt() { hunt.stop() }

@@ -1,0 +1,107 @@
+import json
+import random
+import test_tabs { BrowserTab, css, open_tab, wait }
+import ../helpers { click_all, listed, outcomes, start_retest, texts }
+import ../rules/notebook { Notebook }
+import ../rules/plan { Plan }
+import ../rules/slice { Slice }
+
+with test_tabs
+
+const three_findings: List<Text> = ["Roomy layout", "Tablet", "USA", "Tablet"]
+
+fn retested(tab: BrowserTab) -> List<Text> { texts(tab, ".trials .name") }
+
+fn saved_in(tab: BrowserTab) -> Text { tab.stored(:local, "notebook") else panic("it was saved") }
+
+// What a tab would save if it had read `saved`, and then retested USA.
+fn with_usa_retested(saved: Str) -> Text {
+  var notebook = json.decode<Notebook>(saved)
+  notebook.apply(:retest(copy notebook.run, Plan { slices: [Slice.only(:usa)], confirmed: [none] }))
+  json.encode(notebook)
+}
+
+test "an open plan closes when another tab starts the retest, and both show that one" {
+  set_time_limit(2m)
+  (first, second) = (open_tab("/"), open_tab("/"))
+  click_all(first, three_findings + ["Plan a retest", "Select USA"])
+  start_retest(second, ["Tablet"])
+  expect first.count(css(".plan")) == 0 and first.is_focused(css("#retest"))
+  for tab in [first, second] {
+    expect retested(tab) == ["Tablet"]
+    tab.reload()
+    expect retested(tab) == ["Tablet"] and tab.is_disabled("Plan a retest")
+  }
+}
+
+test "a tab that hasn't heard of a retest can't start another, and is told so" {
+  tab = open_tab("/")
+  click_all(tab, three_findings + ["Plan a retest", "Select Tablet"])
+  tab.store(:local, "notebook", with_usa_retested(saved_in(tab)), is_heard: false)
+  tab.click("Start the retest")
+  expect retested(tab) == ["USA"] and tab.count(css(".plan")) == 0
+  expect tab.is_visible("Another tab had already started this run's retest.")
+}
+
+test "a retest is put back if another tab saves over it, even after a reload" {
+  set_time_limit(2m)
+  tab = open_tab("/")
+  tab.click("Phone")
+  older = each(saved_in(tab), json.encode(Notebook()))
+  start_retest(tab, ["Phone"])
+  if each(false, true) { tab.reload() }
+  tab.store(:local, "notebook", older)
+  tab.reload()
+  expect outcomes(tab) == ["Overstated"] and listed(tab) == ["Phone", "Everyone"]
+}
+
+test "two plans that start in the same instant settle on one, and the other never comes back" {
+  set_time_limit(2m)
+  (first, second) = (open_tab("/"), open_tab("/"))
+  click_all(first, three_findings)
+  unplanned = saved_in(first)
+  start_retest(first, ["Tablet"])
+  first.store(:local, "notebook", with_usa_retested(unplanned))
+  wait(1s)
+  expect retested(first) == ["USA"] and retested(second) == ["USA"]
+
+  second.close()
+  first.store(:local, "notebook", unplanned)
+  first.reload()
+  expect retested(first) == ["USA"]
+}
+
+test "a retest that couldn't be saved is still final, and is saved once there's room" {
+  tab = open_tab("/")
+  tab.click("Phone")
+  tab.set_storage_full(true)
+  start_retest(tab, ["Phone"])
+  expect outcomes(tab) == ["Overstated"] and tab.is_disabled("Plan a retest")
+  tab.set_storage_full(false)
+  tab.click("Clear filters")
+  tab.reload()
+  expect outcomes(tab) == ["Overstated"]
+}
+
+test "whatever two tabs do afterward, a retest stays as it was" {
+  set_time_limit(4m)
+  var rng = random.new(1)
+  tabs = [open_tab("/"), open_tab("/")]
+  click_all(tabs[0], three_findings)
+  unplanned = saved_in(tabs[0])
+  start_retest(tabs[1], ["Tablet · USA", "USA"])
+  panel = texts(tabs[0], "#retest")
+
+  targets: List<Text> = ["Tablet", "Phone", "Japan", "Dec", "Hurried"]
+  for _ in 0..24 {
+    tab = tabs[rng.below(2)]
+    match rng.below(6) {
+      0 => tab.reload()
+      1 => tab.store(:local, "notebook", unplanned)
+      2 => click_all(tab, ["Countdown timer", "Roomy layout"])
+      else => tab.click(targets[rng.below(targets.size)])
+    }
+
+    expect tabs.all(it => texts(it, "#retest") == panel and it.is_disabled("Plan a retest"))
+  }
+}
