@@ -42,7 +42,7 @@ pub fn Ledger.examine(edit self, slice: Slice) {
 
 // Adds whichever of these aren't listed yet, and stays on the same slice.
 pub fn Ledger.include(edit self, others: [Slice]) {
-  claim @current() == old @current()
+  claim @current() == old @current() and identical(@plan, old @plan)
   claim @slices.size >= old @slices.size
   claim every position, slice in old @slices { @slices[position] == slice }
   claim every slice: Slice {

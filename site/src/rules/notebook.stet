@@ -106,6 +106,12 @@ pub fn Notebook.restore(edit self, earlier: Notebook) {
   }
 
   for run, ledger in earlier.ledgers {
+    invariant every other, had in earlier.ledgers {
+      if (old self).ledger(other).plan is none {
+        identical(@ledger(other).plan, if _rest.has(other) { none } else { had.plan })
+      }
+    }
+
     edit restored = @ledgers.get_or_insert(run, Ledger())
     restored.include(ledger.slices)
     if ledger.plan is some(plan) { restored.start_retest(plan) }

@@ -1,13 +1,15 @@
 // Tries a run's findings again, on visitors who had no part in finding them.
 
+import ./estimate { Estimate }
 import ./fading
 import ./holm { PValue }
-import ./notebook { Run }
+import ./notebook { Run, max_runs }
 import ./plan { Plan }
 import ./population { Population }
-import ./review { Evidence, Mark, Obstacle, Review }
+import ./review { Evidence, Mark, Obstacle, Review, fades, find_faulty_segment, sells_more }
+import ./segments { Segment }
 import ./slice { Slice }
-import ./tally { Version }
+import ./tally { Tally, Version }
 
 pub type Outcome = confirmed(Version, Mark) | overstated | inconclusive | withheld(Obstacle)
 
@@ -19,13 +21,25 @@ pub data Retest { trials: List<Trial>, p_values: List<PValue>, shares: Size }
 
 // The slices that a plan may have, in the order that they were examined.
 pub fn candidates(review: Review) -> List<Evidence> {
+  claim identical(
+    result,
+    review.findings
+      .filter(it => it.verdict is :a_wins(_) | :b_wins(_) | :short_of_bar)
+      .map(it => it.evidence),
+  )
+
   review.findings
     .filter(finding => finding.verdict.has_winner() or finding.verdict == :short_of_bar)
     .map(finding => finding.evidence)
 }
 
 // The number of the run whose visitors a retest gets.
-pub fn fresh_number(run: Run) -> Int { run.number + 10_000 }
+pub fn fresh_number(run: Run) -> Int {
+  // No run that can be opened has those visitors.
+  claim result > max_runs
+
+  run.number + 10_000
+}
 
 // Only a repeat of the first finding counts as evidence. The page plans no slice that wasn't a
 // finding, but a saved plan may have been written by hand.
@@ -66,6 +80,66 @@ fn Retest.weighing(first: [Evidence], fresh: [Evidence], mark_of: fn(Slice) -> M
 }
 
 pub fn Retest.of(planned: [Slice], first: Population, fresh: Population) -> Retest {
+  // The planned slices, and no others, have a trial and count toward the bar.
+  claim result.trials.size == planned.size and result.p_values.size == planned.size
+  claim result.shares == holm.count_shares(result.p_values)
+  claim every position, slice in planned {
+    trial = result.trials[position]
+    trial.first.slice == slice
+      and trial.first.tally == first.tally(slice)
+      and trial.fresh.tally == fresh.tally(slice)
+      and identical(trial.first.estimate, Estimate.of(trial.first.tally))
+      and identical(trial.fresh.estimate, Estimate.of(trial.fresh.tally))
+  }
+
+  // A p-value comes from the fresh visitors alone, and is 1 unless they repeat the first finding.
+  claim every position, slice in planned {
+    if first.tally(slice) returns was and fresh.tally(slice) returns now {
+      is_repeat = p_value_among(first, slice, was) <= holm.five_percent
+        and ((leads(:a, was) and leads(:a, now)) or (leads(:b, was) and leads(:b, now)))
+      result.p_values[position]
+        == if is_repeat { p_value_among(fresh, slice, now) } else { holm.certain }
+    }
+  }
+
+  // A slice is confirmed just when it clears the bar, and withheld just when it can't be tested.
+  claim every position, trial in result.trials {
+    (trial.outcome is :confirmed(_, _)) == holm.clears(result.p_values[position], result.shares)
+  }
+
+  claim every position, slice in planned {
+    if fresh.tally(slice) returns now {
+      (result.trials[position].outcome is :withheld(_)) == not is_fair_among(fresh, slice, now)
+    }
+  }
+
+  // The confirmed version sold more both times, and neither time was lopsided or biased.
+  claim every position, slice in planned {
+    if first.tally(slice) returns was
+        and fresh.tally(slice) returns now
+        and result.trials[position].outcome is :confirmed(version, _) {
+      leads(version, was)
+        and leads(version, now)
+        and is_fair_among(first, slice, was)
+        and is_fair_among(fresh, slice, now)
+    }
+  }
+
+  claim every segment: Segment {
+    if not review.is_sound(segment, fresh) {
+      every trial in result.trials { trial.outcome is not :confirmed(_, _) }
+    }
+  }
+
+  // A confirmation is plain just when neither its slice nor Everyone fades, either time.
+  claim every position, slice in planned {
+    if result.trials[position].outcome is :confirmed(_, mark) {
+      own = fades(slice, first) or fades(slice, fresh)
+      shared = fades(Slice.everyone(), first) or fades(Slice.everyone(), fresh)
+      (mark == :plain) == not (own or shared) and (mark == :fades) == own
+    }
+  }
+
   shared_mark: Mark = if fades_in_either(Slice.everyone(), first, fresh) {
     :may_fade
   } else {
@@ -76,6 +150,23 @@ pub fn Retest.of(planned: [Slice], first: Population, fresh: Population) -> Rete
     review.gather(planned, first),
     review.gather(planned, fresh),
     slice => if fades_in_either(slice, first, fresh) { :fades } else { shared_mark },
+  )
+}
+
+spec fn leads(version: Version, tally: Tally) -> Bool {
+  if version == :a { sells_more(tally.a, tally.b) } else { sells_more(tally.b, tally.a) }
+}
+
+spec fn is_fair_among(population: Population, slice: Slice, tally: Tally) -> Bool {
+  review.is_fair(slice, tally, population.tally(Slice.everyone()), find_faulty_segment(population))
+}
+
+spec fn p_value_among(population: Population, slice: Slice, tally: Tally) -> PValue {
+  review.own_p_value(
+    slice,
+    tally,
+    population.tally(Slice.everyone()),
+    find_faulty_segment(population),
   )
 }
 
@@ -93,8 +184,19 @@ pub fn Retest.outcome_of(self, slice: Slice) -> Outcome? {
 }
 
 pub fn Retest.to_save(self) -> Plan {
+  claim result.slices.size == @trials.size
+  claim every position, trial in @trials {
+    result.slices[position] == trial.first.slice
+      and (result.confirmed[position] == Version.a) == (trial.outcome is :confirmed(:a, _))
+      and (result.confirmed[position] == Version.b) == (trial.outcome is :confirmed(:b, _))
+  }
+
   Plan {
     slices: @trials.map(trial => trial.first.slice),
-    confirmed: @trials.map(trial => if trial.outcome is :confirmed(version, _) { some(version) } else { none }),
+    confirmed: @trials.map(trial => if trial.outcome is :confirmed(version, _) {
+      some(version)
+    } else {
+      none
+    }),
   }
 }

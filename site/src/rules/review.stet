@@ -33,7 +33,7 @@ pub data Finding { evidence: Evidence, verdict: Verdict }
 pub data Review { findings: List<Finding>, p_values: List<PValue>, shares: Size }
 
 // A fault in one segment's assignment may be too diluted to show in the total.
-fn find_faulty_segment(population: Population) -> Segment? {
+pub fn find_faulty_segment(population: Population) -> Segment? {
   claim if result is some(segment) { not is_sound(segment, population) }
   claim if result is none {
     every segment: Segment { is_sound(segment, population) }
@@ -186,13 +186,13 @@ pub spec fn fades(slice: Slice, population: Population) -> Bool {
   Periods.of(population.tally_by_period(slice)) is some(periods) and periods.is_fading()
 }
 
-spec fn is_fair(slice: Slice, tally: Tally, overall: Tally, faulty: Segment?) -> Bool {
+pub spec fn is_fair(slice: Slice, tally: Tally, overall: Tally, faulty: Segment?) -> Bool {
   tally.is_large_enough()
     and faulty is none
     and not (slice.depends_on_behavior() or tally.is_lopsided() or overall.is_lopsided())
 }
 
-spec fn own_p_value(slice: Slice, tally: Tally, overall: Tally, faulty: Segment?) -> PValue {
+pub spec fn own_p_value(slice: Slice, tally: Tally, overall: Tally, faulty: Segment?) -> PValue {
   if not is_fair(slice, tally, overall, faulty) { return holm.certain }
   if not (sells_more(tally.a, tally.b) or sells_more(tally.b, tally.a)) { return holm.certain }
   (Estimate.of(tally) else never).p_value()
@@ -243,6 +243,13 @@ pub proof fn another_slice_never_makes_a_winner(
   listed = before.slices.size
   prove every position in 0..listed { now.p_values[position] == was.p_values[position] }
   holm.another_slice_never_lowers_the_bar(was.p_values, now.p_values, now.p_values[listed])
+}
+
+// A ledger's retest, or its lack of one, plays no part in its p-values, its bar or its verdicts.
+pub proof fn a_retest_changes_no_verdict(before: Ledger, after: Ledger, population: Population) {
+  require identical(after.slices, before.slices)
+  require Review.of(before, population) returns _, Review.of(after, population) returns _
+  claim identical(Review.of(after, population), Review.of(before, population))
 }
 
 pub fn Review.winners(self) -> List<Slice> {

@@ -47,7 +47,9 @@ pub view SliceList() {
           <span class="tag {wording.tone(entry.verdict)}">
             {wording.verdict_name(entry.verdict)}
           </span>
-          if session.ledger.slices.get(entry.number - 1) is some(slice) { <OutcomeTag slice={slice}/> }
+          if session.ledger.slices.get(entry.number - 1) is some(slice) {
+            <OutcomeTag slice={slice}/>
+          }
         </span>
         else => <span class="note">{entry.number}</span>
       }
