@@ -49,3 +49,19 @@ test "where B does nothing, a hunt ends in a false win in about one run of nine"
   // One in nine would give 22 runs, with a standard deviation of 4.4.
   expect 14 <= fooled <= 30
 }
+
+test "where B does nothing, a retest seldom confirms the luckiest of all the leads" {
+  set_time_limit(3m)
+  var all = Ledger(), fooled = 0
+  while next_lead(all) is some(lead) { all.examine(lead) }
+
+  for run in 1..=200 {
+    first = Population.of(invent.visitors(:button, run))
+    luckiest = retest.candidates(Review.of(all, first)).min_by(it => it.p_value()) else continue
+    fresh = Population.of(invent.visitors(:button, run + 10_000))
+    fooled += by_retest(Retest.of([luckiest.slice], first, fresh), :button).mistaken
+  }
+
+  // The same version has to win, so the risk is 2.5%: 5 runs, with a standard deviation of 2.2.
+  expect 1 <= fooled <= 10
+}

@@ -1,9 +1,10 @@
 import json
 import random
-import test_tabs { BrowserTab, css, open_tab, wait }
+import test_tabs { BrowserTab, becomes_true, css, open_tab, wait }
 import ../helpers { click_all, listed, outcomes, start_retest, texts }
-import ../rules/notebook { Notebook }
+import ../rules/notebook { Notebook, Run }
 import ../rules/plan { Plan }
+import ../rules/segments { Facet, Segment }
 import ../rules/slice { Slice }
 
 with test_tabs
@@ -104,4 +105,30 @@ test "whatever two tabs do afterward, a retest stays as it was" {
 
     expect tabs.all(it => texts(it, "#retest") == panel and it.is_disabled("Plan a retest"))
   }
+}
+
+// Most sets of months are a finding among Roomy layout's tablets.
+fn with_long_list(size: Int) -> Text {
+  var notebook = Notebook()
+  notebook.open(Run { experiment: :layout, number: 1 })
+  for bits in 1..size {
+    months = Facet.signup.segments()
+      .filter(it => (((bits * 7) >> (Int(it) - Int(Segment.january))) & 1) == 1)
+    notebook.examine(Slice.of(months + [Segment.tablet]))
+  }
+
+  json.encode(notebook)
+}
+
+test "a long plan can be ticked all at once, and its last row reached by keyboard" {
+  set_time_limit(2m)
+  tab = open_tab("/")
+  tab.resize(390, 800)
+  tab.store(:local, "notebook", with_long_list(150))
+  last = listed(tab)[0]
+  click_all(tab, ["Plan a retest", "Select all rows shown", "Start the retest"])
+  expect tab.has_text(css(".sharing"), "146 planned slices") and not retested(tab).has(last)
+  tab.press("tab")
+  tab.press("end")
+  expect becomes_true(2s, () => retested(tab).last() == last)
 }
