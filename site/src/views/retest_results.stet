@@ -19,8 +19,9 @@ const columns = [
   data_table.column("outcome", "Outcome", sortable: false, width: 176, cell_class: "wrap card-top"),
 ]
 
+// A column has to name one of the row's plain fields, though its cells may be drawn from several.
 fn figure(field: Str, label: Str, width: data_table.Width) -> data_table.Column {
-  data_table.column(field, label, sortable: false, width: width)
+  data_table.column(field, label, sortable: false, width: width, cell_class: "wrap")
 }
 
 fn written(row: TrialRow, field: Str, retest: Retest) -> Text? {
@@ -52,7 +53,7 @@ pub view RetestResults(retest: Retest) {
     }
   </data_table.Table>
   <p class="note sharing">
-    "All but the first difference come from the fresh visitors alone. Holm's correction covers just the {retest.trials.size.with_noun("planned slice", "planned slices")}, which leaves 0.05 ÷ {retest.shares}. A slice's p is 1 unless the version that first led leads again."
+    "All but the first difference come from the fresh visitors alone. Holm's correction covers just the {retest.trials.size.with_noun("planned slice", "planned slices")}. Any that clear the bar hand their shares on, which leaves 0.05 ÷ {retest.shares}. A slice's p is 1 unless the version that first led leads again."
   </p>
   <dl class="meanings note">
     <div>
