@@ -32,7 +32,7 @@ A slice that was picked because it looked good is partly luck. So each run has o
 
 **Afterward,** the outcome is shown in the Retest panel and beside the slice's verdict, even if the slice loses its win, and the truth's dialog scores the confirmations. Later slices can't join. If several runs of an experiment retested a slice, its row says how many of them confirmed that row's version.
 
-**Tabs.** An open plan closes if another tab starts that run's retest or changes the run, and a retest that another tab saves over is put back. The browser has no lock on its storage, so two tabs can start different plans in the same instant. They then settle on one, and the other's outcomes may have been on show for a moment.
+**Tabs.** An open plan closes if another tab starts that run's retest or changes the run, and a retest that another tab saves over is put back. The browser has no lock on its storage, so two tabs can start different plans in the same instant. They then settle on the one that was saved last, and the other's outcomes may have been on show for a moment. The same can happen while the disk is full, since a retest that can't be saved is only known to its own tab.
 
 ## The rules, and what's proved
 
@@ -53,12 +53,19 @@ These are proved for every call that returns.
 | A verdict is only withheld for a reason. | The reason that's chosen is true of the slice. A filter on device, country and month gets a verdict if it has enough visitors, if its split and the experiment's are within three standard deviations of even, and if every device, country and month is within five. | review |
 | An empty slice isn't said to look fair. | A split's tag is "Too few" just when nobody is in the slice. Otherwise it's "Lopsided" or "Looks fair", as the check says. | wording |
 | New visitors stop at run 9,999. | Adding a run to the notebook never panics. It gives a run that had no list, unless the experiment already has run 9,999, and then it opens that one. | notebook |
+| A run has at most one retest. | No method of the notebook changes or removes a run's plan once it has one. Starting gives a run that plan just when it had none and all of the plan's slices are listed, and no other change gives it one. Restoring from an earlier notebook puts back the plan of every run that lacks one. | ledger, notebook |
+| A retest never changes the run's list, bar or verdicts. | Starting one leaves the list and the current slice as they were, and touches no other run. Two ledgers with the same slices have the same p-values, bar and verdicts, whatever their plans. | notebook, review |
+| A slice is confirmed only if the same version wins again. | Each planned slice's p-value comes from its fresh totals, and is 1 if it's withheld, if it wasn't a finding, or unless the same version leads both times. The bar is where Holm's procedure stops on those p-values and no others, and a slice is confirmed just when it clears it. The confirmed version's rate is strictly higher both times. | retest |
+| Nothing lopsided or biased is confirmed. | A confirmed slice passes every check that a winner has to, among the run's visitors and among the fresh ones. An outcome is withheld just when the fresh visitors fail one. | retest |
+| A confirmation that fades says so. | It's plain just when the check for fading fires for neither its slice nor Everyone, either time, and "fades" just when it fires for its slice. An outcome's words name a version just when that one was confirmed, and end in its mark. Only a plain confirmation is given a win's color. | retest, wording |
+| The retest's rows agree with it. | The slices to offer are the listed ones that have a winner or are short of the bar. Each planned slice has a row with its own outcome and fresh totals, and its own estimate and p-value unless it's withheld. The number that a retest's visitors are invented from is beyond every run's. | retest, listing |
 
 ## Where the proofs stop, and what's only tested
 
 - **Drawing.** No claim says what a view shows. The page tests read back all nine verdicts in the headline and the list, and all but "part of the experiment is lopsided" in the summary strip and the charts' dots. They read back both marks on a win for B in all of those places. Their figures were worked out separately, in Python, or given by the owner. A slice's name and the rounding of numbers are only tested too.
 - **Handlers.** Which slice and run a click, a drag or a key picks is only tested, partly against a plain model of the lists. So is `change_notebook`: it's proved to apply the change, but no claim stops it from doing more, such as replacing the notebook.
-- **Storage.** Saving, reloading, several tabs and a full disk are only tested. A saved list is checked against the ledger's rules each time it's read, as is its run's number against the limit, and if any fails, the page starts them all afresh and says so. If one tab saves over another's slices, that tab puts them back, as long as it's still open. A browser that's killed may lose the last minute's slices.
+- **Retests.** These are only tested: which visitors the page hands to a retest, that the ticked slices become its plan, and that nothing else shows a fresh figure. So are the choice between "Overstated" and "Inconclusive", partly against a plain model, the smallest difference that a retest would find, and the count over several runs. The page tests read back every outcome but A's two marked ones. Over 200 runs in which B does nothing, retesting the luckiest of 147 leads confirms it in no more than 10.
+- **Storage.** Saving, reloading, several tabs and a full disk are only tested. A saved list is checked against the ledger's rules each time it's read, as is its run's number against the limit, and if any fails, the page starts them all afresh and says so. If one tab saves over another's slices, that tab puts them back, as long as it's still open, and any open tab that has seen a retest puts that back. A tab that's still running the page from before retests drops them all when it saves, so they're lost unless a newer tab is open too. A browser that's killed may lose the last minute's slices and retests.
 - **Statistics.** The formulas for the estimate, its p-value and its intervals are only tested, and the claims call the same ones as the code. Whom a slice of several bars admits is only tested too, and so is a Holm p's exact value.
 - **The rest.** The counts by day and by period, the check for fading, the invented visitors, the hunt and the score are only tested. Over 200 runs in which B does nothing, a fixed list of 40 slices fools a plain 0.05 in more than 140, and the page in no more than 16.
 
@@ -73,6 +80,8 @@ These are proved for every call that returns.
 - **A win that fades is still a win, but it's marked,** wherever its verdict is named, and has a warning color in place of green. It's "B wins, fades" if its own slice fades. Otherwise it's "B wins, may fade" if Everyone fades in that run, even if the slice is too small for its own check, and its fading panel then says why. Wins for A are marked in the same way. A slice with no winner gets neither a mark nor that note, and a mark changes no p-value, bar, count or winner.
 - **The fading chart's days aren't looks,** since they get no verdict.
 - **The correction is Holm's,** whose 5% is for a list that's chosen in advance. Where B does nothing, about one hunt in nine ends in a false win, and the truth's dialog warns of that.
+- **A retest saves which version each slice was confirmed for,** as well as its plan, so that counting over many runs doesn't invent all their visitors again. A run's own figures and outcomes are always worked out afresh.
+- **Opening a plan stops that tab's hunt.** It saves nothing, so another tab's hunt goes on until the retest starts, and the plan offers what it finds.
 - **Tabs follow each other** to the same experiment and slice, as well as sharing the lists.
 - **A drag adds its months if Shift is held when it ends,** and the chart lights those that it would pick. One that ends on the month where it began is a click.
 - **The charts that filter only count visitors.** A chart of who bought would show many slices without counting them.
@@ -84,4 +93,4 @@ The widened interval leaves out zero just when the slice's own p-value clears th
 
 ## Stet's parts
 
-The page uses the starter's look, extra/data_table, icons, and the widgets tabs, dialog, toasts and tooltips. Stet has no part for charts, so those are drawn here. It leaves out widgets/range_slider for the months, since that changes its value at each step of a drag, and each step would count as a slice.
+The page uses the starter's look, extra/data_table for the list, the plan and the retest, icons, and the widgets tabs, dialog, toasts and tooltips. Stet has no part for charts, so those are drawn here. It leaves out widgets/range_slider for the months, since that changes its value at each step of a drag, and each step would count as a slice.
