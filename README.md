@@ -5,6 +5,7 @@ It's easy to slice an A/B test until something looks like a win. This page lets 
 - **Click a bar** to see that slice's difference and uncertainty. Tick or Shift-click to combine bars, and drag across the months for a range. Shift-drag adds a range to the months that are picked, as one slice. With a keyboard, hold Shift and press the arrow keys on a month.
 - **Hunt for a win** tries slices for you until one looks good. They all count.
 - **Plan a retest** tries the findings that you pick on fresh visitors, once for each run.
+- **Copy link** copies a link to the run as you have it, with its list and its retest.
 - **Reveal the truth** says what B really does, and how many of your wins were false.
 - **New visitors** runs the experiment again. Each run has its own list, and the browser keeps them all. An experiment has runs 1 to 9,999, and the button is disabled once it has the last. Saved data with any other run number is unreadable.
 
@@ -33,6 +34,16 @@ A slice that was picked because it looked good is partly luck. So each run has o
 **Afterward,** the outcome is shown in the Retest panel and beside the slice's verdict, even if the slice loses its win, and the truth's dialog scores the confirmations. Later slices can't join. If several runs of an experiment retested a slice, its row says how many of them confirmed that row's version.
 
 **Tabs.** An open plan closes if another tab starts that run's retest or changes the run, and a retest that another tab saves over is put back. The browser has no lock on its storage, so two tabs can start different plans in the same instant. They then settle on the one that was saved last, and the other's outcomes may have been on show for a moment. The same can happen while the disk is full, since a retest that can't be saved is only known to its own tab.
+
+## Links
+
+**Copying.** A link holds the experiment, the run, the slice on show, the run's whole list in the order that it was examined, and the retest's plan if one has started. That's all after the `#`, so no server sees it. Copying changes nothing. If the browser refuses, the page shows the link to copy by hand.
+
+**Opening** a link stops a hunt, and shows that run and slice. Every slice on the sender's list is counted, and the figures, verdicts and outcomes are worked out afresh. What it brings is saved like anything else, and the link leaves the address, so a reload stays where the reader is. Their other runs and experiments are untouched. A link to run 3 lets them pick runs 1 to 3, and New visitors gives the run after the highest that they have.
+
+**If the reader has already worked on that run,** they lose nothing, since no list is ever erased or reordered and a retest is final. Their slices stay first, and the link's others follow in the sender's order. They keep their own retest if they have one, and otherwise the link's becomes that run's one retest. If they have other slices or another retest, the page says so, since what they see may then differ from the sender's.
+
+**A link that's cut short or damaged** changes nothing. The page opens as it would have, and says "This link couldn't be read." Anything after a `#` is taken for a link.
 
 ## The rules, and what's proved
 
