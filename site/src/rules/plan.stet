@@ -12,7 +12,7 @@ pub data Plan { slices: List<Slice>, confirmed: List<Version?> }
 
 pub Plan is Json
 
-fn are_distinct(slices: [Slice]) -> Bool {
+pub fn are_distinct(slices: [Slice]) -> Bool {
   for position, slice in slices {
     if slices[..position].has(slice) { return false }
   }

@@ -88,6 +88,15 @@ pub fn Slice.of(picked: [Segment]) -> Slice {
   slice
 }
 
+// It's none if that would leave out all of a facet's segments.
+pub fn Slice.leaving_out(left_out: [Segment]) -> Slice? {
+  for facet in Facet.all {
+    if facet.segments().all(segment => left_out.has(segment)) { return none }
+  }
+
+  Slice { left_out: Set.of(left_out) }
+}
+
 // Nobody is left out of "everyone", and one bar's slice has just the visitors in that bar.
 pub proof fn a_bar_admits_its_own(segment: Segment, profile: Profile) {
   claim Slice.everyone().admits(profile)
