@@ -4,6 +4,7 @@
 import json { Json }
 import ./experiments { Experiment }
 import ./ledger { Ledger }
+import ./link { Link }
 import ./plan { Plan }
 import ./slice { Slice }
 
@@ -118,9 +119,23 @@ pub fn Notebook.restore(edit self, earlier: Notebook) {
   }
 }
 
+// Shows a link's run and slice. What the run already had comes first, and keeps its place.
+pub fn Notebook.receive(edit self, link: Link, plan: Plan?) {
+  @open(link.run)
+  edit ledger = @ledgers[link.run]
+  ledger.include(link.slices)
+  ledger.examine(link.slices[link.position])
+  if plan is some(sent) { ledger.start_retest(sent) }
+}
+
 // All that the page's handlers can ask for. Each names what it's about, since another tab may have
 // left the saved notebook open at a different run.
-pub type Change = examine(Run, Slice) | open(Run) | rerun(Experiment) | retest(Run, Plan)
+pub type Change =
+  | examine(Run, Slice)
+  | open(Run)
+  | rerun(Experiment)
+  | retest(Run, Plan)
+  | receive(Link, Plan?)
 
 pub fn Notebook.apply(edit self, change: Change) {
   // Whichever run was open, a change shows what it names, and adds to no other run's list.
@@ -128,20 +143,22 @@ pub fn Notebook.apply(edit self, change: Change) {
     :examine(run, slice) => @run == run and @ledger(run).current() == slice
     :open(run) | :retest(run, _) => @run == run
     :rerun(experiment) => is_rerun_of(@run, experiment, old self)
+    :receive(link, _) => @run == link.run and @ledger(@run).current() == link.slices[link.position]
   }
 
   claim every other: Run {
     other == @run or @ledgers.get(other) == (old @ledgers).get(other)
   }
 
-  // Only starting a retest gives a run one, and that leaves its list and its filters alone.
+  // Only a link or starting a retest gives a run one. Starting leaves its list and its filters
+  // alone.
   claim if change is :retest(run, plan) {
     (was, now) = ((old self).ledger(run), @ledger(run))
     is_allowed = was.plan is none and every slice in plan.slices { was.slices.has(slice) }
     identical(now.plan, if is_allowed { some(plan) } else { was.plan })
       and identical(now.slices, was.slices)
       and now.position == was.position
-  } else {
+  } else if change is not :receive(_, some(_)) {
     identical(@ledger(@run).plan, (old self).ledger(@run).plan)
   }
 
@@ -156,5 +173,6 @@ pub fn Notebook.apply(edit self, change: Change) {
       @open(run)
       @ledgers[run].start_retest(plan)
     }
+    :receive(link, plan) => @receive(link, plan)
   }
 }

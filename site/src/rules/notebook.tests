@@ -141,3 +141,31 @@ test "an experiment's plans are those of its own runs" {
   notebook.rerun(:button)
   expect notebook.plans(:button) == [plan_of([:phone]), plan_of([:usa])]
 }
+
+fn receive_from(edit reader: Notebook, sender: Notebook) {
+  sent = sender.ledger(sender.run)
+  reader.apply(:receive(Link.to(sender.run, sent), sent.plan))
+}
+
+test "a link gives the sender's ledger to a reader who has only the start of it" (
+  segments: List<Segment>,
+) {
+  var sender = after_examining(segments + [Segment.phone, :may, :phone])
+  if each(false, true) { sender.apply(:retest(first_run, plan_of([:may, :phone]))) }
+  var reader = after_examining(segments[..each(0, segments.size / 2)])
+  receive_from(edit reader, sender)
+  expect reader == sender
+}
+
+test "a link adds to the end of a reader's own list, and leaves their retest" {
+  var sender = after_examining([:phone, :may, :usa, :may]), reader = after_examining([:japan, :usa])
+  sender.apply(:retest(first_run, plan_of([:phone])))
+  reader.apply(:retest(first_run, plan_of([:japan])))
+  reader.rerun(:button)
+  for _ in 0..2 { receive_from(edit reader, sender) }
+
+  ledger = reader.ledger(first_run)
+  expect ledger.slices[1..] == [Segment.japan, :usa, :phone, :may].map(Slice.only)
+  expect ledger.current() == Slice.only(:may) and ledger.plan == plan_of([:japan])
+  expect reader.run == first_run and reader.latest_run(:button).number == 2
+}
