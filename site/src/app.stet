@@ -32,6 +32,9 @@ view Page() {
         "The lists saved in this browser couldn't be read. Slices that you examined before may be missing, which makes the bar too easy, and so may retests."
       </p>
     }
+    if session.link_warning is some(warning) {
+      <p id="link-warning" class="alert warning" role="alert">{warning}</p>
+    }
     <tabs.Panel id="experiments" class="dashboard">
       <div class="brief">
         <p>{experiments.pitch(session.run.experiment)}</p>

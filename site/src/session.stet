@@ -1,12 +1,16 @@
 // The page's state. The notebook is all that's stored, and the rest follows from it.
 
+import browser
+import router
 import storage
 import widgets/toasts
 import ./rules/experiments { Experiment }
 import ./rules/fading { Periods }
 import ./rules/leads { next_lead }
 import ./rules/invent
+import ./rules/link { Link }
 import ./rules/notebook { Change, Notebook, Run }
+import ./rules/plan { Plan }
 import ./rules/population { Population }
 import ./rules/retest { Retest, fresh_number }
 import ./rules/review { Review }
@@ -131,6 +135,38 @@ pub fn start_retest(planned: [Slice]) {
   if @plan is some(kept) and kept.slices != planned {
     toasts.show("Another tab had already started this run's retest.", kind: :warning)
   }
+}
+
+// What the reader has to be told about the last link that they opened.
+pub var link_warning: Text? = none
+
+// A link may come with the page, or be pasted into a tab that has it open.
+task follow_link {
+  restart on router.url
+
+  // The router leaves out a "#" that has nothing after it, but a link may have been cut there.
+  if not window.location.href.contains("#") { return }
+  open_link(router.fragment())
+
+  // Otherwise a reload would open it again.
+  router.replace(Href.on_this_site(router.url.cut('#').0) else "/")
+}
+
+fn open_link(text: Str) {
+  link = Link.read(text) else {
+    @link_warning = "This link couldn't be read."
+    return
+  }
+
+  var sent: Plan? = none
+  if not link.planned.is_empty() {
+    first = Population.of(invent.visitors(link.run.experiment, link.run.number))
+    sent = carry_out(link.planned, link.run, first).to_save()
+  }
+
+  hunt.stop()
+  change_notebook(:receive(link, sent))
+  @link_warning = wording.differences_from(link, @ledger)
 }
 
 pub fn stop_hunt() { hunt.stop() }

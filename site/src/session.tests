@@ -1,7 +1,7 @@
 import json
 import random
-import test_tabs { BrowserTab, css, open_tab, wait }
-import ./helpers { click_all, listed, texts }
+import test_tabs { BrowserTab, css, open_blank_tab, open_tab, wait }
+import ./helpers { click_all, listed, outcomes, texts }
 
 with test_tabs
 
@@ -250,4 +250,116 @@ test "the page's lists agree with plain ones, whatever is clicked" {
     expect listed(tab) == runs[shown].seen.map(it => plain_name(it)).reversed()
     expect texts(tab, "#result h2") == [plain_name(runs[shown].picked)]
   }
+}
+
+// A link to a run in which these were examined, one at a time, after Everyone.
+fn link_to(
+  examined: [Segment],
+  planned: List<Segment> = [],
+  experiment: Experiment = :button,
+) -> Text {
+  slices = [Slice.everyone()] + examined.map(Slice.only)
+  link = Link {
+    run: Run { experiment, number: 1 },
+    slices,
+    position: 1,
+    planned: planned.map(Slice.only),
+  }
+
+  "/#{link.write()}"
+}
+
+fn warnings(tab: BrowserTab) -> List<Text> { texts(tab, "#link-warning") }
+
+test "a link that's pasted into an open tab is followed each time, and ends its warning" {
+  tab = open_tab("/?from=chat#nonsense")
+  expect warnings(tab) == ["This link couldn't be read."] and tab.address() == "/?from=chat"
+  expect tab.stored_keys(:local).is_empty()
+
+  for _ in 0..2 {
+    tab.visit(link_to([:phone, :desktop]))
+    expect texts(tab, "#result h2, .bar b") == ["Phone", "p ≤ 0.017"]
+    expect warnings(tab).is_empty() and tab.address() == "/"
+    tab.click("Revisit Desktop")
+  }
+
+  tab.back()
+  expect texts(tab, "#result h2") == ["Desktop"]
+}
+
+test "a reader's own slices still count, and they're told that their bar may differ" {
+  tab = open_tab("/")
+  click_all(tab, ["Desktop", "Tablet"])
+  tab.visit(link_to([:phone, :desktop]))
+  expect listed(tab) == ["Phone", "Tablet", "Desktop", "Everyone"]
+  expect texts(tab, "#result h2, .bar b") == ["Phone", "p ≤ 0.013"]
+  expect warnings(tab) == [
+    "You had already examined 1 other slice in the link's run, so your bar and verdicts may differ from the sender's.",
+  ]
+}
+
+test "a reader keeps their own retest, and is told if it isn't the sender's" {
+  set_time_limit(2m)
+  planned: List<Segment> = each([], [:usa], [:tablet, :usa], [:tablet])
+  tab = open_tab("/")
+  click_all(tab, ["Roomy layout", "Tablet"])
+  helpers.start_retest(tab, ["Tablet"])
+  tab.visit(link_to([:usa, :tablet], planned: planned, experiment: :layout))
+  expect listed(tab) == ["USA", "Tablet", "Everyone"] and texts(tab, ".trials .name") == ["Tablet"]
+  expect warnings(tab)
+    == if planned == [:tablet] {
+      []
+    } else {
+      ["You had already retested the link's run, so its retest is yours, and not the sender's."]
+    }
+}
+
+test "a link's retest counts among the reader's other runs, and confirms nothing that it shouldn't" {
+  tab = open_tab("/")
+  click_all(tab, ["Roomy layout", "New visitors", "Tablet"])
+  helpers.start_retest(tab, ["Tablet"])
+  planned = [Segment.tablet, :used_code, :phone]
+  tab.visit(link_to(planned, planned: planned, experiment: :layout))
+  expect tab.value("Run") == "1" and texts(tab, ".trials .tone-win") == ["B confirmed"]
+  expect texts(tab, ".record") == ["Confirmed in 2 of 2 retests"]
+}
+
+test "a link doesn't hide that the reader's lists were lost" {
+  tab = open_blank_tab()
+  tab.store(:local, "notebook", "[nonsense")
+  tab.visit(link_to([:phone]))
+  expect listed(tab) == ["Phone", "Everyone"] and tab.is_visible(css("#lost-lists"))
+}
+
+test "a link stops a hunt in any tab, and its slices are put back if they're saved over" {
+  set_time_limit(2m)
+  (first, second) = (open_tab("/"), open_tab("/"))
+  first.click("Hunt for a win")
+  opener = each(first, second)
+  opener.visit(link_to([:tablet, :usa], planned: [:tablet], experiment: :layout))
+  wait(2s)
+  opener.store(:local, "notebook", json.encode(Notebook()))
+  first.click("Roomy layout")
+  for tab in [first, second] {
+    expect listed(tab) == ["USA", "Tablet", "Everyone"] and outcomes(tab) == ["B confirmed"]
+  }
+}
+
+test "a link is shown on a full disk, and saved once there's room" {
+  tab = open_blank_tab()
+  tab.set_storage_full(true)
+  tab.visit(link_to([:phone, :desktop]))
+  expect texts(tab, "#result h2, .bar b") == ["Phone", "p ≤ 0.017"]
+  tab.set_storage_full(false)
+  tab.click("Clear filters")
+  tab.reload()
+  expect listed(tab) == ["Desktop", "Phone", "Everyone"]
+}
+
+test "a link that's cut off at its # is said to be unreadable" {
+  expect warnings(open_tab("/")).is_empty()
+  tab = open_tab("/#" + each("", "0", "%"))
+  expect warnings(tab) == ["This link couldn't be read."]
+  tab.reload()
+  expect warnings(tab).is_empty()
 }

@@ -2,6 +2,8 @@
 
 import ./rules/estimate { Interval }
 import ./rules/holm { PValue }
+import ./rules/ledger { Ledger }
+import ./rules/link { Link }
 import ./rules/retest { Outcome }
 import ./rules/review { Finding, Obstacle, Review, Verdict }
 import ./rules/segments { Facet, Segment }
@@ -241,6 +243,21 @@ pub fn lost_wins(lost: [Slice]) -> Text {
   }
 
   "The bar rose, and {lost.size} slices no longer have a winner."
+}
+
+// Why a reader who has opened a link, and now has this ledger, may not see what its sender did.
+pub fn differences_from(link: Link, ledger: Ledger) -> Text? {
+  var reasons = List<Text>()
+  own = ledger.slices.size - link.slices.size
+  if own > 0 {
+    reasons.push("You had already examined {own.with_noun("other slice", "other slices")} in the link's run, so your bar and verdicts may differ from the sender's.")
+  }
+
+  if ledger.plan is some(plan) and (plan.slices.size != link.planned.size or plan.slices.any(slice => not link.planned.has(slice))) {
+    reasons.push("You had already retested the link's run, so its retest is yours, and not the sender's.")
+  }
+
+  if reasons.is_empty() { none } else { reasons.join(" ") }
 }
 
 pub fn reason(finding: Finding, review: Review) -> Text {
