@@ -4,6 +4,7 @@ import widgets/tooltips
 import ./rules/experiments
 import ./session
 import ./views/balance_check { BalanceCheck }
+import ./views/copy_link { BrowserCopier, Copier }
 import ./views/experiment_picker { ExperimentTabs, RunPicker }
 import ./views/fade_check { FadeCheck }
 import ./views/filters { Filters }
@@ -17,6 +18,8 @@ import ./views/truth { TruthButton }
 // No handler can replace or erase the notebook. It can only ask for a `Change`, and each of those
 // is proved to keep every list and every retest.
 claim never uses Storage.set except [session.change_notebook]
+
+with Copier = BrowserCopier {}
 
 view Page() {
   <main>

@@ -250,11 +250,17 @@ pub fn differences_from(link: Link, ledger: Ledger) -> Text? {
   var reasons = List<Text>()
   own = ledger.slices.size - link.slices.size
   if own > 0 {
-    reasons.push("You had already examined {own.with_noun("other slice", "other slices")} in the link's run, so your bar and verdicts may differ from the sender's.")
+    reasons.push(
+      "You had already examined {own.with_noun("other slice", "other slices")} in the link's run, so your bar and verdicts may differ from the sender's."
+    )
   }
 
-  if ledger.plan is some(plan) and (plan.slices.size != link.planned.size or plan.slices.any(slice => not link.planned.has(slice))) {
-    reasons.push("You had already retested the link's run, so its retest is yours, and not the sender's.")
+  if ledger.plan is some(plan)
+      and (plan.slices.size != link.planned.size
+        or plan.slices.any(slice => not link.planned.has(slice))) {
+    reasons.push(
+      "You had already retested the link's run, so its retest is yours, and not the sender's."
+    )
   }
 
   if reasons.is_empty() { none } else { reasons.join(" ") }

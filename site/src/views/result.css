@@ -1,4 +1,9 @@
-header button { flex: none }
+.buttons { display: flex; flex: none; gap: 0.4rem }
+
+/* On a phone the buttons go under the name, which would otherwise have no room. */
+@media (width < 44rem) {
+  #result > header { flex-direction: column; align-items: start; gap: 0.5rem }
+}
 
 /* There's room for two lines, so that the chart below doesn't jump. */
 .verdict {

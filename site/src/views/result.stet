@@ -7,6 +7,7 @@ import ../rules/tally { Group, Version }
 import ../session
 import ../wording
 import ./axis { Axis }
+import ./copy_link { CopyLinkButton }
 import ./outcome_tag { OutcomeTag }
 
 pub view ResultPanel() {
@@ -15,13 +16,16 @@ pub view ResultPanel() {
   <section id="result" class="panel {wording.tone(session.finding.verdict)}" aria-label="Result">
     <header>
       <h2>{wording.slice_name(@evidence.slice)}</h2>
-      <button
-        class="small"
-        disabled={@evidence.slice == Slice.everyone()}
-        on.click={session.clear_filters()}
-      >
-        <Icon name={icons.x}/>"Clear filters"
-      </button>
+      <div class="buttons">
+        <CopyLinkButton/>
+        <button
+          class="small"
+          disabled={@evidence.slice == Slice.everyone()}
+          on.click={session.clear_filters()}
+        >
+          <Icon name={icons.x}/>"Clear filters"
+        </button>
+      </div>
     </header>
     <div class="verdict" role="status">
       <strong>{wording.headline(session.finding.verdict)}</strong>
