@@ -31,3 +31,23 @@ test "each planned slice has its own outcome and color, and the others have none
   tab.click("Revisit Signed up May")
   expect texts(tab, ".verdict .tag") == ["B confirmed, fades"]
 }
+
+test "on a wide screen, a row has its outcome on one line with the word Retest" {
+  set_time_limit(2m)
+  (clicks, names): (List<Text>, List<Text>) = each(
+    (["Roomy layout", "Tablet", "USA", "Tablet"], ["Tablet", "USA"]),
+    (
+      ["Countdown timer", "May", "Clear filters", "Phone", "Germany", "Dec"],
+      ["Signed up May", "Phone · Germany · Signed up Dec"],
+    ),
+  )
+
+  tab = open_tab("/")
+  click_all(tab, clicks)
+  start_retest(tab, names)
+  tab.resize(1440, 1100)
+  outcomes = tab.bounding_boxes(css(".slices .outcome"))
+  one_line = tab.bounding_box(css(".slices tr:has([aria-current]) .tags > .tag")).height
+  expect outcomes.size == 2 and outcomes.all(it => it.height <= one_line + 1.0)
+  expect not tab.overflows_horizontally(css(".slices, .slices td:has(.outcome)"))
+}

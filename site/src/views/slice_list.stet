@@ -1,25 +1,28 @@
 // The list of every slice that has been examined.
 
+import viewport
 import extra/data_table
 import ../listing { Entry, entries }
 import ../session
 import ../wording
 import ./outcome_tag { OutcomeTag }
 
-const columns = [
+const leading_columns = [
   data_table.column("number", "#", width: 48, cell_class: "wide-only"),
   data_table.column("name", "Slice", cell_class: "wrap card-top"),
   data_table.column("difference", "B − A", width: 68),
   data_table.column("p_value", "p", width: 80),
   data_table.column("adjusted", "Holm p", width: 84),
-  data_table.column("verdict", "Verdict", width: 136, cell_class: "card-top"),
 ]
 
 pub view SliceList() {
+  // Where the names can spare it, there's room for "Retest:" and the longest outcome on one line.
+  live is_roomy = session.plan is not none and viewport.width >= 1360
+  live verdicts = data_table.column("verdict", "Verdict", width: if @is_roomy { 224 } else { 136 }, cell_class: "card-top")
   live table = data_table.table(
     entries(session.review),
     entry => "{entry.number}",
-    columns,
+    leading_columns + [@verdicts],
     default_sort: "-number",
     is_paged: false,
   )
