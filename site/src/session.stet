@@ -150,6 +150,16 @@ task follow_link {
 
   // Otherwise a reload would open it again.
   router.replace(Href.on_this_site(router.url.cut('#').0) else "/")
+  if @link_warning is not none { reveal_link_warning() }
+}
+
+// The scroll is put back just after a link is pasted in, so this waits until that's over.
+action reveal_link_warning() {
+  restart if running
+
+  await next_draw()
+  _ = await Window.next_frame()
+  Window.scroll_into_view("link-warning")
 }
 
 fn open_link(text: Str) {

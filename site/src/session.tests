@@ -363,3 +363,12 @@ test "a link that's cut off at its # is said to be unreadable" {
   tab.reload()
   expect warnings(tab).is_empty()
 }
+
+test "a link's warning comes into view, though the page was scrolled" {
+  tab = open_tab("/")
+  tab.resize(390, 800)
+  tab.click("Copy link")
+  tab.visit("/#nonsense")
+  wait(1s)
+  expect 0.0 <= tab.bounding_box(css("#link-warning")).y < 700.0
+}

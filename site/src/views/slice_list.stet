@@ -18,7 +18,12 @@ const leading_columns = [
 pub view SliceList() {
   // Where the names can spare it, there's room for "Retest:" and the longest outcome on one line.
   live is_roomy = session.plan is not none and viewport.width >= 1360
-  live verdicts = data_table.column("verdict", "Verdict", width: if @is_roomy { 224 } else { 136 }, cell_class: "card-top")
+  live verdicts = data_table.column(
+    "verdict",
+    "Verdict",
+    width: if @is_roomy { 224 } else { 136 },
+    cell_class: "card-top",
+  )
   live table = data_table.table(
     entries(session.review),
     entry => "{entry.number}",
