@@ -1,7 +1,11 @@
 // The figures in the page tests were worked out in Python, from a printout of the invented
 // visitors, or given by the owner.
 
+import json
 import test_tabs { BrowserTab, css }
+import ./rules/notebook { Notebook, Run }
+import ./rules/segments { Facet, Segment }
+import ./rules/slice { Slice }
 
 pub fn texts(tab: BrowserTab, selector: Str) -> List<Text> { tab.texts(css(selector)) }
 
@@ -26,3 +30,16 @@ pub fn start_retest(tab: BrowserTab, names: [Text]) {
 }
 
 pub fn outcomes(tab: BrowserTab) -> List<Text> { texts(tab, ".trials .tag") }
+
+// Most sets of months are a finding among Roomy layout's tablets.
+pub fn with_long_list(size: Int) -> Text {
+  var notebook = Notebook()
+  notebook.open(Run { experiment: :layout, number: 1 })
+  for bits in 1..size {
+    months = Facet.signup.segments()
+      .filter(it => (((bits * 7) >> (Int(it) - Int(Segment.january))) & 1) == 1)
+    notebook.examine(Slice.of(months + [Segment.tablet]))
+  }
+
+  json.encode(notebook)
+}

@@ -1,5 +1,5 @@
 import test_tabs { BrowserTab, css, open_tab }
-import ../helpers { click_all, listed, outcomes, start_retest, texts }
+import ../helpers { click_all, listed, outcomes, start_retest, texts, with_long_list }
 
 with test_tabs
 
@@ -166,4 +166,25 @@ test "if the browser won't copy a link, it's shown" with Copier = RefusingCopier
 
   sender.press("escape")
   expect sender.is_focused("Copy link") and sender.count(css("dialog")) == 0
+}
+
+test "a link to 500 slices and a long retest fits a phone, and brings them all"
+    with Copier = RefusingCopier {} {
+  set_time_limit(3m)
+  sender = open_tab("/")
+  sender.resize(390, 800)
+  sender.store(:local, "notebook", with_long_list(500))
+  click_all(sender, ["Plan a retest", "Select all rows shown", "Start the retest", "Copy link"])
+  box = sender.bounding_box(css("dialog"))
+  expect box.x >= 0.0
+    and box.x + box.width <= 390.0
+    and box.y >= 0.0
+    and box.y + box.height <= 800.0
+
+  reader = open_as_reader(sender.value("Copy it by hand"))
+  sender.click("Close")
+  expect texts(reader, "#ledger h2") == ["500 slices examined"]
+  expect reader.stored(:local, "notebook") == sender.stored(:local, "notebook")
+  shown = "#result h2, .verdict, .bar, .limit, .sharing"
+  expect texts(reader, shown) == texts(sender, shown)
 }

@@ -1,10 +1,9 @@
 import json
 import random
 import test_tabs { BrowserTab, becomes_true, css, open_tab, wait }
-import ../helpers { click_all, listed, outcomes, start_retest, texts }
+import ../helpers { click_all, listed, outcomes, start_retest, texts, with_long_list }
 import ../rules/notebook { Notebook, Run }
 import ../rules/plan { Plan }
-import ../rules/segments { Facet, Segment }
 import ../rules/slice { Slice }
 
 with test_tabs
@@ -105,19 +104,6 @@ test "whatever two tabs do afterward, a retest stays as it was" {
 
     expect tabs.all(it => texts(it, "#retest") == panel and it.is_disabled("Plan a retest"))
   }
-}
-
-// Most sets of months are a finding among Roomy layout's tablets.
-fn with_long_list(size: Int) -> Text {
-  var notebook = Notebook()
-  notebook.open(Run { experiment: :layout, number: 1 })
-  for bits in 1..size {
-    months = Facet.signup.segments()
-      .filter(it => (((bits * 7) >> (Int(it) - Int(Segment.january))) & 1) == 1)
-    notebook.examine(Slice.of(months + [Segment.tablet]))
-  }
-
-  json.encode(notebook)
 }
 
 test "a long plan can be ticked all at once, and its last row reached by keyboard" {
