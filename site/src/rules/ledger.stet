@@ -1,5 +1,5 @@
 import json { Json }
-import ./plan { Plan }
+import ./plan { Plan, are_distinct }
 import ./slice { Slice }
 
 // Every slice that has been examined, in order. The slice on show is a position in this list, so
@@ -49,13 +49,24 @@ pub fn Ledger.include(edit self, others: [Slice]) {
     @slices.has(slice) == ((old @slices).has(slice) or others.has(slice))
   }
 
+  spec is_behind = starts_with(others, old @slices) and are_distinct(others)
+  claim if is_behind { @slices == others }
+
   for done, slice in others {
     invariant every other: Slice {
       @slices.has(other) == ((old @slices).has(other) or others[..done].has(other))
     }
 
+    invariant if is_behind {
+      @slices.size == max(done, old @slices.size) and starts_with(others, @slices)
+    }
+
     if not @slices.has(slice) { @slices.push(slice) }
   }
+}
+
+pub spec fn starts_with(slices: [Slice], start: [Slice]) -> Bool {
+  start.size <= slices.size and every position, slice in start { slices[position] == slice }
 }
 
 // It does nothing if there has been a retest, or if any of the plan's slices isn't listed.

@@ -3,8 +3,8 @@
 
 import json { Json }
 import ./experiments { Experiment }
-import ./ledger { Ledger }
-import ./link { Link }
+import ./ledger { Ledger, starts_with }
+import ./link { Link, a_link_reads_back }
 import ./plan { Plan }
 import ./slice { Slice }
 
@@ -121,11 +121,38 @@ pub fn Notebook.restore(edit self, earlier: Notebook) {
 
 // Shows a link's run and slice. What the run already had comes first, and keeps its place.
 pub fn Notebook.receive(edit self, link: Link, plan: Plan?) {
+  claim @has_received(link, plan, old self)
+
   @open(link.run)
   edit ledger = @ledgers[link.run]
+  spec was = (old self).ledger(link.run)
+  prove identical(ledger, was)
   ledger.include(link.slices)
+  prove ledger.slices.has(link.slices[link.position])
   ledger.examine(link.slices[link.position])
-  if plan is some(sent) { ledger.start_retest(sent) }
+  prove identical(ledger.plan, was.plan)
+  prove if starts_with(link.slices, was.slices) { ledger.slices == link.slices }
+  prove every slice in link.planned { ledger.slices.has(slice) }
+  if plan is some(sent) {
+    prove if sent.slices == link.planned {
+      every slice in sent.slices { ledger.slices.has(slice) }
+    }
+
+    ledger.start_retest(sent)
+  }
+}
+
+pub spec fn Notebook.has_received(self, link: Link, plan: Plan?, earlier: Notebook) -> Bool {
+  (was, now) = (earlier.ledger(link.run), @ledger(link.run))
+  is_whole = plan is none or (plan is some(sent) and sent.slices == link.planned)
+
+  // The list has all that the reader or the sender had, and nothing else.
+  (every slice: Slice {
+    now.slices.has(slice) == (was.slices.has(slice) or link.slices.has(slice))
+  })
+    // It's in the sender's order if the reader had only the start of it, as a new reader does.
+    and (if starts_with(link.slices, was.slices) { now.slices == link.slices })
+    and (if was.plan is none and is_whole { identical(now.plan, plan) })
 }
 
 // All that the page's handlers can ask for. Each names what it's about, since another tab may have
@@ -162,6 +189,8 @@ pub fn Notebook.apply(edit self, change: Change) {
     identical(@ledger(@run).plan, (old self).ledger(@run).plan)
   }
 
+  claim if change is :receive(link, plan) { @has_received(link, plan, old self) }
+
   match change {
     :examine(run, slice) => {
       @open(run)
@@ -175,4 +204,22 @@ pub fn Notebook.apply(edit self, change: Change) {
     }
     :receive(link, plan) => @receive(link, plan)
   }
+}
+
+// From the sender's ledger, through the link's text, to any notebook at all.
+pub proof fn a_link_hides_no_slice(
+  run: Run,
+  sender: Ledger,
+  before: Notebook,
+  after: Notebook,
+  plan: Plan?,
+) {
+  claim if Link.to(run, sender) returns sent
+      and sent.write() returns text
+      and Link.read(text) returns some(link)
+      and after.has_received(link, plan, before) {
+    every slice in sender.slices { after.ledger(run).slices.has(slice) }
+  }
+
+  if Link.to(run, sender) returns sent { a_link_reads_back(sent) }
 }

@@ -13,6 +13,10 @@ pub data Plan { slices: List<Slice>, confirmed: List<Version?> }
 pub Plan is Json
 
 pub fn are_distinct(slices: [Slice]) -> Bool {
+  claim result == every later in 0..slices.size {
+    every earlier in 0..later { slices[earlier] != slices[later] }
+  }
+
   for position, slice in slices {
     if slices[..position].has(slice) { return false }
   }

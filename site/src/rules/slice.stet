@@ -90,6 +90,12 @@ pub fn Slice.of(picked: [Segment]) -> Slice {
 
 // It's none if that would leave out all of a facet's segments.
 pub fn Slice.leaving_out(left_out: [Segment]) -> Slice? {
+  claim every slice: Slice {
+    if (every segment: Segment { slice.keeps(segment) == not left_out.has(segment) }) {
+      result == slice
+    }
+  }
+
   for facet in Facet.all {
     if facet.segments().all(segment => left_out.has(segment)) { return none }
   }
