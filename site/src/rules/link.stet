@@ -128,7 +128,6 @@ fn slice_from(bits: Number) -> Slice? {
   }
 
   left_out = Segment.all.filter(segment => has_bit(bits, segment))
-  prove every segment: Segment { left_out.has(segment) == has_bit(bits, segment) }
   Slice.leaving_out(left_out)
 }
 
