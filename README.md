@@ -45,6 +45,16 @@ A slice that was picked because it looked good is partly luck. So each run has o
 
 **A link that's cut short or damaged** changes nothing. The page opens as it would have, and says "This link couldn't be read." Anything after a `#` is taken for a link.
 
+**Limits.**
+
+- A link is a snapshot. Nothing that either side does later reaches the other.
+- It holds one run, so "Confirmed in 1 of 3 retests" counts the reader's runs, and not the sender's. Nor does it hold how the table was sorted, or a warning that the sender's lists were lost.
+- After the `#` it has 38 characters, and 5 more for each listed slice and each planned one. That's about 2,500 for 500 slices, or 5,000 if they were all retested, which is more than some chat programs allow. The page sets no limit. In Chromium, 500 slices open in about 2 seconds, and 5,000 in about 4.
+- One that has lost its `#` too is just the page's address, and gets no warning.
+- Opening one can't be undone. It may use up that run's retest, and a link to run 9,999 leaves that experiment no new visitors.
+- Its checksum catches accidents, and not cheating. Someone who knows the format can write a link that leaves slices out, though not one that makes up a figure or an outcome.
+- If the disk is full, what it brings is shown, but is lost at a reload unless there has been room to save it.
+
 ## The rules, and what's proved
 
 These are proved for every call that returns.
@@ -64,18 +74,21 @@ These are proved for every call that returns.
 | A verdict is only withheld for a reason. | The reason that's chosen is true of the slice. A filter on device, country and month gets a verdict if it has enough visitors, if its split and the experiment's are within three standard deviations of even, and if every device, country and month is within five. | review |
 | An empty slice isn't said to look fair. | A split's tag is "Too few" just when nobody is in the slice. Otherwise it's "Lopsided" or "Looks fair", as the check says. | wording |
 | New visitors stop at run 9,999. | Adding a run to the notebook never panics. It gives a run that had no list, unless the experiment already has run 9,999, and then it opens that one. | notebook |
-| A run has at most one retest. | No method of the notebook changes or removes a run's plan once it has one. Starting gives a run that plan just when it had none and all of the plan's slices are listed, and no other change gives it one. Restoring from an earlier notebook puts back the plan of every run that lacks one. | ledger, notebook |
+| A run has at most one retest. | No method of the notebook changes or removes a run's plan once it has one. Starting gives a run that plan just when it had none and all of the plan's slices are listed, and no other change gives it one, except a link that brings one. Restoring from an earlier notebook puts back the plan of every run that lacks one. | ledger, notebook |
 | A retest never changes the run's list, bar or verdicts. | Starting one leaves the list and the current slice as they were, and touches no other run. Two ledgers with the same slices have the same p-values, bar and verdicts, whatever their plans. | notebook, review |
 | A slice is confirmed only if the same version wins again. | Each planned slice's p-value comes from its fresh totals, and is 1 if it's withheld, if it wasn't a finding, or unless the same version leads both times. The bar is where Holm's procedure stops on those p-values and no others, and a slice is confirmed just when it clears it. The confirmed version's rate is strictly higher both times. | retest |
 | Nothing lopsided or biased is confirmed. | A confirmed slice passes every check that a winner has to, among the run's visitors and among the fresh ones. An outcome is withheld just when the fresh visitors fail one. | retest |
 | A confirmation that fades says so. | It's plain just when the check for fading fires for neither its slice nor Everyone, either time, and "fades" just when it fires for its slice. An outcome's words name a version just when that one was confirmed, and end in its mark. Only a plain confirmation is given a win's color. | retest, wording |
 | The retest's rows agree with it. | The slices to offer are the listed ones that have a winner or are short of the bar. Each planned slice has a row with its own outcome and fresh totals, and its own estimate and p-value unless it's withheld. The number that a retest's visitors are invented from is beyond every run's. | retest, listing |
+| A link brings every slice that was on the list. | The text that's written for a ledger reads back as the same run, list, current slice and planned slices, in the same order. Taking that into any notebook shows that run and slice, and touches no other run. The run's list then has the sender's slices and the reader's, and no others. It's the sender's list, in order, if the reader had only the start of it. A run that had no retest gets the link's. | link, ledger, notebook |
+| A link that's cut short isn't read. | Wherever a link's text is cut, what's left is refused. | link |
 
 ## Where the proofs stop, and what's only tested
 
 - **Drawing.** No claim says what a view shows. The page tests read back all nine verdicts in the headline and the list, and all but "part of the experiment is lopsided" in the summary strip and the charts' dots. They read back both marks on a win for B in all of those places. Their figures were worked out separately, in Python, or given by the owner. A slice's name and the rounding of numbers are only tested too.
 - **Handlers.** Which slice and run a click, a drag or a key picks is only tested, partly against a plain model of the lists. So is `change_notebook`: it's proved to apply the change, but no claim stops it from doing more, such as replacing the notebook.
 - **Retests.** These are only tested: which visitors the page hands to a retest, that the ticked slices become its plan, and that nothing else shows a fresh figure. So are the choice between "Overstated" and "Inconclusive", partly against a plain model, the smallest difference that a retest would find, and the count over several runs. The page tests read back every outcome but A's two marked ones. Over 200 runs in which B does nothing, retesting the luckiest of 147 leads confirms it in no more than 10.
+- **Links.** These are only tested: that the button copies the run on show and saves nothing, that the page takes in a link that it can read and saves nothing for one that it can't, and that it leaves the address. So are working out a link's retest afresh, the reader's warnings, and refusing a link that has a changed character or breaks a rule. A test's browser always copies, so its refusal is faked.
 - **Storage.** Saving, reloading, several tabs and a full disk are only tested. A saved list is checked against the ledger's rules each time it's read, as is its run's number against the limit, and if any fails, the page starts them all afresh and says so. If one tab saves over another's slices, that tab puts them back, as long as it's still open, and any open tab that has seen a retest puts that back. A tab that's still running the page from before retests drops them all when it saves, so they're lost unless a newer tab is open too. A browser that's killed may lose the last minute's slices and retests.
 - **Statistics.** The formulas for the estimate, its p-value and its intervals are only tested, and the claims call the same ones as the code. Whom a slice of several bars admits is only tested too, and so is a Holm p's exact value.
 - **The rest.** The counts by day and by period, the check for fading, the invented visitors, the hunt and the score are only tested. Over 200 runs in which B does nothing, a fixed list of 40 slices fools a plain 0.05 in more than 140, and the page in no more than 16.
@@ -95,6 +108,7 @@ These are proved for every call that returns.
 - **Opening a plan stops that tab's hunt.** It saves nothing, so another tab's hunt goes on until the retest starts, and the plan offers what it finds.
 - **Tabs follow each other** to the same experiment and slice, as well as sharing the lists.
 - **A drag adds its months if Shift is held when it ends,** and the chart lights those that it would pick. One that ends on the month where it began is a click.
+- **"Retest:" and its outcome share a line** in the list from 1,360 wide. Below that they may wrap, to leave room for the names.
 - **The charts that filter only count visitors.** A chart of who bought would show many slices without counting them.
 - **The first two experiments' seeds were picked** to have lucky slices close at hand in their first runs. Later runs are left to chance.
 
@@ -104,4 +118,4 @@ The widened interval leaves out zero just when the slice's own p-value clears th
 
 ## Stet's parts
 
-The page uses the starter's look, extra/data_table for the list, the plan and the retest, icons, and the widgets tabs, dialog, toasts and tooltips. Stet has no part for charts, so those are drawn here. It leaves out widgets/range_slider for the months, since that changes its value at each step of a drag, and each step would count as a slice.
+The page uses the starter's look, extra/data_table for the list, the plan and the retest, icons, and the widgets tabs, dialog, toasts and tooltips. Stet has no part for charts, so those are drawn here. It leaves out widgets/range_slider for the months, since that changes its value at each step of a drag, and each step would count as a slice. A link's warning is one of the look's alerts and not a toast, since it has to stay until it's read, and go when a good link is pasted in.
