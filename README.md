@@ -57,41 +57,44 @@ A slice that was picked because it looked good is partly luck. So each run has o
 
 ## The rules, and what's proved
 
-These are proved for every call that returns.
+The proofs are about the functions that keep the lists and work out the answers. They hold whenever such a function gives an answer, and don't promise that it can't crash. How the page feeds those functions, saves their answers and draws them is only tested, as the next section says. The last column names the files in site/src that have the proofs.
 
 | Rule | What's proved | Where |
 |-|-|-|
-| Revisiting a slice never counts again. | Two slices are equal just when they admit the same possible visitors. The list never has two equal slices, and the current slice is always on it. | slice, ledger |
-| Clearing the filters never erases the list. | Examining any slice, including everyone, leaves the list as it was or adds that slice to its end, and touches no other run. No method of the notebook removes or reorders any run's slices. The compiler checks that every handler writes to storage only through `change_notebook`, which applies such a method. A change goes to the run that it names, whichever was open, and restoring from an earlier notebook puts back all of its slices. | ledger, notebook, session, app |
-| Each slice is judged by its own visitors. | One bar's slice admits just the visitors in that bar. A slice's totals of visitors and buyers are those that counting them one by one gives. Its estimate and p-value are worked out from those totals, and the p-value is 1 if the rates tie or the verdict is withheld. | slice, population, review |
-| The verdicts tighten as the list grows. | The bar is where Holm's procedure stops, given each listed slice's p-value. A slice has a winner just when its p-value clears that bar. Examining a new slice never lowers the bar, gives a winner to a listed slice that had none, or turns a win for one version into a win for the other. | holm, review |
-| The winner is the version that sold more. | The winner's rate in that slice is strictly higher. The words for a verdict's headline and tag have "A wins" just for a win by A, and "B wins" just for one by B. | review, wording |
-| A win that fades says so. | A win is plain just when the check for fading fires for neither its slice nor Everyone. Its tag ends in "fades" just when the check fires for its slice, and any other marked win's ends in "may fade". Only a plain win is given a win's color, or a bare "A wins" or "B wins" for a headline. The check itself is only tested. | review, wording |
-| A mark changes nothing else. | The p-values, the bar and the winners follow from the listed slices' totals, and the totals that are checked for a lopsided split, whichever days the visitors came on. | review |
+| Revisiting a slice never counts again. | Two choices of filters are the same slice just when they would let in the same visitors. The list never has a slice twice, and always has the current one. | slice, ledger |
+| Clearing the filters never erases the list. | Examining any slice, including Everyone, adds it to the end of that run's list if it's new, and changes no other list. No change that the page can ask for removes or reorders any run's slices. Merging in an earlier copy of the lists puts back all of its slices. | ledger, notebook, session, app |
+| Each slice is judged by its own visitors. | One bar's slice has just the visitors in that bar. A slice's totals of visitors and buyers are those that counting them one by one gives. Its estimate and p-value are worked out from those totals, and the p-value is 1 if the rates tie or the verdict is withheld. | slice, population, review |
+| The verdicts tighten as the list grows. | The bar is the one that Holm's correction gives for the listed slices' p-values, and a slice has a winner just when it clears that bar. Examining a new slice never makes the bar easier, gives a winner to a listed slice that had none, or changes which version won. | holm, review |
+| The winner is the version that sold more. | The winner's rate in that slice is strictly higher. A verdict is worded "A wins" just when A won, and "B wins" just when B did. | review, wording |
+| A win that fades says so. | A win is marked "fades" just when the check finds its slice fading, and otherwise "may fade" just when it finds Everyone fading. Only an unmarked win is green, or has a bare "A wins" or "B wins" for a headline. | review, wording |
+| A mark for fading changes nothing else. | The p-values, the bar and the winners depend on totals alone, whichever days the visitors came on. | review |
 | The list agrees with the verdicts. | Each slice has a row with its own verdict, and its own p-value unless that verdict is withheld. Its Holm p, before rounding, is 0.05 or less just where the row has a winner. | holm, listing |
 | There's no winner where assignment is badly lopsided. | A winner's slice and its whole experiment both pass the check for a lopsided split. So a winner's split is never as bad as 62 to 38, nor 52 to 48 from 7,000 visitors up. Nothing wins in a run where any one device, country or month is more than five standard deviations from even. | review |
 | There's no winner where the filter depends on what visitors did. | Whether someone is in a winner's slice depends only on their device, country and signup month. | review |
-| A verdict is only withheld for a reason. | The reason that's chosen is true of the slice. A filter on device, country and month gets a verdict if it has enough visitors, if its split and the experiment's are within three standard deviations of even, and if every device, country and month is within five. | review |
+| A verdict is only withheld for a reason. | The reason that's given is true. A filter on device, country and month gets a verdict if it has enough visitors, if its split and the experiment's are within three standard deviations of even, and if every device, country and month is within five. | review |
 | An empty slice isn't said to look fair. | A split's tag is "Too few" just when nobody is in the slice. Otherwise it's "Lopsided" or "Looks fair", as the check says. | wording |
-| New visitors stop at run 9,999. | Adding a run to the notebook never panics. It gives a run that had no list, unless the experiment already has run 9,999, and then it opens that one. | notebook |
-| A run has at most one retest. | No method of the notebook changes or removes a run's plan once it has one. Starting gives a run that plan just when it had none and all of the plan's slices are listed, and no other change gives it one, except a link that brings one. Restoring from an earlier notebook puts back the plan of every run that lacks one. | ledger, notebook |
-| A retest never changes the run's list, bar or verdicts. | Starting one leaves the list and the current slice as they were, and touches no other run. Two ledgers with the same slices have the same p-values, bar and verdicts, whatever their plans. | notebook, review |
-| A slice is confirmed only if the same version wins again. | Each planned slice's p-value comes from its fresh totals, and is 1 if it's withheld, if it wasn't a finding, or unless the same version leads both times. The bar is where Holm's procedure stops on those p-values and no others, and a slice is confirmed just when it clears it. The confirmed version's rate is strictly higher both times. | retest |
-| Nothing lopsided or biased is confirmed. | A confirmed slice passes every check that a winner has to, among the run's visitors and among the fresh ones. An outcome is withheld just when the fresh visitors fail one. | retest |
-| A confirmation that fades says so. | It's plain just when the check for fading fires for neither its slice nor Everyone, either time, and "fades" just when it fires for its slice. An outcome's words name a version just when that one was confirmed, and end in its mark. Only a plain confirmation is given a win's color. | retest, wording |
-| The retest's rows agree with it. | The slices to offer are the listed ones that have a winner or are short of the bar. Each planned slice has a row with its own outcome and fresh totals, and its own estimate and p-value unless it's withheld. The number that a retest's visitors are invented from is beyond every run's. | retest, listing |
-| A link brings every slice that was on the list. | The text that's written for a ledger reads back as the same run, list, current slice and planned slices, in the same order. Taking that into any notebook shows that run and slice, and touches no other run. The run's list then has the sender's slices and the reader's, and no others. It's the sender's list, in order, if the reader had only the start of it. A run that had no retest gets the link's. | link, ledger, notebook |
-| A link that's cut short isn't read. | Wherever a link's text is cut, what's left is refused. | link |
+| New visitors stop at run 9,999. | Adding a run never crashes, and gives a run that had no list. If the experiment already has run 9,999, it opens that one. | notebook |
+| A run has at most one retest. | Once a run has a plan, no change that the page can ask for alters or removes it. A run gets one only by starting a retest of listed slices, from a link, or by having a lost one put back. Two tabs can still start rival plans, as "Tabs" says above. | ledger, notebook |
+| A retest never changes the run's list, bar or verdicts. | Starting one leaves the list and the current slice as they were, and touches no other run. The same list has the same p-values, bar and verdicts, with any retest or none. | notebook, review |
+| A slice is confirmed only if the same version wins again. | The confirmed version's rate is strictly higher both times. A planned slice's p-value comes from its fresh totals. It's 1 if the slice is withheld or wasn't a finding, or if its first leader doesn't lead again. The bar is Holm's for the planned slices alone, and a slice is confirmed just when it clears it. | retest |
+| Nothing lopsided or biased is confirmed. | A confirmed slice passes the checks on its split, its filter and its size, both in the run and among the fresh visitors. An outcome is withheld just when the fresh visitors fail one. | retest |
+| A confirmation that fades says so. | It's marked "fades" just when the check finds its slice fading in the run or the retest, and otherwise "may fade" just when it finds Everyone fading in either. Only a confirmation is worded as one, with the right version, and only an unmarked one is green. | retest, wording |
+| The retest's rows agree with it. | The slices on offer are the listed ones that have a winner or are short of the bar. Each planned slice has a row with its own outcome and fresh totals, and its fresh estimate and p-value unless it's withheld. | retest, listing |
+| A retest has fresh visitors. | Just that the run number that it's given to invent them from is above 9,999, so no run that can be opened has it. | retest |
+| A link brings every slice that was on the list. | A link's text reads back as the same run, list, current slice and planned slices, in the same order. Adding it to a reader's lists makes that run and slice the current ones, and touches no other run. That run's list then has the sender's slices and the reader's, and no others. It's the sender's list, in order, if the reader had only the start of it, as a new reader does. | link, ledger, notebook |
+| A link that's cut short isn't read. | However much of its end is lost, what's left is refused. | link |
 
 ## Where the proofs stop, and what's only tested
 
-- **Drawing.** No claim says what a view shows. The page tests read back all nine verdicts in the headline and the list, and all but "part of the experiment is lopsided" in the summary strip and the charts' dots. They read back both marks on a win for B in all of those places. Their figures were worked out separately, in Python, or given by the owner. A slice's name and the rounding of numbers are only tested too.
-- **Handlers.** Which slice and run a click, a drag or a key picks is only tested, partly against a plain model of the lists. So is `change_notebook`: it's proved to apply the change, but no claim stops it from doing more, such as replacing the notebook.
-- **Retests.** These are only tested: which visitors the page hands to a retest, that the ticked slices become its plan, and that nothing else shows a fresh figure. So are the choice between "Overstated" and "Inconclusive", partly against a plain model, the smallest difference that a retest would find, and the count over several runs. The page tests read back every outcome but A's two marked ones. Over 200 runs in which B does nothing, retesting the luckiest of 147 leads confirms it in no more than 10.
-- **Links.** These are only tested: that the button copies the run on show and saves nothing, that the page takes in a link that it can read and saves nothing for one that it can't, and that it leaves the address. So are working out a link's retest afresh, the reader's warnings, and refusing a link that has a changed character or breaks a rule. A test's browser always copies, so its refusal is faked.
-- **Storage.** Saving, reloading, several tabs and a full disk are only tested. A saved list is checked against the ledger's rules each time it's read, as is its run's number against the limit, and if any fails, the page starts them all afresh and says so. If one tab saves over another's slices, that tab puts them back, as long as it's still open, and any open tab that has seen a retest puts that back. A tab that's still running the page from before retests drops them all when it saves, so they're lost unless a newer tab is open too. A browser that's killed may lose the last minute's slices and retests.
-- **Statistics.** The formulas for the estimate, its p-value and its intervals are only tested, and the claims call the same ones as the code. Whom a slice of several bars admits is only tested too, and so is a Holm p's exact value.
-- **The rest.** The counts by day and by period, the check for fading, the invented visitors, the hunt and the score are only tested. Over 200 runs in which B does nothing, a fixed list of 40 slices fools a plain 0.05 in more than 140, and the page in no more than 16.
+- **Drawing.** Nothing that's on the screen is proved. Nor are a slice's name, the rounding of numbers, or the "B − A" that a row gives for the run. The page tests read back all nine verdicts in the headline and the list, and all but "part of the experiment is lopsided" in the summary strip and the charts' dots. They read back both marks on a win for B in all of those places. Their figures were worked out separately, in Python, or given by the owner.
+- **Feeding the rules.** It's only tested that a click, a drag or a key picks the right slice and run, and that each run and each retest is judged on the right visitors.
+- **Saving.** The compiler checks that one function, `change_notebook`, does all of the saving, and it's proved to apply the change that it's given. No proof stops it from doing more, such as replacing every list. Reloading, several tabs and a full disk are only tested.
+- **What can be lost.** Saved lists and run numbers are checked each time they're read, and if any is damaged, the page starts them all afresh and says so. A tab whose slices are saved over puts them back, as long as it's still open, and any open tab that has seen a retest puts that back. A tab that's still running the page from before retests drops them all when it saves, so they're lost unless a newer tab is open too. A browser that's killed may lose the last minute's slices and retests.
+- **Retests.** It's only tested that the ticked slices become the plan, and that nothing else shows a fresh figure. So are the choices between "Overstated" and "Inconclusive" and between "Lopsided" and "Too few", the smallest difference that a retest would find, and the count over several runs. The page tests read back every outcome but A's two marked ones. Over 200 runs in which B does nothing, retesting the luckiest of 147 leads confirms it in no more than 10.
+- **A link's retest.** The link is proved to hold the plan, but it's only tested that the reader gets that retest, with the sender's outcomes.
+- **Copying and opening a link.** It's only tested that the button copies the run on show, that the reader's page shows the link's run and slice, and that copying, or opening an unreadable link, changes nothing. So are the warnings, clearing the address, and refusing a link that's damaged in any way but losing its end. The tests fake a browser that refuses to copy. REVIEWS.md has two bugs in opening links.
+- **Statistics.** The formulas for the estimate, its p-value and its intervals are only tested. The proofs use the same formulas, so they wouldn't notice a wrong one. Who is in a slice of several bars is only tested too, and so is a Holm p's exact value.
+- **The rest.** The check for fading, the counts by day and by period that it uses, the invented visitors, the hunt and the score are only tested. Over 200 runs in which B does nothing, a fixed list of 40 slices fools a plain 0.05 in more than 140, and the page in no more than 16.
 
 ## Choices that the brief left open
 
