@@ -39,3 +39,35 @@ README.md allows each of these, but they could hurt someone.
 5. **Opening a link can't be undone, and doesn't ask.** It adds to the reader's list for good, and can use up that run's one retest. Everyone starts on the same run 1, so readers will often have worked on it. A link to run 9,999 ends "New visitors" for that experiment.
 6. **On a full disk, a reload loses the link.** A reader on Phone in Green button opens the link of the ticket's case 1, and sees "Short of the bar" and a notice that it wasn't saved. After a reload, Phone is "B wins", and the link is no longer in the address.
 7. **A slice with no verdict still gets an interval that's "Widened to the bar".** In Promo box, Used a code has +4.7 to +9.6, though it counts with a p-value of 1. README.md says that this interval leaves out zero just when the slice clears the bar, which is only so for a slice that gets a verdict.
+
+## 2027-01-08, a second look, at commit bf08ab7
+
+One new bug, on touch screens. I found no wrong count, p-value, verdict or outcome. The code hasn't changed since the review above, so its two bugs are still open, and I didn't try them again.
+
+### What I tried
+
+I looked where that review didn't. The page was the built site, in Chromium, whose emulation gave the touches. I had no real phone.
+
+- **From a click to the figures.** 30 random sessions of 45 steps, by mouse, touch and keyboard, at 320 to 1,440 wide. After each step, the page matched a separate model that starts from the invented visitors: the slice picked, its counts and intervals, each day's difference, the checks for fading and for lopsided splits, the marks, the list and the retest.
+- **Rare runs.** I searched the visitors of runs 1 to 3,000 of every experiment but Promo box. In all of them, One-page checkout fails the check for a lopsided split. Countdown timer fades in all that pass that check. The search also found the first question below.
+- **Long lists.** Scrolling to every row of 300 slices, sorting by each figure and by verdict, and ticking and retesting 62 findings at once. With 150 saved runs of 148 slices each, a click takes about half a second.
+- **Tabs and storage.** Three windows clicking at once, which lost no slice. A frozen tab, coming Back after another tab's retest, storage that's blocked, cleared or damaged while the page is open, and two tabs on a full disk.
+- **Gestures and looks.** Double clicks and taps, a long press, a pinch, stopping a scroll, widths from 320 to 1,440, and high contrast.
+
+### Bug
+
+**A touch that only stops the page scrolling picks a month, and that slice counts for good.**
+
+- *Input.* On a touch screen of 390 by 844, in a fresh browser, tap Phone in Green button. It's "B wins", with 2 slices. Flick the page toward the result, which is below the charts. While it's still gliding, stop it with a finger that lands on Jun in the Signup date chart, and lift the finger.
+- *Right answer.* The page stops, and nothing else changes. The analyst picked nothing, and the browser itself sends no click for that touch. The same touch on the Country chart does just stop the page, in 10 of 10 tries. A slice can never leave the list, so one that nobody asked for can't be taken back.
+- *What it did.* In 10 of 10 tries it went to Phone · Signed up Jun, and said "The bar rose, and Phone no longer has a winner." There were 3 slices, the bar went from 0.050 to 0.017, and Phone was "Short of the bar", also after a reload.
+- *A rarer way to the same harm.* After tapping Phone, scroll down by 290 pixels and open "Reveal the truth", whose Close is then over the months. Double-tap Close. The second tap picked Nov and cost Phone its win, in 5 of 5 tries. Where Close is over a country, the second tap is ignored.
+
+### For the owner to decide
+
+The rules allow each of these, but they could hurt someone.
+
+1. **A win is said to fade when it only appears after the first days.** In run 60 of Countdown timer, click Phone and drag from Jan to Mar. The headline is "A wins, but the effect fades after the first days". Yet B led by 9.7 points in days 1–7, and A by 8.5 from then on, so it's B's lead that faded. Run 2,369 of Roomy layout does the same to a real win for B: Tablet · Signed up May–Aug has −12.9 and then +13.3. The mark follows your rule, which doesn't ask whose lead faded. It's rare.
+2. **A pinch on the months counts a slice, and doesn't zoom.** After tapping Phone as above, spread two fingers from Jun and Aug. That picks Phone · Signed up Mar–Jun, and costs Phone its win. On the Country chart, a pinch zooms. Ignoring a second finger is deliberate, but the months have the small labels that someone would want to enlarge.
+3. **On a full disk, a second tab gives a win with no warning.** In Green button, click Phone, fill the disk, open a second tab, and click Desktop in the first. That one has Phone "Short of the bar", and says that it couldn't save. The second still has "B wins" and 2 slices, with no notice, even after clearing the filters and clicking Phone again. README.md gives this limit for retests, but not for slices.
+4. **High contrast hides most of the charts.** With forced colors, the bars that aren't picked, the 95% interval, the split's gauge and the fading chart's dots and bands all vanish. A picked bar's label is white on near white, and the current row's name is dark on dark. The figures and verdicts can still be read.
