@@ -47,9 +47,10 @@ async function onPhone(open) {
 const standing = phone => phone.texts("#result h2, .verdict strong, #ledger h2, .bar b")
 const untouched = ["Phone", "B wins", "2 slices examined", "p ≤ 0.050"]
 
-// Flicks the page, and stops its glide with a finger on a control. On a busy machine the finger may
-// miss, or come after the glide and so be a real tap, and then it's all tried afresh.
-async function stopGlide(phone, label) {
+// Flicks the page, and stops its glide with a finger on a control. It lands `offset` pixels right of
+// the middle, and rolls by `roll` more. On a busy machine it may miss, or come after the glide and
+// so be a real tap, and then it's all tried afresh.
+async function stopGlide(phone, label, { offset = 0, roll = 0 } = {}) {
   for (let tries = 0; tries < 20; tries++) {
     await scrollTo(phone, 0)
     const { x, y } = await phone.middle(label)
@@ -62,7 +63,8 @@ async function stopGlide(phone, label) {
       return scrollY
     })
 
-    await touch(phone, [[{ x, y: y - scrolled - 30 }]])
+    const landing = { x: x + offset, y: y - scrolled - 30 }
+    await touch(phone, roll === 0 ? [[landing]] : slide([landing, roll, 0]))
     await phone.settle()
     const heard = await phone.run(() => window.heard)
     if (heard.landedOn === label && !heard.isClick) return
@@ -89,6 +91,34 @@ await runTests({
     await touch(phone, slide([from, to.x - from.x, 0]))
     await phone.settle()
     deepEqual(await phone.texts("#result h2, #ledger h2"), ["Phone · Signed up Mar–Jun", "4 slices examined"])
+  },
+
+  async "a finger that stops the page picks nothing, though it rolls onto the next month"(open) {
+    const phone = await onPhone(open)
+    for (const [month, offset, roll] of [["Jan", 10, 6], ["Apr", -10, -14], ["Aug", 0, 12], ["Dec", -11, -5]]) {
+      await stopGlide(phone, month, { offset, roll })
+      deepEqual(await standing(phone), untouched)
+    }
+  },
+
+  async "a scroll or a pinch picks nothing, whichever chart it starts on"(open) {
+    const phone = await onPhone(open)
+    for (const label of ["Tablet", "Include Japan", "Feb", "Sep", "Hurried", "Slice 1"]) {
+      const gestures = [
+        at => slide([at, 0, -60]),
+        at => slide([at, 25, 90]),
+        at => slide([at, -10, -30], [{ x: at.x + 40, y: at.y + 20 }, 30, 40]),
+      ]
+
+      for (const gesture of gestures) {
+        await phone.send("Emulation.setPageScaleFactor", { pageScaleFactor: 1 })
+        await scrollTo(phone, 0)
+        await scrollTo(phone, (await phone.middle(label)).y - 400)
+        await touch(phone, gesture(await phone.middle(label)))
+        await phone.settle()
+        deepEqual([label, ...await standing(phone)], [label, ...untouched])
+      }
+    }
   },
 
   async "a pinch on the months zooms, and picks nothing"(open) {

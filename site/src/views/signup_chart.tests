@@ -70,14 +70,27 @@ test "a touch that turns into a scroll picks nothing" {
   expect texts(tab, "#result h2") == ["Signed up Mar"]
 }
 
-test "a second finger on the chart doesn't move a drag" {
+test "a drag that a second finger joins picks nothing" {
   tab = open_tab("/")
   tab.finger_down("Mar", 5.0, 20.0)
   tab.finger_down("Oct", 5.0, 20.0, finger: 2)
+  expect tab.count(css(".lit")) == 0
   tab.finger_move("Jan", 5.0, 20.0)
   tab.finger_up()
   tab.finger_up(finger: 2)
-  expect listed(tab) == ["Signed up Jan–Mar", "Everyone"]
+  expect listed(tab) == ["Everyone"]
+}
+
+test "a finger that drags back to its month, or only across it, picks that month" {
+  tab = open_tab("/")
+  tab.finger_down("Mar", 5.0, 20.0)
+  tab.finger_move("Jun", 5.0, 20.0)
+  tab.finger_move("Mar", 5.0, 20.0)
+  tab.finger_up()
+  tab.finger_down("Oct", 2.0, 20.0)
+  tab.finger_move("Oct", 22.0, 20.0)
+  tab.finger_up()
+  expect listed(tab) == ["Signed up Oct", "Signed up Mar", "Everyone"]
 }
 
 // Two different columns, and the name of the range between them.
@@ -87,21 +100,45 @@ fn any_range(edit rng: random.Rng) -> (Int, Int, Text) {
   (from, to, "Signed up {months[min(from, to)].label}–{months[max(from, to)].label}")
 }
 
-test "a drag counts its own range and no other, whatever a second finger does" {
+// Half of the time it's a month, and otherwise somewhere else on the page.
+fn any_target(edit rng: random.Rng) -> Text {
+  if rng.below(2) == 0 { return months[rng.below(12)].label }
+  ["Phone", "Japan", "Hurried", css("h1")][rng.below(4)]
+}
+
+test "two fingers pick nothing, wherever and whenever they land, and one alone picks its range" {
   set_time_limit(2m)
   lifts_first = each(true, false)
-  var rng = random.new(1), expected: List<Text> = ["Everyone"]
+  var rng = random.new(if lifts_first { 1 } else { 2 }), expected: List<Text> = ["Everyone"]
   tab = open_tab("/")
-  for _ in 0..4 {
+  for round in 0..8 {
     (from, to, name) = any_range(edit rng)
-    tab.finger_down(months[from].label, 5.0, 20.0)
-    tab.finger_down(months[rng.below(12)].label, 5.0, 60.0, finger: 2)
-    tab.finger_move(months[to].label, 5.0, 20.0)
-    tab.finger_move(months[rng.below(12)].label, 5.0, 60.0, finger: 2)
-    for finger in if lifts_first { [2, 1] } else { [1, 2] } { tab.finger_up(finger: finger) }
+    (on_month, other) = if round % 2 == 0 { (1, 2) } else { (2, 1) }
+    if other == 1 {
+      tab.finger_down(any_target(edit rng), 8.0, 8.0, finger: other)
+    }
 
-    if not expected.has(name) { expected.insert(0, name) }
+    tab.finger_down(months[from].label, 5.0, 60.0, finger: on_month)
+    if round % 4 == 0 {
+      tab.finger_move(months[to].label, 5.0, 60.0, finger: on_month)
+    }
+
+    if other == 2 {
+      tab.finger_down(any_target(edit rng), 8.0, 8.0, finger: other)
+    }
+
+    // One finger may be left on the screen, and go on moving.
+    (first, last) = if lifts_first { (other, on_month) } else { (on_month, other) }
+    tab.finger_up(finger: first)
+    if rng.below(2) == 0 { tab.finger_move(months[to].label, 9.0, 60.0, finger: last) }
+    tab.finger_up(finger: last)
     expect listed(tab) == expected
+
+    tab.finger_down(months[from].label, 5.0, 20.0)
+    tab.finger_move(months[to].label, 5.0, 20.0)
+    tab.finger_up()
+    if not expected.has(name) { expected.insert(0, name) }
+    expect listed(tab) == expected and texts(tab, "#result h2") == [name]
   }
 }
 
