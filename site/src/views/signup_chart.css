@@ -12,7 +12,7 @@ button {
   padding: 0.4rem 0 0.15rem;
   border-radius: 4px;
   cursor: pointer;
-  touch-action: pan-y;
+  touch-action: pan-y pinch-zoom;
   user-select: none;
 }
 
