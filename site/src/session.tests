@@ -345,6 +345,42 @@ test "a link stops a hunt in any tab, and its slices are put back if they're sav
   }
 }
 
+const retested_link = "/#0000100001000010000300004000020000000003000fj000fg00003000fge50567dd"
+
+fn saved_in(tab: BrowserTab) -> Notebook {
+  json.decode<Notebook>(tab.stored(:local, "notebook") else "")
+}
+
+// What a hunt saves at its next step, if it read the notebook as it's given here.
+fn after_next_lead(take notebook: Notebook) -> Notebook {
+  notebook.examine(next_lead(notebook.ledger(notebook.run)) else panic("there are leads left"))
+  notebook
+}
+
+fn hunting_in_run_4() -> BrowserTab {
+  tab = open_tab("/")
+  click_all(tab, ["New visitors", "New visitors", "New visitors", "Hunt for a win"])
+  tab
+}
+
+test "a link's window stays on it, though a hunt that hadn't heard of it saves just afterward" {
+  set_time_limit(2m)
+  hunter = hunting_in_run_4()
+  late = after_next_lead(saved_in(hunter))
+  reader = open_tab(retested_link)
+  reader.store(:local, "notebook", json.encode(late))
+  wait(2s)
+  for _ in 0..2 {
+    expect texts(reader, "[aria-selected=true], #result h2, #ledger h2")
+      == ["Roomy layout", "USA", "4 slices examined"]
+    expect outcomes(reader) == ["B confirmed", "B confirmed"]
+    reader.reload()
+  }
+
+  expect hunter.is_visible("Hunt for a win")
+  expect saved_in(reader).ledger(late.run) == late.ledger(late.run)
+}
+
 test "a link is shown on a full disk, and saved once there's room" {
   tab = open_blank_tab()
   tab.set_storage_full(true)
