@@ -381,6 +381,52 @@ test "a link's window stays on it, though a hunt that hadn't heard of it saves j
   expect saved_in(reader).ledger(late.run) == late.ledger(late.run)
 }
 
+// How a link's save may meet a hunt's next step. In the last two, neither has seen the other.
+type Race = hunt_hears_first | hunt_reads_unheard | hunt_saves_last | link_saves_last
+
+// Two browsers stand for two windows, so that a test can choose when each hears the other's saves.
+fn pass_on(from: BrowserTab, to: BrowserTab, is_heard: Bool = true) {
+  to.store(:local, "notebook", from.stored(:local, "notebook"), is_heard: is_heard)
+}
+
+test "any link ends on its own run and slice, and stops a hunt, however their saves meet" {
+  set_time_limit(5m)
+  (hunter, reader) = (hunting_in_run_4(), open_blank_tab(browser: "other"))
+  wait(hunting_pace)
+  pass_on(hunter, reader)
+  before = saved_in(hunter)
+  copied = Link.to(before.run, before.ledger(before.run))
+
+  // The last two bring nothing that the reader hasn't got.
+  elsewhere = Link.read(retested_link[2..]) else panic("it's whole")
+  link = each(elsewhere, copied, Link { ..copied, position: 1 })
+  reader.visit("/#{link.write()}")
+
+  race = each(Race.all)
+  if race is :hunt_hears_first | :hunt_reads_unheard {
+    pass_on(reader, hunter, is_heard: race == :hunt_hears_first)
+  }
+
+  wait(hunting_pace)
+  hunted = saved_in(hunter).ledger(before.run).slices
+  if race == :link_saves_last { pass_on(reader, hunter) }
+  for _ in 0..2 {
+    pass_on(hunter, reader)
+    pass_on(reader, hunter)
+    wait(hunting_pace)
+  }
+
+  after = saved_in(reader)
+  expect after.run == link.run and after.ledger(link.run).current() == link.slices[link.position]
+  expect after.ledger(before.run).slices == hunted and saved_in(hunter) == after
+  expect hunter.is_visible("Hunt for a win")
+
+  // From then on the windows follow each other, even into another hunt.
+  click_all(hunter, ["Promo box", "Hunt for a win"])
+  pass_on(hunter, reader)
+  expect texts(reader, "[aria-selected=true], #ledger h2") == ["Promo box", "2 slices examined"]
+}
+
 test "a link is shown on a full disk, and saved once there's room" {
   tab = open_blank_tab()
   tab.set_storage_full(true)
