@@ -41,6 +41,8 @@ A slice that was picked because it looked good is partly luck. So each run has o
 
 **Opening** a link stops a hunt, and shows that run and slice. Every slice on the sender's list is counted, and the figures, verdicts and outcomes are worked out afresh. What it brings is saved like anything else, and the link leaves the address, so a reload stays where the reader is. Their other runs and experiments are untouched. A link to run 3 lets them pick runs 1 to 3, and New visitors gives the run after the highest that they have.
 
+**A hunt in another window** stops too, and keeps every slice that it had shown. Whichever saves last, both windows end on the link's run and slice, and then follow each other as usual. For that, the saved lists count the links that have been opened. A hunt ends when that count moves, and the link's window puts back a link that's saved over, as long as it's still open. A tab that's still running the page from before this count drops it when it saves, so newer tabs pull it back to their slice until it's reloaded.
+
 **If the reader has already worked on that run,** they lose nothing, since no list is ever erased or reordered and a retest is final. Their slices stay first, and the link's others follow in the sender's order. They keep their own retest if they have one, and otherwise the link's becomes that run's one retest. If they have other slices or another retest, the page says so, since what they see may then differ from the sender's.
 
 **A link that's cut short or damaged** changes nothing. The page opens as it would have, and says "This link couldn't be read." Anything after a `#` is taken for a link.
@@ -82,6 +84,7 @@ The proofs are about the functions that keep the lists and work out the answers.
 | The retest's rows agree with it. | The slices on offer are the listed ones that have a winner or are short of the bar. Each planned slice has a row with its own outcome and fresh totals, and its fresh estimate and p-value unless it's withheld. | retest, listing |
 | A retest has fresh visitors. | Just that the run number that it's given to invent them from is above 9,999, so no run that can be opened has it. | retest |
 | A link brings every slice that was on the list. | A link's text reads back as the same run, list, current slice and planned slices, in the same order. Adding it to a reader's lists makes that run and slice the current ones, and touches no other run. That run's list then has the sender's slices and the reader's, and no others. It's the sender's list, in order, if the reader had only the start of it, as a new reader does. | link, ledger, notebook |
+| A hunt never moves the page off a link. | Each link adds one to the count of links, and nothing lowers it. A hunt's step changes nothing if the count isn't the one that the hunt began with, and otherwise shows its slice. Merging in a copy of the lists that has counted more links shows that copy's run and slice, and merging in any other moves nothing. | notebook |
 | A link that's cut short isn't read. | However much of its end is lost, what's left is refused. | link |
 
 ## Where the proofs stop, and what's only tested
@@ -92,7 +95,7 @@ The proofs are about the functions that keep the lists and work out the answers.
 - **What can be lost.** Saved lists and run numbers are checked each time they're read, and if any is damaged, the page starts them all afresh and says so. A tab whose slices are saved over puts them back, as long as it's still open, and any open tab that has seen a retest puts that back. A tab that's still running the page from before retests drops them all when it saves, so they're lost unless a newer tab is open too. A browser that's killed may lose the last minute's slices and retests.
 - **Retests.** It's only tested that the ticked slices become the plan, and that nothing else shows a fresh figure. So are the choices between "Overstated" and "Inconclusive" and between "Lopsided" and "Too few", the smallest difference that a retest would find, and the count over several runs. The page tests read back every outcome but A's two marked ones. Over 200 runs in which B does nothing, retesting the luckiest of 147 leads confirms it in no more than 10.
 - **A link's retest.** The link is proved to hold the plan, but it's only tested that the reader gets that retest, with the sender's outcomes.
-- **Copying and opening a link.** It's only tested that the button copies the run on show, that the reader's page shows the link's run and slice, and that copying, or opening an unreadable link, changes nothing. So are the warnings, clearing the address, and refusing a link that's damaged in any way but losing its end. The tests fake a browser that refuses to copy. REVIEWS.md has two bugs in opening links.
+- **Copying and opening a link.** It's only tested that the button copies the run on show, that the reader's page shows the link's run and slice, and that copying, or opening an unreadable link, changes nothing. So are the warnings, clearing the address, and refusing a link that's damaged in any way but losing its end. The tests fake a browser that refuses to copy. It's only tested that a hunt stops and that two windows settle on the link, for four orders of their saves and in two real windows. A link that's cut just after its `#` still gets no warning in a tab that has the page open, as REVIEWS.md says.
 - **Statistics.** The formulas for the estimate, its p-value and its intervals are only tested. The proofs use the same formulas, so they wouldn't notice a wrong one. Who is in a slice of several bars is only tested too, and so is a Holm p's exact value.
 - **The rest.** The check for fading, the counts by day and by period that it uses, the invented visitors, the hunt and the score are only tested. Over 200 runs in which B does nothing, a fixed list of 40 slices fools a plain 0.05 in more than 140, and the page in no more than 16.
 

@@ -22,8 +22,8 @@ const hunting_pace = 450ms
 
 live saved = storage.slot("notebook", Notebook(), on.outside_change: follow_other_tab())
 
-// The browser has no lock on its storage, so another tab may save over this one's newest slices, or
-// over a retest. They're put back from this copy.
+// The browser has no lock on its storage, so another tab may save over this one's newest slices, a
+// retest or a link. They're put back from this copy.
 var last_written = Notebook()
 
 live all_plans = Experiment.all.flat_map(experiment => @saved.value.plans(experiment))
@@ -91,12 +91,15 @@ fn follow_other_tab() {
   // A newer version of the page may have saved it, and the two would undo each other without end.
   if @saved.is_unreadable { return }
 
-  if restored() != @saved.value { change_notebook(:open(@run)) }
+  if restored() != @saved.value { change_notebook(:stay) }
 }
 
-fn record(chosen: Slice) {
-  var lost = @review.winners()
-  change_notebook(:examine(@run, chosen))
+fn record(change: Change) {
+  var lost = @review.winners(), shown = @run
+  change_notebook(change)
+
+  // A hunt's step may have found that another tab has opened a link to a different run.
+  if @run != shown { return }
 
   standing = @review.winners()
   lost.retain(winner => not standing.has(winner))
@@ -105,7 +108,7 @@ fn record(chosen: Slice) {
 
 pub fn examine(chosen: Slice) {
   hunt.stop()
-  record(chosen)
+  record(:examine(@run, chosen))
 }
 
 pub fn pick(segment: Segment, is_adding: Bool = false) {
@@ -188,8 +191,12 @@ pub fn toggle_hunt() {
 action hunt() {
   skip if running
 
+  // This catches up with any link that the tab has missed, so that only a later one refuses a step.
+  change_notebook(:open(@run))
+  links_opened = @saved.value.links_opened
+
   while next_lead(@ledger) is some(lead) {
-    record(lead)
+    record(:hunt(@run, lead, links_opened))
     if @finding.evidence.looks_like_a_win() { return }
     await sleep(hunting_pace)
   }

@@ -358,8 +358,12 @@ fn after_next_lead(take notebook: Notebook) -> Notebook {
 }
 
 fn hunting_in_run_4() -> BrowserTab {
-  tab = open_tab("/")
-  click_all(tab, ["New visitors", "New visitors", "New visitors", "Hunt for a win"])
+  var notebook = Notebook()
+  notebook.open(Run { experiment: :button, number: 4 })
+  tab = open_blank_tab()
+  tab.store(:local, "notebook", json.encode(notebook))
+  tab.visit("/")
+  tab.click("Hunt for a win")
   tab
 }
 
@@ -425,6 +429,13 @@ test "any link ends on its own run and slice, and stops a hunt, however their sa
   click_all(hunter, ["Promo box", "Hunt for a win"])
   pass_on(hunter, reader)
   expect texts(reader, "[aria-selected=true], #ledger h2") == ["Promo box", "2 slices examined"]
+}
+
+test "a hunt starts in the run on show, though its tab has missed a link" {
+  (tab, reader) = (open_tab("/"), open_tab(retested_link, browser: "other"))
+  pass_on(reader, tab, is_heard: false)
+  tab.click("Hunt for a win")
+  expect texts(tab, "[aria-selected=true], #ledger h2") == ["Green button", "2 slices examined"]
 }
 
 test "a link is shown on a full disk, and saved once there's room" {

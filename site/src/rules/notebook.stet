@@ -15,7 +15,13 @@ pub type RunNumber = Int where 1 <= it <= max_runs
 pub data Run { experiment: Experiment, number: RunNumber }
 pub Run is Json
 
-pub type Notebook { pub readonly run: Run, ledgers: Map<Run, Ledger> }
+// Counting the links that have been opened shows when a tab has acted without hearing of the last.
+pub type Notebook {
+  pub readonly run: Run,
+  ledgers: Map<Run, Ledger>,
+  pub readonly links_opened: Int = 0,
+}
+  claim every method { @links_opened >= old @links_opened }
   claim every method { @keeps_lists_of(old self) }
   claim every method { @keeps_retests_of(old self) }
 
@@ -95,18 +101,42 @@ pub fn Notebook.examine(edit self, slice: Slice) {
   @ledgers.get_or_insert(@run, Ledger()).examine(slice)
 }
 
-// Puts back any slices and retests that `earlier` had, and that this notebook lacks.
-pub fn Notebook.restore(edit self, earlier: Notebook) {
-  claim @run == old @run
-  claim every run, ledger in earlier.ledgers {
-    every slice in ledger.slices { @ledger(run).slices.has(slice) }
+fn Notebook.show(edit self, run: Run, slice: Slice) {
+  claim @run == run and @ledger(run).current() == slice
+  claim identical(@ledger(run).plan, (old self).ledger(run).plan)
+  claim every other: Run {
+    other == run or identical(@ledgers.get(other), (old @ledgers).get(other))
   }
 
-  claim every run, ledger in earlier.ledgers {
-    if (old self).ledger(run).plan is none { identical(@ledger(run).plan, ledger.plan) }
+  @run = run
+  @examine(slice)
+}
+
+// Puts back what another tab has saved over. If that was a link, it includes which run and slice
+// were on show.
+pub fn Notebook.restore(edit self, earlier: Notebook) {
+  claim @has_restored(earlier, old self)
+  claim @links_opened == max(old @links_opened, earlier.links_opened)
+  claim @shows_same_as(if earlier.links_opened > old @links_opened { earlier } else { old self })
+
+  @include(earlier)
+  if earlier.links_opened > @links_opened {
+    @links_opened = earlier.links_opened
+    @show(earlier.run, earlier.ledger(earlier.run).current())
   }
+}
+
+// Adds any slices and retests that `earlier` had, and that this notebook lacks.
+fn Notebook.include(edit self, earlier: Notebook) {
+  claim @has_restored(earlier, old self)
+  claim @shows_same_as(old self)
 
   for run, ledger in earlier.ledgers {
+    invariant @shows_same_as(old self)
+    invariant every other, had in earlier.ledgers {
+      _rest.has(other) or every slice in had.slices { @ledger(other).slices.has(slice) }
+    }
+
     invariant every other, had in earlier.ledgers {
       if (old self).ledger(other).plan is none {
         identical(@ledger(other).plan, if _rest.has(other) { none } else { had.plan })
@@ -119,10 +149,23 @@ pub fn Notebook.restore(edit self, earlier: Notebook) {
   }
 }
 
+// It has all of `earlier`'s slices, and each of its retests unless that run had another `before`.
+spec fn Notebook.has_restored(self, earlier: Notebook, before: Notebook) -> Bool {
+  every run, ledger in earlier.ledgers {
+    (every slice in ledger.slices { @ledger(run).slices.has(slice) })
+      and (if before.ledger(run).plan is none { identical(@ledger(run).plan, ledger.plan) })
+  }
+}
+
+spec fn Notebook.shows_same_as(self, other: Notebook) -> Bool {
+  @run == other.run and @ledger(@run).current() == other.ledger(@run).current()
+}
+
 // Shows a link's run and slice. What the run already had comes first, and keeps its place.
 pub fn Notebook.receive(edit self, link: Link, plan: Plan?) {
   claim @has_received(link, plan, old self)
 
+  @links_opened += 1
   @open(link.run)
   edit ledger = @ledgers[link.run]
   spec was = (old self).ledger(link.run)
@@ -163,10 +206,19 @@ pub type Change =
   | rerun(Experiment)
   | retest(Run, Plan)
   | receive(Link, Plan?)
+  | hunt(Run, Slice, links_opened: Int)
+  | stay
 
 pub fn Notebook.apply(edit self, change: Change) {
-  // Whichever run was open, a change shows what it names, and adds to no other run's list.
+  // Whichever run was open, a change shows what it names, and adds to no other run's list. But a
+  // hunt does nothing once a link has been opened since it began.
   claim match change {
+    :hunt(run, slice, links_opened) => if links_opened == old @links_opened {
+      @run == run and @ledger(run).current() == slice
+    } else {
+      identical(self, old self)
+    }
+    :stay => identical(self, old self)
     :examine(run, slice) => @run == run and @ledger(run).current() == slice
     :open(run) | :retest(run, _) => @run == run
     :rerun(experiment) => is_rerun_of(@run, experiment, old self)
@@ -176,6 +228,8 @@ pub fn Notebook.apply(edit self, change: Change) {
   claim every other: Run {
     other == @run or @ledgers.get(other) == (old @ledgers).get(other)
   }
+
+  claim @links_opened == old @links_opened + if change is :receive(_, _) { 1 } else { 0 }
 
   // Only a link or starting a retest gives a run one. Starting leaves its list and its filters
   // alone.
@@ -192,10 +246,7 @@ pub fn Notebook.apply(edit self, change: Change) {
   claim if change is :receive(link, plan) { @has_received(link, plan, old self) }
 
   match change {
-    :examine(run, slice) => {
-      @open(run)
-      @examine(slice)
-    }
+    :examine(run, slice) => @show(run, slice)
     :open(run) => @open(run)
     :rerun(experiment) => @rerun(experiment)
     :retest(run, plan) => {
@@ -203,6 +254,8 @@ pub fn Notebook.apply(edit self, change: Change) {
       @ledgers[run].start_retest(plan)
     }
     :receive(link, plan) => @receive(link, plan)
+    :hunt(run, slice, links_opened) => if links_opened == @links_opened { @show(run, slice) }
+    :stay => {}
   }
 }
 

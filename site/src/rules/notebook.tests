@@ -64,7 +64,8 @@ test "a notebook that was saved before runs had a limit is still read" {
   var notebook = Notebook()
   notebook.apply(:examine(Run { experiment: :timer, number: 1 }, Slice.of([:germany])))
   notebook.rerun(:timer)
-  expect json.decode_saved<Notebook>(saved) == notebook and json.encode(notebook) == saved
+  expect json.decode_saved<Notebook>(saved) == notebook
+  expect json.encode(notebook) == saved[..saved.size - 1] + `,"links_opened":0}`
 }
 
 test "the open run is an experiment's latest, even if it has no list yet" {
@@ -154,7 +155,7 @@ test "a link gives the sender's ledger to a reader who has only the start of it"
   if each(false, true) { sender.apply(:retest(first_run, plan_of([:may, :phone]))) }
   var reader = after_examining(segments[..each(0, segments.size / 2)])
   receive_from(edit reader, sender)
-  expect reader == sender
+  expect reader == Notebook { ..sender, links_opened: 1 }
 }
 
 test "a link adds to the end of a reader's own list, and leaves their retest" {

@@ -184,7 +184,8 @@ test "a link to 500 slices and a long retest fits a phone, and brings them all"
   reader = open_as_reader(sender.value("Copy it by hand"))
   sender.click("Close")
   expect texts(reader, "#ledger h2") == ["500 slices examined"]
-  expect reader.stored(:local, "notebook") == sender.stored(:local, "notebook")
+  expect reader.stored(:local, "notebook")
+    == sender.stored(:local, "notebook")?.replace(`"links_opened":0`, `"links_opened":1`)
   shown = "#result h2, .verdict, .bar, .limit, .sharing"
   expect texts(reader, shown) == texts(sender, shown)
 }
