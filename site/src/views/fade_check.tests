@@ -1,5 +1,5 @@
 import test_tabs { BoundingBox, css, open_tab }
-import ../helpers { click_all, percent_of, texts }
+import ../helpers { click_all, outcomes, percent_of, start_retest, texts }
 
 with test_tabs
 
@@ -83,6 +83,42 @@ test "the panel explains a win that may fade, even one that's too small to check
   click_all(tab, ["Clear filters", "India"])
   expect texts(tab, ".verdict strong, #fading :is(.tag, .shared)")
     == ["No clear difference", "No clear fading"]
+}
+
+const verdict_and_check = ".verdict strong, #fading :is(.tag, b, .shared)"
+
+test "A's win isn't said to fade when it's B's early lead that did" {
+  tab = open_tab("/#00001000020001s00000000010000000000fd0ca349")
+  tab.click("Phone")
+  tab.drag("Jan", "Mar")
+  expect texts(tab, ".slices tr:has([aria-current]) :is(.difference, .p-value, .tag)")
+    == ["−3.9", "0.019", "A wins"]
+  expect texts(tab, verdict_and_check) == ["A wins", "Fades", "+9.7", "−8.5"]
+  expect tab.has_text(css("#fading"), "It's B's early lead that faded.")
+  expect texts(tab, ".slices .tag").last() == "B wins, fades"
+}
+
+test "a fading lead in Everyone marks that version's wins, and not the other's" {
+  tab = open_tab("/")
+  click_all(tab, ["Countdown timer", "Canada"])
+  expect texts(tab, ".slices .tag")[0] == "B wins, may fade"
+  click_all(tab, ["New visitors", "Phone", "USA", "Jan"])
+  expect texts(tab, ".slices tr:has([aria-current]) :is(.difference, .p-value, .tag)")
+    == ["−12.8", "0.016", "A wins"]
+  expect texts(tab, verdict_and_check) == ["A wins", "Too few"]
+}
+
+test "B's win and its confirmation aren't said to fade when it's A's early lead that did" {
+  tab = open_tab("/#0000100001002a1000000000100000000009151b852")
+  tab.click("Tablet")
+  tab.drag("May", "Aug")
+  expect texts(tab, "#result.tone-win .figure")[2] == "+7.0"
+  expect texts(tab, verdict_and_check) == ["B wins", "Fades", "−12.9", "+13.3"]
+  expect tab.has_text(css("#fading"), "It's A's early lead that faded.")
+
+  start_retest(tab, ["Tablet · Signed up May–Aug"])
+  expect texts(tab, ".trials :is(td:nth-child(5), td:nth-child(7))") == ["+5.1", "0.038"]
+  expect outcomes(tab) == ["B confirmed"]
 }
 
 fn fits_across(inner: BoundingBox, outer: BoundingBox) -> Bool {
