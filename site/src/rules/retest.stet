@@ -6,7 +6,7 @@ import ./holm { PValue }
 import ./notebook { Run, max_runs }
 import ./plan { Plan }
 import ./population { Population }
-import ./review { Evidence, Mark, Obstacle, Review, fades, find_faulty_segment, sells_more }
+import ./review { Evidence, Mark, Obstacle, Review, fades, find_faulty_segment, leads }
 import ./segments { Segment }
 import ./slice { Slice }
 import ./tally { Tally, Version }
@@ -140,6 +140,14 @@ pub fn Retest.of(planned: [Slice], first: Population, fresh: Population) -> Rete
     }
   }
 
+  // No confirmation is marked for an early lead that its version had neither time.
+  claim every position, slice in planned {
+    if result.trials[position].outcome is :confirmed(version, mark) {
+      review.had_lead_to_lose(version, mark, slice, first)
+        or review.had_lead_to_lose(version, mark, slice, fresh)
+    }
+  }
+
   shared_mark: Mark = if fades_in_either(Slice.everyone(), first, fresh) {
     :may_fade
   } else {
@@ -151,10 +159,6 @@ pub fn Retest.of(planned: [Slice], first: Population, fresh: Population) -> Rete
     review.gather(planned, fresh),
     slice => if fades_in_either(slice, first, fresh) { :fades } else { shared_mark },
   )
-}
-
-spec fn leads(version: Version, tally: Tally) -> Bool {
-  if version == :a { sells_more(tally.a, tally.b) } else { sells_more(tally.b, tally.a) }
 }
 
 spec fn is_fair_among(population: Population, slice: Slice, tally: Tally) -> Bool {

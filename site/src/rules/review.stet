@@ -7,7 +7,7 @@ import ./ledger { Ledger }
 import ./population { Population }
 import ./segments { Profile, Segment }
 import ./slice { Slice }
-import ./tally { Group, Tally }
+import ./tally { Group, Tally, Version }
 
 // A reason why a slice can't be tested.
 pub type Obstacle = lopsided | behavior | lopsided_overall | lopsided_in(Segment) | too_few
@@ -169,6 +169,15 @@ pub fn Review.of(ledger: Ledger, population: Population) -> Review {
     }
   }
 
+  // No win is marked for an early lead that its version never had.
+  claim every position, slice in ledger.slices {
+    match result.findings[position].verdict {
+      :a_wins(mark) => had_lead_to_lose(:a, mark, slice, population)
+      :b_wins(mark) => had_lead_to_lose(:b, mark, slice, population)
+      else => true
+    }
+  }
+
   shared_mark: Mark = if fading.is_seen_in(Slice.everyone(), population) {
     :may_fade
   } else {
@@ -184,6 +193,24 @@ pub fn Review.of(ledger: Ledger, population: Population) -> Review {
 // Whether the slice's fading panel says "Fades".
 pub spec fn fades(slice: Slice, population: Population) -> Bool {
   Periods.of(population.tally_by_period(slice)) is some(periods) and periods.is_fading()
+}
+
+// Whether the version sold more in the first days, among the visitors that its mark is about.
+pub spec fn had_lead_to_lose(
+  version: Version,
+  mark: Mark,
+  slice: Slice,
+  population: Population,
+) -> Bool {
+  match mark {
+    :plain => true
+    :fades => leads(version, population.tally_by_period(slice).0)
+    :may_fade => leads(version, population.tally_by_period(Slice.everyone()).0)
+  }
+}
+
+pub spec fn leads(version: Version, tally: Tally) -> Bool {
+  if version == :a { sells_more(tally.a, tally.b) } else { sells_more(tally.b, tally.a) }
 }
 
 pub spec fn is_fair(slice: Slice, tally: Tally, overall: Tally, faulty: Segment?) -> Bool {
