@@ -27,7 +27,7 @@ A slice that was picked because it looked good is partly luck. So each run has o
 **Judging.** Run N is retested on the visitors that run N + 10,000 would have, and only the planned slices show any of their figures. A slice's p-value comes from those visitors alone, and is 1 if it's withheld, or unless the version that first led leads again. Holm's correction runs over the whole plan, and nothing else. The outcome is the first that fits:
 
 1. **Lopsided** or **Too few,** by the usual checks on the fresh visitors, including those on the whole experiment.
-2. **B confirmed** or **A confirmed,** if it clears the retest's bar. That ends in ", fades" if the slice fades in the run or the retest, and otherwise in ", may fade" if Everyone does. Only an unmarked one is green.
+2. **B confirmed** or **A confirmed,** if it clears the retest's bar. That ends in ", fades" if the confirmed version's lead in the slice fades in the run or the retest, and otherwise in ", may fade" if its lead in Everyone does. Only an unmarked one is green.
 3. **Overstated,** if the first difference favors its leader by more than the whole fresh 95% interval does, before rounding.
 4. **Inconclusive.**
 
@@ -68,7 +68,7 @@ The proofs are about the functions that keep the lists and work out the answers.
 | Each slice is judged by its own visitors. | One bar's slice has just the visitors in that bar. A slice's totals of visitors and buyers are those that counting them one by one gives. Its estimate and p-value are worked out from those totals, and the p-value is 1 if the rates tie or the verdict is withheld. | slice, population, review |
 | The verdicts tighten as the list grows. | The bar is the one that Holm's correction gives for the listed slices' p-values, and a slice has a winner just when it clears that bar. Examining a new slice never makes the bar easier, gives a winner to a listed slice that had none, or changes which version won. | holm, review |
 | The winner is the version that sold more. | The winner's rate in that slice is strictly higher. A verdict is worded "A wins" just when A won, and "B wins" just when B did. | review, wording |
-| A win that fades says so. | A win is marked "fades" just when the check finds its slice fading, and otherwise "may fade" just when it finds Everyone fading. Only an unmarked win is green, or has a bare "A wins" or "B wins" for a headline. | review, wording |
+| A win says so if its own lead fades. | A win is marked "fades" just when the check finds its slice fading and the winner's rate there was strictly higher in days 1–7. Otherwise it's marked "may fade" just when the same goes for Everyone. Only an unmarked win is green, or has a bare "A wins" or "B wins" for a headline. | review, wording |
 | A mark for fading changes nothing else. | The p-values, the bar and the winners depend on totals alone, whichever days the visitors came on. | review |
 | The list agrees with the verdicts. | Each slice has a row with its own verdict, and its own p-value unless that verdict is withheld. Its Holm p, before rounding, is 0.05 or less just where the row has a winner. | holm, listing |
 | There's no winner where assignment is badly lopsided. | A winner's slice and its whole experiment both pass the check for a lopsided split. So a winner's split is never as bad as 62 to 38, nor 52 to 48 from 7,000 visitors up. Nothing wins in a run where any one device, country or month is more than five standard deviations from even. | review |
@@ -80,7 +80,7 @@ The proofs are about the functions that keep the lists and work out the answers.
 | A retest never changes the run's list, bar or verdicts. | Starting one leaves the list and the current slice as they were, and touches no other run. The same list has the same p-values, bar and verdicts, with any retest or none. | notebook, review |
 | A slice is confirmed only if the same version wins again. | The confirmed version's rate is strictly higher both times. A planned slice's p-value comes from its fresh totals. It's 1 if the slice is withheld or wasn't a finding, or if its first leader doesn't lead again. The bar is Holm's for the planned slices alone, and a slice is confirmed just when it clears it. | retest |
 | Nothing lopsided or biased is confirmed. | A confirmed slice passes the checks on its split, its filter and its size, both in the run and among the fresh visitors. An outcome is withheld just when the fresh visitors fail one. | retest |
-| A confirmation that fades says so. | It's marked "fades" just when the check finds its slice fading in the run or the retest, and otherwise "may fade" just when it finds Everyone fading in either. Only a confirmation is worded as one, with the right version, and only an unmarked one is green. | retest, wording |
+| A confirmation says so if its own lead fades. | It's marked "fades" just when the check finds its slice fading, in the run or the retest, and the confirmed version's rate there was strictly higher in days 1–7. Otherwise it's marked "may fade" just when the same goes for Everyone. Only a confirmation is worded as one, with the right version, and only an unmarked one is green. | retest, wording |
 | The retest's rows agree with it. | The slices on offer are the listed ones that have a winner or are short of the bar. Each planned slice has a row with its own outcome and fresh totals, and its fresh estimate and p-value unless it's withheld. | retest, listing |
 | A retest has fresh visitors. | Just that the run number that it's given to invent them from is above 9,999, so no run that can be opened has it. | retest |
 | A link brings every slice that was on the list. | A link's text reads back as the same run, list, current slice and planned slices, in the same order. Adding it to a reader's lists makes that run and slice the current ones, and touches no other run. That run's list then has the sender's slices and the reader's, and no others. It's the sender's list, in order, if the reader had only the start of it, as a new reader does. | link, ledger, notebook |
@@ -97,7 +97,7 @@ The proofs are about the functions that keep the lists and work out the answers.
 - **A link's retest.** The link is proved to hold the plan, but it's only tested that the reader gets that retest, with the sender's outcomes.
 - **Copying and opening a link.** It's only tested that the button copies the run on show, that the reader's page shows the link's run and slice, and that copying, or opening an unreadable link, changes nothing. So are the warnings, clearing the address, and refusing a link that's damaged in any way but losing its end. The tests fake a browser that refuses to copy. It's only tested that a hunt stops and that two windows settle on the link, for four orders of their saves and in two real windows. A link that's cut just after its `#` still gets no warning in a tab that has the page open, as REVIEWS.md says.
 - **Statistics.** The formulas for the estimate, its p-value and its intervals are only tested. The proofs use the same formulas, so they wouldn't notice a wrong one. Who is in a slice of several bars is only tested too, and so is a Holm p's exact value.
-- **The rest.** The check for fading, the counts by day and by period that it uses, the invented visitors, the hunt and the score are only tested. Over 200 runs in which B does nothing, a fixed list of 40 slices fools a plain 0.05 in more than 140, and the page in no more than 16.
+- **The rest.** The check for fading, the counts by day and by period that it uses, what the fading panel says, the invented visitors, the hunt and the score are only tested. Over 200 runs in which B does nothing, a fixed list of 40 slices fools a plain 0.05 in more than 140, and the page in no more than 16.
 
 ## Choices that the brief left open
 
@@ -107,7 +107,8 @@ The proofs are about the functions that keep the lists and work out the answers.
 - **A slice that gets no verdict still counts,** with a p-value of 1.
 - **P-values have two significant digits,** and percentages have one decimal place. A p-value, the bar, a split or an interval gets more where it would otherwise seem to be on the wrong side of its limit.
 - **Fading** means that the first 7 days show a difference, and that it then drops, each at the 1% level. Neither this check nor the one for a lopsided split is corrected for the number of slices.
-- **A win that fades is still a win, but it's marked,** wherever its verdict is named, and has a warning color in place of green. It's "B wins, fades" if its own slice fades. Otherwise it's "B wins, may fade" if Everyone fades in that run, even if the slice is too small for its own check, and its fading panel then says why. Wins for A are marked in the same way. A slice with no winner gets neither a mark nor that note, and a mark changes no p-value, bar, count or winner.
+- **A win that fades is still a win, but it's marked,** wherever its verdict is named, and has a warning color in place of green. It's "B wins, fades" if B's early lead fades in its own slice. Otherwise it's "B wins, may fade" if B's early lead fades in Everyone in that run, even if the slice is too small for its own check, and its fading panel then says why. Wins for A are marked in the same way, and the other version's lead never marks a win. A plain win or a slice with no winner gets neither a mark nor that note, and a mark changes no p-value, bar, count or winner.
+- **The fading panel says "Fades" of either version's lead,** whatever the verdict, and its note says whose early lead faded.
 - **The fading chart's days aren't looks,** since they get no verdict.
 - **The correction is Holm's,** whose 5% is for a list that's chosen in advance. Where B does nothing, about one hunt in nine ends in a false win, and the truth's dialog warns of that.
 - **A retest saves which version each slice was confirmed for,** as well as its plan, so that counting over many runs doesn't invent all their visitors again. A run's own figures and outcomes are always worked out afresh.

@@ -61,7 +61,7 @@ pub live review = Review.of(@ledger, @population)
 pub live finding = @review.findings[@ledger.position]
 pub live days = @population.tally_by_day(@slice)
 pub live periods = Periods.of(@population.tally_by_period(@slice))
-pub live is_fading = @periods?.is_fading() else false
+pub live faded_lead = fading.faded_lead(@slice, @population)
 pub live candidates = retest.candidates(@review)
 pub live plan = @ledger.plan
 pub live retested = @plan.map(it => carry_out(it.slices, @run, @population))

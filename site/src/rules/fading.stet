@@ -3,7 +3,7 @@
 import ./estimate { Estimate }
 import ./population { Population }
 import ./slice { Slice }
-import ./tally { Tally }
+import ./tally { Tally, Version }
 
 // A swing of this many standard errors comes by chance once in a hundred times.
 const telling_errors = 2.576
@@ -24,7 +24,11 @@ pub fn Periods.is_fading(self) -> Bool {
   was_clear and drop > telling_errors * @early.standard_error.hypot(@late.standard_error)
 }
 
-// A slice that's too small for the check isn't said to fade.
-pub fn is_seen_in(slice: Slice, population: Population) -> Bool {
-  Periods.of(population.tally_by_period(slice))?.is_fading() else false
+// The version whose early lead fades in a slice. One that's too small for the check has none.
+pub fn faded_lead(slice: Slice, population: Population) -> Version? {
+  (early, late) = population.tally_by_period(slice)
+
+  // The check refuses a tie too, but only by way of floats, which a proof can't follow.
+  if early.is_level() { return none }
+  if (try Periods.of((early, late))).is_fading() { early.leader() } else { none }
 }

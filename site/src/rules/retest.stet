@@ -56,16 +56,26 @@ fn is_overstated(first: Evidence, fresh: Evidence) -> Bool {
   }
 }
 
-fn judge(first: Evidence, fresh: Evidence, shares: Size, mark_of: fn(Slice) -> Mark) -> Outcome {
+fn judge(
+  first: Evidence,
+  fresh: Evidence,
+  shares: Size,
+  mark_of: fn(Slice, Version) -> Mark,
+) -> Outcome {
   if fresh.obstacle is some(obstacle) { return :withheld(obstacle) }
   if holm.clears(p_value_of(first, fresh), shares) {
-    return :confirmed(first.tally.leader(), mark_of(first.slice))
+    version = first.tally.leader()
+    return :confirmed(version, mark_of(first.slice, version))
   }
 
   if is_overstated(first, fresh) { :overstated } else { :inconclusive }
 }
 
-fn Retest.weighing(first: [Evidence], fresh: [Evidence], mark_of: fn(Slice) -> Mark) -> Retest {
+fn Retest.weighing(
+  first: [Evidence],
+  fresh: [Evidence],
+  mark_of: fn(Slice, Version) -> Mark,
+) -> Retest {
   require first.size == fresh.size
 
   p_values = List.filled_by(first.size, i => p_value_of(first[i], fresh[i]))
@@ -131,11 +141,12 @@ pub fn Retest.of(planned: [Slice], first: Population, fresh: Population) -> Rete
     }
   }
 
-  // A confirmation is plain just when neither its slice nor Everyone fades, either time.
+  // A confirmation is plain just when its version's lead fades in neither its slice nor Everyone,
+  // either time.
   claim every position, slice in planned {
-    if result.trials[position].outcome is :confirmed(_, mark) {
-      own = fades(slice, first) or fades(slice, fresh)
-      shared = fades(Slice.everyone(), first) or fades(Slice.everyone(), fresh)
+    if result.trials[position].outcome is :confirmed(version, mark) {
+      own = fades(version, slice, first) or fades(version, slice, fresh)
+      shared = fades(version, Slice.everyone(), first) or fades(version, Slice.everyone(), fresh)
       (mark == :plain) == not (own or shared) and (mark == :fades) == own
     }
   }
@@ -148,16 +159,14 @@ pub fn Retest.of(planned: [Slice], first: Population, fresh: Population) -> Rete
     }
   }
 
-  shared_mark: Mark = if fades_in_either(Slice.everyone(), first, fresh) {
-    :may_fade
-  } else {
-    :plain
-  }
-
+  faded_overall = faded_leads(Slice.everyone(), first, fresh)
   Retest.weighing(
     review.gather(planned, first),
     review.gather(planned, fresh),
-    slice => if fades_in_either(slice, first, fresh) { :fades } else { shared_mark },
+    (slice, version) => Mark.of(
+      faded_leads(slice, first, fresh).has(version),
+      faded_overall.has(version),
+    ),
   )
 }
 
@@ -174,8 +183,8 @@ spec fn p_value_among(population: Population, slice: Slice, tally: Tally) -> PVa
   )
 }
 
-fn fades_in_either(slice: Slice, first: Population, fresh: Population) -> Bool {
-  fading.is_seen_in(slice, first) or fading.is_seen_in(slice, fresh)
+fn faded_leads(slice: Slice, first: Population, fresh: Population) -> [Version?; 2] {
+  [fading.faded_lead(slice, first), fading.faded_lead(slice, fresh)]
 }
 
 pub fn Retest.outcome_of(self, slice: Slice) -> Outcome? {

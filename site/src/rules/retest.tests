@@ -16,7 +16,7 @@ fn swapped(tally: Tally) -> Tally { Tally { a: tally.b, b: tally.a } }
 fn retest_of(pairs: [(Tally, Tally)]) -> Retest {
   first = pairs.map(it => Evidence.of(Slice.everyone(), it.0, level))
   fresh = pairs.map(it => Evidence.of(Slice.everyone(), it.1, level))
-  Retest.weighing(first, fresh, _ => :plain)
+  Retest.weighing(first, fresh, (_, _) => :plain)
 }
 
 fn outcomes(retest: Retest) -> List<Outcome> { retest.trials.map(it => it.outcome) }
@@ -120,6 +120,14 @@ test "fading marks a confirmation, whether it was in the run or the retest" {
   (first, fresh) = each((steady, fading_phones), (fading_phones, steady))
   retest = Retest.of([Slice.only(:phone), Slice.only(:tablet)], first, fresh)
   expect outcomes(retest) == marks.map(it => Outcome.confirmed(:b, it))
+}
+
+test "a confirmation is marked for its own version's lead, whatever the other's did" {
+  a_fades = Population.of(visitors_on(:phone, 15, 45))
+  (other, mark) =
+    each((a_fades, Mark.plain), (Population.of(visitors_on(:phone, 55, 35)), Mark.fades))
+  (first, fresh) = each((a_fades, other), (other, a_fades))
+  expect outcomes(Retest.of([Slice.only(:phone)], first, fresh)) == [:confirmed(:b, mark)]
 }
 
 test "the whole experiment's checks apply to the fresh visitors" {

@@ -12,8 +12,13 @@ import ./tally { Group, Tally, Version }
 // A reason why a slice can't be tested.
 pub type Obstacle = lopsided | behavior | lopsided_overall | lopsided_in(Segment) | too_few
 
-// A win `fades` if its own slice does, and otherwise `may_fade` if the whole experiment does.
+// A win `fades` if the winner's lead does in its own slice, and otherwise `may_fade` if that lead
+// fades in the whole experiment.
 pub type Mark = plain | fades | may_fade
+
+pub fn Mark.of(fades_in_slice: Bool, fades_overall: Bool) -> Mark {
+  if fades_in_slice { :fades } else if fades_overall { :may_fade } else { :plain }
+}
 
 // `short_of_bar` would have been a win, had it been the only slice examined.
 pub type Verdict = b_wins(Mark) | a_wins(Mark) | short_of_bar | unclear | withheld(Obstacle)
@@ -95,16 +100,17 @@ pub fn Evidence.looks_like_a_win(self) -> Bool {
 }
 
 // The mark is only asked for once a slice has won, so it can't decide who wins.
-fn judge(evidence: Evidence, shares: Size, mark_of: fn(Slice) -> Mark) -> Verdict {
+fn judge(evidence: Evidence, shares: Size, mark_of: fn(Slice, Version) -> Mark) -> Verdict {
   if evidence.obstacle is some(obstacle) { return :withheld(obstacle) }
   if not holm.clears(evidence.p_value(), 1) { return :unclear }
   if not holm.clears(evidence.p_value(), shares) { return :short_of_bar }
 
-  mark = mark_of(evidence.slice)
-  if evidence.tally.leader() == :b { :b_wins(mark) } else { :a_wins(mark) }
+  winner = evidence.tally.leader()
+  mark = mark_of(evidence.slice, winner)
+  if winner == :b { :b_wins(mark) } else { :a_wins(mark) }
 }
 
-fn Review.weighing(evidence: [Evidence], mark_of: fn(Slice) -> Mark) -> Review {
+fn Review.weighing(evidence: [Evidence], mark_of: fn(Slice, Version) -> Mark) -> Review {
   p_values = evidence.map(it => it.p_value())
   shares = holm.count_shares(p_values)
   findings = evidence.map(it => Finding { evidence: it, verdict: judge(it, shares, mark_of) })
@@ -161,11 +167,14 @@ pub fn Review.of(ledger: Ledger, population: Population) -> Review {
     }
   }
 
-  // A win is plain just when neither its own slice nor the whole experiment fades.
+  // A win is plain just when the winner's lead fades in neither its own slice nor Everyone.
   claim every position, slice in ledger.slices {
-    if result.findings[position].verdict is :a_wins(mark) | :b_wins(mark) {
-      (mark == :plain) == not (fades(slice, population) or fades(Slice.everyone(), population))
-        and (mark == :fades) == fades(slice, population)
+    verdict = result.findings[position].verdict
+    if verdict is :a_wins(mark) | :b_wins(mark) {
+      winner: Version = if verdict is :a_wins(_) { :a } else { :b }
+      own = fades(winner, slice, population)
+      (mark == :plain) == not (own or fades(winner, Slice.everyone(), population))
+        and (mark == :fades) == own
     }
   }
 
@@ -178,21 +187,20 @@ pub fn Review.of(ledger: Ledger, population: Population) -> Review {
     }
   }
 
-  shared_mark: Mark = if fading.is_seen_in(Slice.everyone(), population) {
-    :may_fade
-  } else {
-    :plain
-  }
-
+  faded_overall = fading.faded_lead(Slice.everyone(), population)
   Review.weighing(
     gather(ledger.slices, population),
-    slice => if fading.is_seen_in(slice, population) { :fades } else { shared_mark },
+    (slice, winner) => Mark.of(
+      fading.faded_lead(slice, population) == winner,
+      faded_overall == winner,
+    ),
   )
 }
 
-// Whether the slice's fading panel says "Fades".
-pub spec fn fades(slice: Slice, population: Population) -> Bool {
-  Periods.of(population.tally_by_period(slice)) is some(periods) and periods.is_fading()
+// Whether the check finds the slice fading, and it's this version that led in the first days.
+pub spec fn fades(version: Version, slice: Slice, population: Population) -> Bool {
+  tallies = population.tally_by_period(slice)
+  Periods.of(tallies) is some(periods) and periods.is_fading() and leads(version, tallies.0)
 }
 
 // Whether the version sold more in the first days, among the visitors that its mark is about.

@@ -9,7 +9,7 @@ const lopsided_win = tally_of((300, 1000), (400, 800))
 
 fn verdicts(tallies: [Tally]) -> List<Verdict> {
   evidence = tallies.map(tally => Evidence.of(Slice.everyone(), tally, level))
-  Review.weighing(evidence, _ => :plain).findings.map(it => it.verdict)
+  Review.weighing(evidence, (_, _) => :plain).findings.map(it => it.verdict)
 }
 
 test "a narrow win is lost to the third slice, and a wide one isn't" {
@@ -24,7 +24,7 @@ test "the winner has the higher rate, and not the most buyers" {
 
 test "level rates have no winner, and get the p-value that the z-test would give" {
   tied = Evidence.of(Slice.everyone(), tally_of((330, 990), (350, 1050)), level)
-  expect judge(tied, 1, _ => :plain) == :unclear
+  expect judge(tied, 1, (_, _) => :plain) == :unclear
   expect tied.p_value() == holm.certain and tied.estimate?.p_value() == holm.certain
 }
 
@@ -35,9 +35,9 @@ test "a slice with no verdict keeps its share, though a winner gives its own up"
 }
 
 test "each obstacle stops even a wide win" {
-  expect judge(Evidence.of(Slice.of([:hurried]), wide_win, level), 1, _ => :plain)
+  expect judge(Evidence.of(Slice.of([:hurried]), wide_win, level), 1, (_, _) => :plain)
     == :withheld(:behavior)
-  expect judge(Evidence.of(Slice.of([:may]), wide_win, lopsided_win), 1, _ => :plain)
+  expect judge(Evidence.of(Slice.of([:may]), wide_win, lopsided_win), 1, (_, _) => :plain)
     == :withheld(:lopsided_overall)
   expect verdicts([tally_of((10, 90), (80, 90))]) == [:withheld(:too_few)]
 }
@@ -55,7 +55,7 @@ test "a run that loses visitors on phones has no winner, even if its total hides
 test "the history has the bar after each slice" {
   evidence =
     [level, narrow_win, level, wide_win].map(it => Evidence.of(Slice.everyone(), it, level))
-  expect Review.weighing(evidence, _ => :plain).history() == [1, 1, 3, 3]
+  expect Review.weighing(evidence, (_, _) => :plain).history() == [1, 1, 3, 3]
 }
 
 fn review_after(picks: [List<Segment>], visitors: [Visitor]) -> Review {
@@ -109,4 +109,14 @@ test "a slice that fades is marked alone, if the whole experiment doesn't fade" 
   visitors = visitors_on(:phone, 50, 30) + visitors_on(:tablet, 30, 50)
   review = review_after([[:phone], [:tablet]], visitors)
   expect review.findings.filter_map(it => it.verdict.mark()) == [:plain, :fades, :plain]
+}
+
+test "the other version's fading lead doesn't mark a win, or hide that the winner's may fade" {
+  (tablets, marks) = each(
+    (visitors_on(:tablet, 30, 30), [Verdict.b_wins(:plain), :b_wins(:plain)]),
+    (visitors_on(:tablet, 90, 10), [Verdict.b_wins(:fades), :b_wins(:may_fade)]),
+  )
+
+  review = review_after([[:phone]], visitors_on(:phone, 15, 45) + tablets)
+  expect review.findings.map(it => it.verdict) == marks
 }

@@ -8,9 +8,11 @@ import ../wording
 import ./axis { Axis }
 
 pub view FadeCheck() {
+  live is_fading = session.faded_lead is not none
+
   <section
     id="fading"
-    class="panel {if session.is_fading { "tone-short" } else { "tone-plain" }}"
+    class="panel {if @is_fading { "tone-short" } else { "tone-plain" }}"
     aria-label="Fading check"
   >
     <header>
@@ -18,7 +20,7 @@ pub view FadeCheck() {
       <span class="tag">
         if session.periods is none {
           "Too few"
-        } else if session.is_fading {
+        } else if @is_fading {
           "Fades"
         } else {
           "No clear fading"
@@ -73,6 +75,7 @@ view DailyChart(periods: Periods) {
     <b>{wording.points(periods.early.difference)}</b>
     ", then "
     <b>{wording.points(periods.late.difference)}</b>
+    if session.faded_lead is some(version) { ". It's {version.label()}'s early lead that faded" }
     ". The bands are 95% intervals."
   </p>
   <details class="note">

@@ -23,6 +23,7 @@ test "a lasting win isn't said to fade, and a tiny slice isn't judged" {
   tab = open_tab("/")
   click_all(tab, ["Roomy layout", "Tablet"])
   expect texts(tab, ".verdict strong, #fading .tag") == ["B wins", "No clear fading"]
+  expect not tab.has_text(css("#fading"), "early lead")
   expect texts(tab, "#result.tone-win .figure")[2] == "+8.0"
   expect texts(tab, ".slices tr:has([aria-current]) .tag.tone-win") == ["B wins"]
   click_all(tab, ["Canada", "May"])

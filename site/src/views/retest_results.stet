@@ -59,7 +59,7 @@ pub view RetestResults(retest: Retest) {
     <div>
       <dt>"Confirmed"</dt>
       <dd>
-        "The same version won again, by the retest's bar. It “fades” if the slice fades in the run or the retest, and otherwise “may fade” if Everyone does."
+        "The same version won again, by the retest's bar. It “fades” if that version's lead in the slice fades in the run or the retest, and otherwise “may fade” if its lead in Everyone does."
       </dd>
     </div>
     <div>
