@@ -12,6 +12,7 @@ import ./outcome_tag { OutcomeTag }
 
 pub view ResultPanel() {
   live evidence = session.finding.evidence
+  live is_withheld = session.finding.verdict is :withheld(_)
 
   <section id="result" class="panel {wording.tone(session.finding.verdict)}" aria-label="Result">
     <header>
@@ -44,7 +45,13 @@ pub view ResultPanel() {
       </div>
     </dl>
     if @evidence.estimate is some(estimate) {
-      <Uncertainty estimate={estimate} shares={session.review.shares}/>
+      // A slice with no verdict can't clear the bar, though a widened interval might seem to.
+      widened = if @is_withheld {
+        none
+      } else {
+        some(estimate.interval(shares: session.review.shares))
+      }
+      <Uncertainty estimate={estimate} widened={widened}/>
     } else {
       <p class="no-chart note">"Remove a filter, or pick more bars, to get an estimate."</p>
     }
@@ -68,11 +75,10 @@ fn bell_point(step: Int) -> Text {
   "{step},{(100.0 - 98.0 * (-errors * errors / 2.0).exp()).to_fixed(1)}"
 }
 
-view Uncertainty(estimate: Estimate, shares: Size) {
+view Uncertainty(estimate: Estimate, widened: Interval?) {
   live alone = estimate.interval()
-  live at_bar = estimate.interval(shares: shares)
   live bell = estimate.within(bell_reach)
-  live axis = Axis.covering(max(@at_bar.reach(), @bell.reach()))
+  live axis = Axis.covering(max((widened else @alone).reach(), @bell.reach()))
 
   <figure>
     <div class="plot" aria-hidden="true">
@@ -86,11 +92,13 @@ view Uncertainty(estimate: Estimate, shares: Size) {
       <div class="bell" style.left="{@axis.place(@bell.low)}%" style.width="{@axis.length(@bell)}%">
         <svg viewBox="0 0 64 100" preserveAspectRatio="none"><polyline points={bell_points}/></svg>
       </div>
-      <div
-        class="at-bar"
-        style.left="{@axis.place(@at_bar.low)}%"
-        style.width="{@axis.length(@at_bar)}%"
-      ></div>
+      if widened is some(at_bar) {
+        <div
+          class="at-bar"
+          style.left="{@axis.place(at_bar.low)}%"
+          style.width="{@axis.length(at_bar)}%"
+        ></div>
+      }
       <div
         class="alone"
         style.left="{@axis.place(@alone.low)}%"
@@ -100,7 +108,9 @@ view Uncertainty(estimate: Estimate, shares: Size) {
     </div>
     <figcaption class="legend note">
       <span><i class="alone"></i>"95% interval: {wording.range(@alone)}"</span>
-      <span><i class="at-bar"></i>"Widened to the bar: {wording.range(@at_bar)}"</span>
+      if widened is some(at_bar) {
+        <span><i class="at-bar"></i>"Widened to the bar: {wording.range(at_bar)}"</span>
+      }
     </figcaption>
   </figure>
 }
