@@ -124,7 +124,7 @@ export async function runTests(tests) {
       const { targetId } = await send("Target.createTarget", { url: "about:blank", browserContextId, newWindow: true })
       const { sessionId } = await send("Target.attachToTarget", { targetId, flatten: true })
       const window = new Window((method, params) => send(method, params, sessionId))
-      const [width, height] = isPhone ? [390, 844] : [1440, 1100]
+      const [width, height] = isPhone ? [390, 844] : [1440, 1400]
       await window.send("Emulation.setDeviceMetricsOverride", { width, height, deviceScaleFactor: 1, mobile: isPhone })
       await window.send("Emulation.setTouchEmulationEnabled", { enabled: isPhone, maxTouchPoints: 5 })
       await window.send("Emulation.setEmulatedMedia", {
