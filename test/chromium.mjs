@@ -2,6 +2,7 @@
 // stays zoomed, forced colors, and windows that really run at the same time.
 
 import { spawn } from "node:child_process"
+import { EventEmitter, once } from "node:events"
 import { mkdtempSync, readFileSync, rmSync } from "node:fs"
 import { createServer } from "node:http"
 import { tmpdir } from "node:os"
@@ -10,6 +11,7 @@ import { setTimeout as sleep } from "node:timers/promises"
 
 export { sleep }
 
+const patience = 60_000
 const types = { ".html": "text/html", ".js": "text/javascript", ".css": "text/css", ".svg": "image/svg+xml" }
 
 function serve(request, response) {
@@ -23,24 +25,38 @@ function serve(request, response) {
   }
 }
 
-// Returns a function that sends a command of the DevTools protocol, and waits for its answer.
+// Gives two functions of the DevTools protocol: one sends a command, and one waits for an event.
 function connect(chromium) {
-  const waiting = new Map()
+  const messages = new EventEmitter()
   let sent = 0, unread = ""
   chromium.stdio[4].setEncoding("utf8").on("data", chunk => {
-    const messages = (unread + chunk).split("\0")
-    unread = messages.pop()
-    for (const message of messages.map(text => JSON.parse(text))) waiting.get(message.id)?.(message)
+    const texts = (unread + chunk).split("\0")
+    unread = texts.pop()
+    for (const message of texts.map(text => JSON.parse(text))) {
+      messages.emit(`${message.id ?? message.method} ${message.sessionId}`, message)
+    }
   })
 
-  return (method, params = {}, sessionId) => new Promise((resolve, reject) => {
-    waiting.set(++sent, ({ result, error }) => error ? reject(Error(`${method}: ${error.message}`)) : resolve(result))
-    chromium.stdio[3].write(JSON.stringify({ id: sent, method, params, sessionId }) + "\0")
-  })
+  async function hear(name, sessionId) {
+    const [message] = await once(messages, `${name} ${sessionId}`, { signal: AbortSignal.timeout(patience) })
+    return message
+  }
+
+  async function send(method, params = {}, sessionId) {
+    chromium.stdio[3].write(JSON.stringify({ id: ++sent, method, params, sessionId }) + "\0")
+    const { result, error } = await hear(sent, sessionId).catch(error => ({ error }))
+    if (error) throw Error(`${method}: ${error.message}`)
+    return result
+  }
+
+  return { send, hear }
 }
 
 class Window {
-  constructor(send) { this.send = send }
+  constructor({ send, hear }, sessionId) {
+    this.send = (method, params) => send(method, params, sessionId)
+    this.hear = name => hear(name, sessionId)
+  }
 
   // Calls a function in the page.
   async run(action, ...args) {
@@ -51,23 +67,19 @@ class Window {
   }
 
   async until(condition, ...args) {
-    const deadline = Date.now() + 60_000
+    const deadline = Date.now() + patience
     while (!await this.run(condition, ...args)) {
       if (Date.now() > deadline) throw Error(`this never became true: ${condition}`)
       await sleep(20)
     }
   }
 
-  async visit(address) {
-    await this.send("Page.navigate", { url: address })
+  async load(method, params) {
+    await Promise.all([this.hear("Page.loadEventFired"), this.send(method, params)])
     await this.until(() => document.querySelector("#result") !== null)
   }
 
-  async reload() {
-    await this.run(() => window.isStale = true)
-    await this.send("Page.reload")
-    await this.until(() => !window.isStale && document.querySelector("#result") !== null)
-  }
+  reload() { return this.load("Page.reload") }
 
   // Waits until nothing has scrolled or been animated for ten frames.
   settle() {
@@ -116,21 +128,19 @@ export async function runTests(tests) {
     stdio: ["ignore", "ignore", "ignore", "pipe", "pipe"],
     timeout: 600_000,
   })
-  const send = connect(chromium)
+  const connection = connect(chromium), { send } = connection
 
   for (const [title, test] of Object.entries(tests)) {
     const { browserContextId } = await send("Target.createBrowserContext")
-    const open = async ({ link = "", isPhone = false, media = {} } = {}) => {
+    const open = async ({ link = "", isPhone = false } = {}) => {
       const { targetId } = await send("Target.createTarget", { url: "about:blank", browserContextId, newWindow: true })
       const { sessionId } = await send("Target.attachToTarget", { targetId, flatten: true })
-      const window = new Window((method, params) => send(method, params, sessionId))
+      const window = new Window(connection, sessionId)
       const [width, height] = isPhone ? [390, 844] : [1440, 1400]
       await window.send("Emulation.setDeviceMetricsOverride", { width, height, deviceScaleFactor: 1, mobile: isPhone })
       await window.send("Emulation.setTouchEmulationEnabled", { enabled: isPhone, maxTouchPoints: 5 })
-      await window.send("Emulation.setEmulatedMedia", {
-        features: Object.entries(media).map(([name, value]) => ({ name, value })),
-      })
-      await window.visit(`http://127.0.0.1:${server.address().port}/${link}`)
+      await window.send("Page.enable")
+      await window.load("Page.navigate", { url: `http://127.0.0.1:${server.address().port}/${link}` })
       return window
     }
 
@@ -145,8 +155,7 @@ export async function runTests(tests) {
     await send("Target.disposeBrowserContext", { browserContextId })
   }
 
-  send("Browser.close")
-  await new Promise(resolve => chromium.on("close", resolve))
+  await Promise.all([once(chromium, "exit"), send("Browser.close")])
   server.close()
   rmSync(profile, { recursive: true, force: true, maxRetries: 5 })
 }

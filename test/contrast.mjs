@@ -86,19 +86,23 @@ async function findUnreadable(page, selector) {
   return lines.filter((_, at) => !stands[at]).map(line => line.words)
 }
 
-// The reload clears away the toast and the tooltip.
-async function onPhoneInSpring(open, media) {
-  const page = await open({ media })
-  await page.click("Phone")
-  await page.drag("Mar", "Jun")
-  await page.click("Revisit Phone · Signed up Mar–Jun")
+// The reload clears away any toast or tooltip.
+async function forceColors(page, theme) {
+  await page.send("Input.dispatchMouseEvent", { type: "mouseMoved", x: 0, y: 0 })
+  await page.send("Emulation.setEmulatedMedia", {
+    features: [{ name: "forced-colors", value: "active" }, { name: "prefers-color-scheme", value: theme }],
+  })
+
   await page.reload()
   await page.settle()
-  return page
 }
 
 async function chartsCanBeSeen(open, theme) {
-  const page = await onPhoneInSpring(open, { "forced-colors": "active", "prefers-color-scheme": theme })
+  const page = await open()
+  await page.click("Phone")
+  await page.drag("Mar", "Jun")
+  await forceColors(page, theme)
+
   const shapes = [
     ".pair .version-a", ".pair .version-b", ".swatch::before", ".legend i",
     ".plot .alone", ".gauge", ".fair", ".needle", ".day", ".band",
@@ -116,7 +120,36 @@ async function chartsCanBeSeen(open, theme) {
   deepEqual(picked, ["Phone", "Mar", "Apr", "May", "Jun"])
 }
 
+// A selector for each kind of thing that has a background and no words, and so is drawn for its shape.
+function findShapes() {
+  const isPainted = style => style.backgroundImage !== "none" || !style.backgroundColor.endsWith(", 0)")
+  const shapes = [...document.querySelectorAll("main [class]:not(button.plain:not(:empty))")].flatMap(element => {
+    const selector = [element.localName, ...element.classList].join(".")
+    if (isPainted(getComputedStyle(element, "::before"))) return [`${selector}::before`]
+    return element.textContent === "" && isPainted(getComputedStyle(element)) ? [selector] : []
+  })
+
+  return [...new Set(shapes)]
+}
+
+async function nothingIsLost(open, theme, link, clicks) {
+  const page = await open({ link })
+  for (const label of clicks) await page.click(label)
+  await page.reload()
+  const shapes = await page.run(findShapes)
+  ok(shapes.length > 10, "the page's shapes were found")
+
+  await forceColors(page, theme)
+  deepEqual(await findFaint(page, shapes), [])
+  deepEqual(await findUnreadable(page, "main :not(:disabled)"), [])
+}
+
+const retested = "#0000100001000010000300004000020000000003000fj000fg00003000fge50567dd"
+
 await runTests({
   "the charts can be seen in light forced colors": open => chartsCanBeSeen(open, "light"),
   "the charts can be seen in dark forced colors": open => chartsCanBeSeen(open, "dark"),
+  "a retested run loses no shape or word in light forced colors": open => nothingIsLost(open, "light", retested, ["May", "Jun"]),
+  "a fading or biased one loses none in dark forced colors": open =>
+    nothingIsLost(open, "dark", "", ["Countdown timer", "Japan", "Tablet", "Oct", "Hurried"]),
 })
