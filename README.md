@@ -16,7 +16,7 @@ For a quick tour, click Phone and then Desktop, and watch Phone lose its win.
     stet test --scripts # the page tests and the scripts in test/ need Chromium
     stet release        # writes the site to site/dist
 
-It's written in Stet, whose pages are experimental, and has only been tried in Chromium. In site/src, rules/ has the plain functions and their claims, wording.stet and listing.stet turn their answers into words and rows, session.stet has the state, and views/ draws it.
+It's written in Stet, whose pages are experimental, and has only been tried in Chromium. In site/src, rules/ has the plain functions and their claims, wording.stet and listing.stet turn their answers into words and rows, session.stet has the state, and views/ draws it. The scripts in test/ drive the built site, for gestures, forced colors and windows that race.
 
 ## Retests
 
@@ -89,7 +89,7 @@ The proofs are about the functions that keep the lists and work out the answers.
 
 ## Where the proofs stop, and what's only tested
 
-- **Drawing.** Nothing that's on the screen is proved. Nor are a slice's name, the rounding of numbers, or the "B − A" that a row gives for the run. The page tests read back all nine verdicts in the headline and the list, and all but "part of the experiment is lopsided" in the summary strip and the charts' dots. They read back both marks on a win for B in all of those places. It's only tested that a widened interval is drawn just where there's a verdict. The tests' figures were worked out separately, in Python, or given by the owner.
+- **Drawing.** Nothing that's on the screen is proved. Nor are a slice's name, the rounding of numbers, or the "B − A" that a row gives for the run. The page tests read back all nine verdicts in the headline and the list, and all but "part of the experiment is lopsided" in the summary strip and the charts' dots. They read back both marks on a win for B in all of those places. Their figures were worked out separately, in Python, or given by the owner. It's only tested that a widened interval is drawn just where there's a verdict, and that shapes and words stand out in Chromium's light and dark forced colors.
 - **Feeding the rules.** It's only tested that a click, a drag or a key picks the right slice and run, and that each run and each retest is judged on the right visitors. So is that a stray touch picks nothing, and that was in Chromium's emulation, and not on a real phone.
 - **Saving.** The compiler checks that one function, `change_notebook`, does all of the saving, and it's proved to apply the change that it's given. No proof stops it from doing more, such as replacing every list. Reloading, several tabs and a full disk are only tested.
 - **What can be lost.** Saved lists and run numbers are checked each time they're read, and if any is damaged, the page starts them all afresh and says so. A tab whose slices are saved over puts them back, as long as it's still open, and any open tab that has seen a retest puts that back. A tab that's still running the page from before retests drops them all when it saves, so they're lost unless a newer tab is open too. A browser that's killed may lose the last minute's slices and retests.
@@ -117,6 +117,7 @@ The proofs are about the functions that keep the lists and work out the answers.
 - **A drag adds its months if Shift is held when it ends,** and the chart lights those that it would pick. One that ends on the month where it began is a click.
 - **A touch that only scrolls, stops or zooms the page picks nothing,** and nor does one that a second finger joins, anywhere on the page. On the months, a finger or a pen is dragging once it has slid more than 15 pixels sideways. Short of that, it picks only if the browser takes it for a tap, which the second half of a double tap on a dialog's Close isn't. A sideways slide on the months is a drag even while the page is zoomed, so pan with two fingers there.
 - **"Retest:" and its outcome share a line** in the list from 1,360 wide. Below that they may wrap, to leave room for the names.
+- **With forced colors,** the charts use the system's colors. B's bars have the color of text, and A's are halfway between that and the background. Picked bars and the current row's name are highlighted, and no bar is dimmed. A dot doesn't show its verdict by color then, but the list has it in words.
 - **The charts that filter only count visitors.** A chart of who bought would show many slices without counting them.
 - **The first two experiments' seeds were picked** to have lucky slices close at hand in their first runs. Later runs are left to chance.
 

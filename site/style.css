@@ -79,3 +79,19 @@ figure { margin: 0 }
 @media (prefers-reduced-motion: reduce) {
   * { transition: none !important }
 }
+
+/* Forced colors take away backgrounds, so each shape opts out and is painted in the system's colors. */
+@media (forced-colors: active) {
+  :root {
+    --halftone: color-mix(in srgb, CanvasText, Canvas);
+    --version-a: var(--halftone);
+    --version-b: CanvasText;
+  }
+
+  [class*="tone-"] { --tone: CanvasText; --tone-ink: CanvasText }
+  .swatch::before, .seen, .pair { forced-color-adjust: none }
+  .seen { background: currentColor; color: inherit }
+
+  /* The bars keep their own ground on a highlight, so that they still match their key. */
+  .pair { background: Canvas; outline: 1px solid Canvas }
+}

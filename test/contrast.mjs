@@ -18,7 +18,8 @@ async function pixelsIn(page, boxes) {
     pen.drawImage(picture, 0, 0)
     const linear = byte => byte <= 10 ? byte / 3294.6 : ((byte / 255 + 0.055) / 1.055) ** 2.4
     return boxes.map(({ x, y, width, height }) => {
-      const bytes = pen.getImageData(x, y, Math.ceil(width), Math.ceil(height)).data
+      const [left, top] = [Math.round(x), Math.round(y)]
+      const bytes = pen.getImageData(left, top, Math.round(x + width) - left, Math.round(y + height) - top).data
       return Array.from({ length: bytes.length / 4 }, (_, at) =>
         0.2126 * linear(bytes[4 * at]) + 0.7152 * linear(bytes[4 * at + 1]) + 0.0722 * linear(bytes[4 * at + 2]))
     })

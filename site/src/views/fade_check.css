@@ -16,3 +16,9 @@
 details { margin: 0; padding: 0; border: 0 }
 ul { columns: 6rem; margin: 0.4rem 0 0; padding: 0; list-style: none }
 li { margin: 0 }
+
+@media (forced-colors: active) {
+  .band, .day { forced-color-adjust: none }
+  .band { outline: 1px solid CanvasText }
+  .day { background: CanvasText; outline: 1px solid Canvas }
+}

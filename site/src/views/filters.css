@@ -40,3 +40,9 @@ button[aria-pressed="true"] { background: var(--selected) }
 @media (width < 44rem) {
   .filters { grid-template-columns: 1fr }
 }
+
+@media (forced-colors: active) {
+  button[aria-pressed="true"] { background: Highlight; color: HighlightText }
+  .count { color: inherit }
+  .left-out .pair { opacity: 1 }
+}

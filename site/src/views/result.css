@@ -59,3 +59,7 @@
   background: var(--background);
   translate: -50% -50%;
 }
+
+@media (forced-colors: active) {
+  .alone, .at-bar { forced-color-adjust: none }
+}

@@ -20,3 +20,8 @@
 
 .chart > .untested { border: 2px solid var(--tone); background: var(--background) }
 .chart > .current { z-index: 1; outline: 2px solid var(--tone-ink); outline-offset: 1px }
+
+@media (forced-colors: active) {
+  .step { forced-color-adjust: none; background: var(--halftone) }
+  .chart > .dot { forced-color-adjust: none; --background: Canvas }
+}

@@ -23,3 +23,9 @@ button.lit { background: var(--selected) }
 .pair { display: flex; align-items: end; gap: 1px; width: 70%; height: 100% }
 .pair i { flex: 1; border-radius: 2px 2px 0 0; background: var(--version); transition: height 0.35s }
 .months:has(.lit) button:not(.lit) .pair { opacity: 0.3 }
+
+@media (forced-colors: active) {
+  button:not(.lit) { border-color: CanvasText; background: Canvas; color: CanvasText }
+  button.lit { forced-color-adjust: none; background: Highlight; color: HighlightText }
+  .months:has(.lit) button:not(.lit) .pair { opacity: 1 }
+}

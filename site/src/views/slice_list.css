@@ -13,3 +13,7 @@
 @media (width < 70rem) {
   .slices { flex: none; min-height: 0; max-height: 26rem }
 }
+
+@media (forced-colors: active) {
+  .row-link[aria-current] { color: HighlightText }
+}
