@@ -84,7 +84,7 @@ The proofs are about the functions that keep the lists and work out the answers.
 | The retest's rows agree with it. | The slices on offer are the listed ones that have a winner or are short of the bar. Each planned slice has a row with its own outcome and fresh totals, and its fresh estimate and p-value unless it's withheld. | retest, listing |
 | A retest has fresh visitors. | Just that the run number that it's given to invent them from is above 9,999, so no run that can be opened has it. | retest |
 | A link brings every slice that was on the list. | A link's text reads back as the same run, list, current slice and planned slices, in the same order. Adding it to a reader's lists makes that run and slice the current ones, and touches no other run. That run's list then has the sender's slices and the reader's, and no others. It's the sender's list, in order, if the reader had only the start of it, as a new reader does. | link, ledger, notebook |
-| A hunt never moves the page off a link. | Each link adds one to the count of links, and nothing lowers it. A hunt's step changes nothing if the count isn't the one that the hunt began with, and otherwise shows its slice. Merging in a copy of the lists that has counted more links shows that copy's run and slice, and merging in any other moves nothing. | notebook |
+| A hunt never moves the page off a link. | Each link adds one to the count of links, and no change that the page can ask for lowers it. A hunt's step changes nothing if the count isn't the one that the hunt began with, and otherwise shows its slice. Merging in a copy of the lists that has counted more links shows that copy's run and slice, and merging in any other moves nothing. | notebook |
 | A link that's cut short isn't read. | However much of its end is lost, what's left is refused. | link |
 
 ## Where the proofs stop, and what's only tested
