@@ -78,6 +78,17 @@ async function stopGlide(phone, label, { offset = 0, roll = 0 } = {}) {
   throw Error(`no finger stopped the page on ${label}`)
 }
 
+// The taps are 100 ms apart, and the page hears the second `lag` ms late. Gives what it landed on.
+async function doubleTapClose(phone, lag) {
+  const close = await phone.middle("Close"), start = Date.now()
+  await touch(phone, [[close]], start)
+  await phone.until(() => document.querySelector("dialog") === null)
+  await sleep(lag)
+  await touch(phone, [[close]], start + 100)
+  await phone.settle()
+  return phone.run(({ x, y }) => document.elementFromPoint(x, y).closest("button").ariaLabel, close)
+}
+
 await runTests({
   async "a finger that stops the page on a month picks nothing, and a tap or a drag then does"(open) {
     const phone = await onPhone(open)
@@ -134,13 +145,22 @@ await runTests({
     const phone = await onPhone(open)
     await scrollTo(phone, 290)
     await tap(phone, "Reveal the truth")
-    const close = await phone.middle("Close")
-    const start = Date.now()
-    await touch(phone, [[close]], start)
-    await phone.until(() => document.querySelector("dialog") === null)
-    await touch(phone, [[close]], start + 100)
-    await phone.settle()
-    equal(await phone.run(({ x, y }) => document.elementFromPoint(x, y).closest("button").ariaLabel, close), "Nov")
+    equal(await doubleTapClose(phone, 0), "Nov")
     deepEqual(await standing(phone), untouched)
+  },
+
+  async "nor does it pick from any chart, on a phone that's slow to hear the second tap"(open) {
+    const phone = await onPhone(open)
+    for (const label of ["Nov", "Japan", "Hurried"]) {
+      await scrollTo(phone, 0)
+      await tap(phone, "Reveal the truth")
+      const [target, close] = [await phone.middle(label), await phone.middle("Close")]
+      await scrollTo(phone, target.y - close.y)
+      equal(await doubleTapClose(phone, 700), label)
+      deepEqual(await standing(phone), untouched)
+    }
+
+    await tap(phone, "Hurried")
+    deepEqual(await phone.texts("#result h2"), ["Phone · Hurried"])
   },
 })
