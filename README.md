@@ -115,7 +115,7 @@ The proofs are about the functions that keep the lists and work out the answers.
 - **Opening a plan stops that tab's hunt.** It saves nothing, so another tab's hunt goes on until the retest starts, and the plan offers what it finds.
 - **Tabs follow each other** to the same experiment and slice, as well as sharing the lists.
 - **A drag adds its months if Shift is held when it ends,** and the chart lights those that it would pick. One that ends on the month where it began is a click.
-- **A touch that only scrolls, stops or zooms the page picks nothing,** and nor does one that a second finger joins, anywhere on the page. On the months, a finger or a pen is dragging once it has slid more than 15 pixels sideways. Short of that, it picks only if the browser takes it for a tap, which the second half of a double tap on a dialog's Close isn't. A sideways slide on the months is a drag even while the page is zoomed, so pan with two fingers there.
+- **A touch that only scrolls, stops or zooms the page picks nothing,** and nor does one that a second finger joins, anywhere on the page. On the months, a finger or a pen is dragging once it has slid more than 15 pixels sideways. Short of that, it picks only if the browser takes it for a tap. The second half of a double tap that closes a dialog presses nothing. A sideways slide on the months is a drag even while the page is zoomed, so pan with two fingers there.
 - **"Retest:" and its outcome share a line** in the list from 1,360 wide. Below that they may wrap, to leave room for the names.
 - **With forced colors,** the charts use the system's colors. B's bars have the color of text, and A's are halfway between that and the background. Picked bars and the current row's name are highlighted, and no bar is dimmed. A dot doesn't show its verdict by color then, but the list has it in words.
 - **The charts that filter only count visitors.** A chart of who bought would show many slices without counting them.

@@ -5,6 +5,7 @@ import ./rules/experiments
 import ./session
 import ./views/balance_check { BalanceCheck }
 import ./views/copy_link { BrowserCopier, Copier }
+import ./views/double_tap { keep_double_taps_in_dialogs }
 import ./views/experiment_picker { ExperimentTabs, RunPicker }
 import ./views/fade_check { FadeCheck }
 import ./views/filters { Filters }
@@ -22,7 +23,7 @@ claim never uses Storage.set except [session.change_notebook]
 with Copier = BrowserCopier {}
 
 view Page() {
-  <main>
+  <main on.mount={keep_double_taps_in_dialogs()}>
     <header class="masthead">
       <div>
         <h1>"Experiment Results by Segment"</h1>
