@@ -1,5 +1,5 @@
 import json
-import test_tabs { css, open_tab }
+import test_tabs { becomes_true, css, open_blank_tab, open_tab }
 import ./helpers { click_all, listed, percent_of, texts }
 import ./rules/leads { next_lead }
 import ./rules/notebook { Notebook, Run }
@@ -164,6 +164,23 @@ test "the page says where a run is lopsided, if its total doesn't show it" {
     "This slice's own split passes, but it may share a fault that shows in Phone.",
     "Lopsided",
   ]
+}
+
+test "a run that's lopsided in one part says so on a phone, whose strip leads to the result" {
+  tab = open_blank_tab()
+  tab.resize(390, 844)
+  tab.visit("/#0000100003000t600000000010000000000e2141b0d")
+  expect texts(tab, "[aria-selected=true]") == ["One-page checkout"] and tab.value("Run") == "934"
+  expect texts(tab, ".verdict strong, #summary .tag")
+    == ["No verdict: part of the experiment is lopsided", "Lopsided"]
+  expect tab.attribute(css(".dot"), "data-tip") == "Everyone: Lopsided"
+
+  expect tab.bounding_box(css("#result")).y > 844.0
+  tab.click(css("#summary"))
+  expect becomes_true(2s, () => 0.0 <= tab.bounding_box(css("#result")).y < 100.0)
+
+  tab.right_click("Jun")
+  expect tab.count(css(".lit")) == 0 and texts(tab, "#ledger h2") == ["1 slice examined"]
 }
 
 test "every tooltip is on something that Tab reaches, or is written out elsewhere" {

@@ -314,6 +314,27 @@ test "a reader keeps their own retest, and is told if it isn't the sender's" {
     }
 }
 
+test "a reader with their own slices and their own retest gets both reasons in one warning" {
+  tab = open_tab("/")
+  click_all(tab, ["Roomy layout", "Tablet", "Dec"])
+  helpers.start_retest(tab, ["Tablet"])
+  tab.visit("/#00001000010000100001000020000100000000fg000fg10045c75")
+  expect texts(tab, "#result h2") == ["USA"] and texts(tab, ".trials .name") == ["Tablet"]
+  expect texts(tab, ".slices tr:has([aria-current]) :is(td.wide-only, .tag)")
+    == ["4", "Short of the bar"]
+  expect warnings(tab) == [
+    "You had already examined 2 other slices in the link's run, so your bar and verdicts may differ from the sender's. You had already retested the link's run, so its retest is yours, and not the sender's.",
+  ]
+}
+
+test "a link that's made by hand can plan a biased filter, which only takes a share" {
+  tab = open_tab("/#0000100000000010000200003000020000000006400000000640000201df6b9")
+  expect texts(tab, ".limit b") == ["p ≤ 0.025"]
+  expect texts(tab, ".trials .name") == ["Phone", "Used a code"]
+  expect outcomes(tab) == ["Overstated", "Biased filter"]
+  expect texts(tab, ".trials .amount")[7..] == ["1,525 of 3,999", "1,512 of 4,014", "–", "–", "–"]
+}
+
 test "a link's retest counts among the reader's other runs, and confirms nothing that it shouldn't" {
   tab = open_tab("/")
   click_all(tab, ["Roomy layout", "New visitors", "Tablet"])

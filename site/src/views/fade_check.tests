@@ -122,6 +122,26 @@ test "B's win and its confirmation aren't said to fade when it's A's early lead 
   expect outcomes(tab) == ["B confirmed"]
 }
 
+test "A's wins are marked when it's A's early lead that fades" {
+  tab = open_tab("/#0000100000000qa000000000100000000008d28d870")
+  expect texts(tab, "[aria-selected=true]") == ["Green button"] and tab.value("Run") == "842"
+  figures = ".slices tr:has([aria-current]) :is(.row-link, .difference, .p-value)"
+  tab.click("Tablet")
+  expect texts(tab, figures) == ["Tablet", "−3.4", "0.0093"]
+  expect texts(tab, verdict_and_check)
+    == ["A wins, but the effect fades after the first days", "Fades", "−9.9", "−1.2"]
+  expect tab.has_text(css("#fading"), "It's A's early lead that faded.")
+
+  tab.click("Japan")
+  expect texts(tab, figures) == ["Tablet · Japan", "−8.4", "0.022"]
+  expect texts(tab, verdict_and_check) == [
+    "A wins, but the whole experiment's effect fades",
+    "Too few",
+    "The whole experiment fades, which a slice may share without showing it.",
+  ]
+  expect texts(tab, ".slices .tag") == ["A wins, may fade", "A wins, fades", "Unclear"]
+}
+
 fn fits_across(inner: BoundingBox, outer: BoundingBox) -> Bool {
   outer.x <= inner.x and inner.x + inner.width <= outer.x + outer.width
 }

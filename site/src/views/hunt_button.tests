@@ -1,5 +1,5 @@
 import test_tabs { becomes_true, open_tab, wait }
-import ../helpers { listed, texts }
+import ../helpers { click_all, listed, texts }
 
 with test_tabs
 
@@ -10,6 +10,18 @@ test "a hunt ends at something that looks like a win, and counts every slice on 
   expect becomes_true(1m, () => tab.is_visible("Hunt for a win"))
   expect texts(tab, ".verdict strong") == ["Looks like a win, but it's short of the bar"]
   expect texts(tab, "#result h2, #ledger h2") == ["Phone · USA", "6 slices examined"]
+}
+
+test "a hunt also ends at a lopsided slice that looks like a win, which the page doesn't count" {
+  tab = open_tab("/")
+  click_all(tab, ["One-page checkout", "Hunt for a win"])
+  expect becomes_true(1m, () => tab.is_visible("Hunt for a win"))
+  expect texts(tab, "#result h2, #ledger h2") == ["Germany · Signed up Dec", "5 slices examined"]
+  expect tab.is_visible("95% interval: +2.6 to +15.7")
+  expect texts(tab, ".slices .tag") == List<Text>.filled(5, "Lopsided")
+  tab.click("Reveal the truth")
+  expect texts(tab, ".truth :is(dt, .mistaken)")
+    == ["By p ≤ 0.05 alone", "2 false wins", "By this page", "0 false wins"]
 }
 
 test "a hunt is stopped by its button, a filter or another experiment" {

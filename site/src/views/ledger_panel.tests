@@ -77,6 +77,18 @@ test "the page says so when it takes back a win" {
   expect tab.is_visible("The bar rose, and Phone no longer has a winner.")
 }
 
+test "two wins that are taken back at once get one notice" {
+  tab = open_tab("/")
+  click_all(tab, ["Countdown timer", "Desktop", "Canada"])
+  expect texts(tab, ".slices .tag").map(it => it.contains(" wins")) == [true, true, true]
+  tab.click("Phone")
+  expect texts(tab, ".bar b") == ["p ≤ 0.017"]
+  expect listed(tab)[1..3] == ["Desktop · Canada", "Desktop"]
+  expect texts(tab, ".slices .tag")[1..3] == ["Short of the bar", "Short of the bar"]
+  expect tab.count(css(".toast")) == 1
+  expect tab.is_visible("The bar rose, and 2 slices no longer have a winner.")
+}
+
 test "a new slice comes into view, though the list was scrolled" {
   tab = open_tab("/")
   tab.resize(1440, 1100)
@@ -118,4 +130,15 @@ test "sorting by verdict keeps the marked wins together" {
   tab = open_tab("/")
   click_all(tab, ["Countdown timer", "India", "Phone", "India", css("th button", text: "Verdict")])
   expect texts(tab, ".slices .tag") == ["B wins, fades", "B wins, fades", "Unclear", "Unclear"]
+}
+
+test "sorting by verdict puts B's wins before A's, and sorting again reverses that" {
+  tab = open_tab("/#00001000020001s00000000010000000000fd0ca349")
+  expect texts(tab, "[aria-selected=true]") == ["Countdown timer"] and tab.value("Run") == "60"
+  tab.click("Phone")
+  tab.drag("Jan", "Mar")
+  tab.click(css("th button", text: "Verdict"))
+  expect texts(tab, ".slices .tag") == ["B wins, fades", "A wins", "Unclear"]
+  tab.click(css("th button", text: "Verdict"))
+  expect texts(tab, ".slices .tag") == ["Unclear", "A wins", "B wins, fades"]
 }

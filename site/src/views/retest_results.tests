@@ -93,6 +93,16 @@ test "bad luck can confirm a win for A" {
   expect figures(tab, "p") == ["0.015"] and texts(tab, ".trials .tone-win") == ["A confirmed"]
 }
 
+test "a confirmation for A is marked too, and isn't green" {
+  tab = open_tab("/#0000100000000qa000000000100000000008d28d870")
+  click_all(tab, ["Canada", "May"])
+  start_retest(tab, ["Canada · Signed up May"])
+  expect rows(tab) == [
+    "Canada · Signed up May | −11.5 | 71 of 156 | 45 of 132 | −11.4 | −22.7 to −0.2 | 0.047 | A confirmed, may fade",
+  ]
+  expect tab.count(css(".tone-win")) == 0
+}
+
 // Run 10,749 is lopsided as a whole, though its tablets aren't, and they favor B by 8.4 points.
 test "nothing is confirmed if the fresh visitors are lopsided" {
   var notebook = Notebook()
