@@ -1,6 +1,28 @@
+import ./population { Visitor }
+import ./segments { Profile, Segment }
 import ./tally { Group, Tally }
 
 // Each pair has a version's buyers, and then its visitors.
 pub fn tally_of(a: (u32, u32), b: (u32, u32)) -> Tally {
   Tally { a: Group { buyers: a.0, visitors: a.1 }, b: Group { buyers: b.0, visitors: b.1 } }
+}
+
+pub const level = tally_of((300, 1000), (300, 1000))
+pub const wide_win = tally_of((300, 1000), (450, 1000))
+pub const lopsided_win = tally_of((300, 1000), (400, 800))
+pub const small_win = tally_of((10, 90), (80, 90))
+
+// On each day A sells to 30 of 100, and B to `early` of 100 in the first week and `late` after it.
+pub fn visitors_on(device: Segment, early: Int, late: Int) -> List<Visitor> {
+  profile = Profile { device, country: :usa, signup: :may, promo: :no_code, pace: :hurried }
+  var visitors = List<Visitor>()
+  for day in 0..28 {
+    buyers = if day < 7 { early } else { late }
+    for number in 0..100 {
+      visitors.push(Visitor { profile, version: :a, day, has_bought: number < 30 })
+      visitors.push(Visitor { profile, version: :b, day, has_bought: number < buyers })
+    }
+  }
+
+  visitors
 }

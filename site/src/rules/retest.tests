@@ -1,14 +1,7 @@
-import ./helpers { tally_of }
+import ./helpers { level, lopsided_win, small_win, tally_of, visitors_on, wide_win }
 import ./invent
-import ./population { Visitor }
-import ./segments { Profile, Segment }
-import ./tally { Tally }
 
-const level = tally_of((300, 1000), (300, 1000))
-const narrow_win = tally_of((300, 1000), (345, 1000))  // Its p-value is 0.031, and it reaches +8.6.
-const wide_win = tally_of((300, 1000), (450, 1000))
-const lopsided_win = tally_of((300, 1000), (400, 800))
-const small_win = tally_of((10, 90), (80, 90))
+const slim_win = tally_of((300, 1000), (345, 1000))  // Its p-value is 0.031, and it reaches +8.6.
 
 fn swapped(tally: Tally) -> Tally { Tally { a: tally.b, b: tally.a } }
 
@@ -22,10 +15,10 @@ fn retest_of(pairs: [(Tally, Tally)]) -> Retest {
 fn outcomes(retest: Retest) -> List<Outcome> { retest.trials.map(it => it.outcome) }
 
 test "a confirmation comes before an overstatement, and depends on the rest of the plan" {
-  expect outcomes(retest_of([(wide_win, narrow_win)])) == [:confirmed(:b, :plain)]
-  expect outcomes(retest_of([(wide_win, narrow_win), (narrow_win, narrow_win)]))
+  expect outcomes(retest_of([(wide_win, slim_win)])) == [:confirmed(:b, :plain)]
+  expect outcomes(retest_of([(wide_win, slim_win), (slim_win, slim_win)]))
     == [:overstated, :inconclusive]
-  expect outcomes(retest_of([(wide_win, narrow_win), (narrow_win, wide_win)]))
+  expect outcomes(retest_of([(wide_win, slim_win), (slim_win, wide_win)]))
     == [:confirmed(:b, :plain), :confirmed(:b, :plain)]
 }
 
@@ -37,7 +30,7 @@ test "a slice that's withheld, tied or reversed has a p-value of 1, and keeps it
     (swapped(wide_win), Outcome.overstated),
   )
 
-  retest = retest_of([(wide_win, fresh), (narrow_win, narrow_win)])
+  retest = retest_of([(wide_win, fresh), (slim_win, slim_win)])
   expect retest.p_values[0] == holm.certain and retest.shares == 2
   expect outcomes(retest) == [outcome, :inconclusive]
 }
@@ -92,21 +85,6 @@ test "the outcomes agree with a plain reading of the rules" (drawn: List<(Gain, 
 
     expect found[position] == expected
   }
-}
-
-// On each day A sells to 30 of 100, and B to `early` of 100 in the first week and `late` after it.
-fn visitors_on(device: Segment, early: Int, late: Int) -> List<Visitor> {
-  profile = Profile { device, country: :usa, signup: :may, promo: :no_code, pace: :hurried }
-  var visitors = List<Visitor>()
-  for day in 0..28 {
-    buyers = if day < 7 { early } else { late }
-    for number in 0..100 {
-      visitors.push(Visitor { profile, version: :a, day, has_bought: number < 30 })
-      visitors.push(Visitor { profile, version: :b, day, has_bought: number < buyers })
-    }
-  }
-
-  visitors
 }
 
 test "fading marks a confirmation, whether it was in the run or the retest" {

@@ -1,11 +1,8 @@
-import ./helpers { tally_of }
+import ./helpers { level, lopsided_win, small_win, tally_of, visitors_on, wide_win }
 import ./invent
 import ./population { Visitor }
 
-const level = tally_of((300, 1000), (300, 1000))
 const narrow_win = tally_of((300, 1000), (350, 1000))  // Its p-value is 0.017.
-const wide_win = tally_of((300, 1000), (450, 1000))
-const lopsided_win = tally_of((300, 1000), (400, 800))
 
 fn verdicts(tallies: [Tally]) -> List<Verdict> {
   evidence = tallies.map(tally => Evidence.of(Slice.everyone(), tally, level))
@@ -39,7 +36,7 @@ test "each obstacle stops even a wide win" {
     == :withheld(:behavior)
   expect judge(Evidence.of(Slice.of([:may]), wide_win, lopsided_win), 1, (_, _) => :plain)
     == :withheld(:lopsided_overall)
-  expect verdicts([tally_of((10, 90), (80, 90))]) == [:withheld(:too_few)]
+  expect verdicts([small_win]) == [:withheld(:too_few)]
 }
 
 // Its phones are split 9,460 to 8,379, and everyone 19,637 to 19,022, which just passes.
@@ -88,21 +85,6 @@ test "with the days reversed, the marks go and nothing else changes" {
   expect Set.of(plain.findings.filter_map(it => it.verdict.mark())) == Set.of([Mark.plain])
   expect plain.p_values == marked.p_values and plain.shares == marked.shares
   expect plain.winners() == marked.winners()
-}
-
-// On each day A sells to 30 of 100, and B to `early` of 100 in the first week and `late` after it.
-fn visitors_on(device: Segment, early: Int, late: Int) -> List<Visitor> {
-  profile = Profile { device, country: :usa, signup: :may, promo: :no_code, pace: :hurried }
-  var visitors = List<Visitor>()
-  for day in 0..28 {
-    buyers = if day < 7 { early } else { late }
-    for number in 0..100 {
-      visitors.push(Visitor { profile, version: :a, day, has_bought: number < 30 })
-      visitors.push(Visitor { profile, version: :b, day, has_bought: number < buyers })
-    }
-  }
-
-  visitors
 }
 
 test "a slice that fades is marked alone, if the whole experiment doesn't fade" {
