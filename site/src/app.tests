@@ -1,8 +1,7 @@
-import json
 import test_tabs { becomes_true, css, open_blank_tab, open_tab }
-import ./helpers { click_all, listed, percent_of, texts }
-import ./rules/leads { next_lead }
-import ./rules/notebook { Notebook, Run }
+import ./helpers { click_all, listed, open_run, open_with, percent_of, texts }
+import ./rules/helpers as rules { hunted_ledger, notebook_with }
+import ./rules/notebook { Run }
 import ./rules/slice { Slice }
 
 with test_tabs
@@ -33,17 +32,9 @@ test "the page fits a phone, and keeps the gist of the result in view" {
 }
 
 test "the strip's longest tag doesn't cut off the bar" {
-  var notebook = Notebook()
-  notebook.open(Run { experiment: :timer, number: 1 })
-  for _ in 0..60 {
-    notebook.examine(next_lead(notebook.ledger(notebook.run)) else break)
-  }
-
-  notebook.examine(Slice.of([:phone, :brazil]))
-
-  tab = open_tab("/")
+  slices = hunted_ledger(size: 61).slices + [Slice.of([:phone, :brazil])]
+  tab = open_with(notebook_with(slices, run: Run { experiment: :timer, number: 1 }))
   tab.resize(390, 800)
-  tab.store(:local, "notebook", json.encode(notebook))
   expect texts(tab, "#summary .tag") == ["B wins, may fade"]
   expect not tab.overflows_horizontally(css("#summary .note"))
 }
@@ -155,10 +146,7 @@ test "nothing on the page names a winner in a lopsided experiment" {
 }
 
 test "the page says where a run is lopsided, if its total doesn't show it" {
-  var notebook = Notebook()
-  notebook.open(Run { experiment: :one_page, number: 934 })
-  tab = open_tab("/")
-  tab.store(:local, "notebook", json.encode(notebook))
+  tab = open_run(:one_page, 934)
   expect texts(tab, "#result.tone-withheld .verdict > *, .slices .tag.tone-withheld") == [
     "No verdict: part of the experiment is lopsided",
     "This slice's own split passes, but it may share a fault that shows in Phone.",

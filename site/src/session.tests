@@ -1,21 +1,17 @@
 import json
 import random
 import test_tabs { BrowserTab, css, open_blank_tab, open_tab, wait }
-import ./helpers { click_all, listed, outcomes, texts }
+import ./helpers {
+  click_all, listed, open_run, open_with, outcomes, saved_notebook, saved_text, store_notebook,
+  store_text, texts,
+}
+import ./rules/helpers as rules { hunted_ledger, notebook_with }
 
 with test_tabs
 
-fn open_after_every_lead() -> BrowserTab {
-  var notebook = Notebook()
-  while next_lead(notebook.ledger(notebook.run)) is some(lead) { notebook.examine(lead) }
-  tab = open_tab("/")
-  tab.store(:local, "notebook", json.encode(notebook))
-  tab
-}
-
 test "a long list is all counted, and a hunt with nothing left to try says so" {
   set_time_limit(2m)
-  tab = open_after_every_lead()
+  tab = open_with(notebook_with(hunted_ledger().slices))
   click_all(tab, ["Clear filters", "Phone", "USA", "Hunt for a win"])
   expect texts(tab, "#ledger h2, .bar b") == ["148 slices examined", "p ≤ 0.00034"]
   expect tab.count(css(".dot")) == 148
@@ -24,7 +20,7 @@ test "a long list is all counted, and a hunt with nothing left to try says so" {
 
 test "the page starts afresh if what's saved can't be read" {
   tab = open_tab("/")
-  tab.store(:local, "notebook", "[nonsense")
+  store_text(tab, "[nonsense")
   tab.reload()
   tab.click("Phone")
   expect texts(tab, "#ledger h2") == ["2 slices examined"]
@@ -34,23 +30,22 @@ test "the page says so if it has lost count" {
   tab = open_tab("/")
   click_all(tab, ["Desktop", "Tablet"])
   expect tab.count(css("#lost-lists")) == 0
-  tab.store(:local, "notebook", "[nonsense", is_heard: false)
+  store_text(tab, "[nonsense", is_heard: false)
   tab.reload()
   expect tab.has_text(css("#lost-lists"), "couldn't be read")
 }
 
 test "however the saved text is damaged, a slice only regains its win beside a warning" {
   set_time_limit(3m)
-  var notebook = Notebook(), rng = random.new(1)
-  for device in devices { notebook.examine(Slice.of([device])) }
-  whole = json.encode(notebook)
+  var rng = random.new(1)
+  whole = json.encode(notebook_with(devices.map(Slice.only)))
 
   tab = open_tab("/")
   for round in 0..6 {
-    tab.store(:local, "notebook", whole, is_heard: false)
+    store_text(tab, whole, is_heard: false)
     tab.reload()
     cut = rng.below(whole.size)
-    tab.store(:local, "notebook", whole[..cut] + whole[cut + 1..])
+    store_text(tab, whole[..cut] + whole[cut + 1..])
     if round % 2 == 0 { tab.reload() }
 
     tab.click("Phone")
@@ -81,10 +76,8 @@ test "slices that couldn't be saved are saved once there's room" {
 test "a tab that missed another's slices doesn't erase them" {
   tab = open_tab("/")
   tab.click("Phone")
-  var newer = Notebook()
-  newer.examine(Slice.of([:phone]))
-  newer.examine(Slice.of([:japan]))
-  tab.store(:local, "notebook", json.encode(newer), is_heard: false)
+  newer = notebook_with([Slice.only(:phone), Slice.only(:japan)])
+  store_notebook(tab, newer, is_heard: false)
   tab.click("Clear filters")
   expect listed(tab) == ["Japan", "Phone", "Everyone"]
 }
@@ -94,9 +87,7 @@ test "a slice is put back if another tab saves over it" {
   tab.click("Desktop")
 
   // The other tab read the notebook just before that click, and saves just after it.
-  var other = Notebook()
-  other.examine(Slice.of([:phone]))
-  tab.store(:local, "notebook", json.encode(other))
+  store_notebook(tab, notebook_with([Slice.only(:phone)]))
   tab.reload()
   expect listed(tab) == ["Desktop", "Phone", "Everyone"]
   expect texts(tab, ".slices .tag") == ["Unclear", "Short of the bar", "Unclear"]
@@ -107,7 +98,7 @@ test "two tabs that both put slices back settle on one list" {
   (first, second) = (open_tab("/"), open_tab("/"))
   first.click("Phone")
   second.click("Tablet")
-  first.store(:local, "notebook", json.encode(Notebook()))
+  store_notebook(first, Notebook())
   wait(1s)
   expect listed(first) == ["Tablet", "Phone", "Everyone"] and listed(second) == listed(first)
 }
@@ -115,8 +106,8 @@ test "two tabs that both put slices back settle on one list" {
 test "a tab doesn't answer a save that it can't read with one of its own" {
   tab = open_tab("/")
   tab.click("Phone")
-  tab.store(:local, "notebook", "from a newer version")
-  expect tab.stored(:local, "notebook") == "from a newer version"
+  store_text(tab, "from a newer version")
+  expect saved_text(tab) == "from a newer version"
   tab.click("Tablet")
   expect listed(tab) == ["Tablet", "Phone", "Everyone"]
 }
@@ -138,23 +129,22 @@ test "whatever is saved over them, a tab's slices are all there after its next c
       other.apply(:examine(any_run(edit rng), Slice.of([devices[rng.below(3)]])))
     }
 
-    tab.store(:local, "notebook", json.encode(other), is_heard: is_heard)
+    store_notebook(tab, other, is_heard: is_heard)
     click_all(tab, [any_run(edit rng).experiment.title, devices[rng.below(3)].label])
 
-    now = json.decode<Notebook>(tab.stored(:local, "notebook") else "")
+    now = saved_notebook(tab)
     examined.push((now.run, now.ledger(now.run).current()))
     examined.push((other.run, other.ledger(other.run).current()))
     expect examined.all(it => now.ledger(it.0).slices.has(it.1))
   }
 }
 
-// A tab that's frozen, or in the back/forward cache, doesn't hear what the others save.
 fn open_behind_another_tab() -> BrowserTab {
   tab = open_tab("/")
   tab.click("Phone")
-  var newer = json.decode<Notebook>(tab.stored(:local, "notebook") else "")
+  var newer = saved_notebook(tab)
   newer.open(Run { experiment: :promo_box, number: 1 })
-  tab.store(:local, "notebook", json.encode(newer), is_heard: false)
+  store_notebook(tab, newer, is_heard: false)
   tab
 }
 
@@ -347,7 +337,7 @@ test "a link's retest counts among the reader's other runs, and confirms nothing
 
 test "a link doesn't hide that the reader's lists were lost" {
   tab = open_blank_tab()
-  tab.store(:local, "notebook", "[nonsense")
+  store_text(tab, "[nonsense")
   tab.visit(link_to([:phone]))
   expect listed(tab) == ["Phone", "Everyone"] and tab.is_visible(css("#lost-lists"))
 }
@@ -359,7 +349,7 @@ test "a link stops a hunt in any tab, and its slices are put back if they're sav
   opener = each(first, second)
   opener.visit(link_to([:tablet, :usa], planned: [:tablet], experiment: :layout))
   wait(2s)
-  opener.store(:local, "notebook", json.encode(Notebook()))
+  store_notebook(opener, Notebook())
   first.click("Roomy layout")
   for tab in [first, second] {
     expect listed(tab) == ["USA", "Tablet", "Everyone"] and outcomes(tab) == ["B confirmed"]
@@ -368,10 +358,6 @@ test "a link stops a hunt in any tab, and its slices are put back if they're sav
 
 const retested_link = "/#0000100001000010000300004000020000000003000fj000fg00003000fge50567dd"
 
-fn saved_in(tab: BrowserTab) -> Notebook {
-  json.decode<Notebook>(tab.stored(:local, "notebook") else "")
-}
-
 // What a hunt saves at its next step, if it read the notebook as it's given here.
 fn after_next_lead(take notebook: Notebook) -> Notebook {
   notebook.examine(next_lead(notebook.ledger(notebook.run)) else panic("there are leads left"))
@@ -379,11 +365,7 @@ fn after_next_lead(take notebook: Notebook) -> Notebook {
 }
 
 fn hunting_in_run_4() -> BrowserTab {
-  var notebook = Notebook()
-  notebook.open(Run { experiment: :button, number: 4 })
-  tab = open_blank_tab()
-  tab.store(:local, "notebook", json.encode(notebook))
-  tab.visit("/")
+  tab = open_run(:button, 4)
   tab.click("Hunt for a win")
   tab
 }
@@ -391,9 +373,9 @@ fn hunting_in_run_4() -> BrowserTab {
 test "a link's window stays on it, though a hunt that hadn't heard of it saves just afterward" {
   set_time_limit(2m)
   hunter = hunting_in_run_4()
-  late = after_next_lead(saved_in(hunter))
+  late = after_next_lead(saved_notebook(hunter))
   reader = open_tab(retested_link)
-  reader.store(:local, "notebook", json.encode(late))
+  store_notebook(reader, late)
   wait(2s)
   for _ in 0..2 {
     expect texts(reader, "[aria-selected=true], #result h2, #ledger h2")
@@ -403,7 +385,7 @@ test "a link's window stays on it, though a hunt that hadn't heard of it saves j
   }
 
   expect hunter.is_visible("Hunt for a win")
-  expect saved_in(reader).ledger(late.run) == late.ledger(late.run)
+  expect saved_notebook(reader).ledger(late.run) == late.ledger(late.run)
 }
 
 // How a link's save may meet a hunt's next step. In the last two, neither has seen the other.
@@ -411,7 +393,7 @@ type Race = hunt_hears_first | hunt_reads_unheard | hunt_saves_last | link_saves
 
 // Two browsers stand for two windows, so that a test can choose when each hears the other's saves.
 fn pass_on(from: BrowserTab, to: BrowserTab, is_heard: Bool = true) {
-  to.store(:local, "notebook", from.stored(:local, "notebook"), is_heard: is_heard)
+  store_text(to, saved_text(from), is_heard: is_heard)
 }
 
 test "any link ends on its own run and slice, and stops a hunt, however their saves meet" {
@@ -419,7 +401,7 @@ test "any link ends on its own run and slice, and stops a hunt, however their sa
   (hunter, reader) = (hunting_in_run_4(), open_blank_tab(browser: "other"))
   wait(hunting_pace)
   pass_on(hunter, reader)
-  before = saved_in(hunter)
+  before = saved_notebook(hunter)
   copied = Link.to(before.run, before.ledger(before.run))
 
   // The last two bring nothing that the reader hasn't got.
@@ -433,7 +415,7 @@ test "any link ends on its own run and slice, and stops a hunt, however their sa
   }
 
   wait(hunting_pace)
-  hunted = saved_in(hunter).ledger(before.run).slices
+  hunted = saved_notebook(hunter).ledger(before.run).slices
   if race == :link_saves_last { pass_on(reader, hunter) }
   for _ in 0..2 {
     pass_on(hunter, reader)
@@ -441,9 +423,9 @@ test "any link ends on its own run and slice, and stops a hunt, however their sa
     wait(hunting_pace)
   }
 
-  after = saved_in(reader)
+  after = saved_notebook(reader)
   expect after.run == link.run and after.ledger(link.run).current() == link.slices[link.position]
-  expect after.ledger(before.run).slices == hunted and saved_in(hunter) == after
+  expect after.ledger(before.run).slices == hunted and saved_notebook(hunter) == after
   expect hunter.is_visible("Hunt for a win")
 
   // From then on the windows follow each other, even into another hunt.

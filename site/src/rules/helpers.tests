@@ -1,5 +1,9 @@
+import ./leads { next_lead }
+import ./ledger { Ledger }
+import ./notebook { Notebook, Run }
 import ./population { Visitor }
 import ./segments { Profile, Segment }
+import ./slice { Slice }
 import ./tally { Group, Tally }
 
 // Each pair has a version's buyers, and then its visitors.
@@ -25,4 +29,21 @@ pub fn visitors_on(device: Segment, early: Int, late: Int) -> List<Visitor> {
   }
 
   visitors
+}
+
+pub const first_run = Run { experiment: :button, number: 1 }
+
+// A notebook that's open at this run, where these slices were examined in turn.
+pub fn notebook_with(slices: [Slice], run: Run = first_run) -> Notebook {
+  var notebook = Notebook()
+  notebook.open(run)
+  for slice in slices { notebook.examine(slice) }
+  notebook
+}
+
+// The list after a hunt that no win stops. It ends at this size, or with nothing left to try.
+pub fn hunted_ledger(size: Int = Int.max_value()) -> Ledger {
+  var ledger = Ledger()
+  while ledger.slices.size < size { ledger.examine(next_lead(ledger) else break) }
+  ledger
 }

@@ -1,11 +1,11 @@
+import ./helpers { first_run, notebook_with }
 import ./segments { Segment }
 import ./tally { Version }
 
-const first_run = Run { experiment: :button, number: 1 }
+fn after_examining(segments: [Segment]) -> Notebook { notebook_with(segments.map(Slice.only)) }
 
 test "each run keeps its own ledger" {
-  var notebook = Notebook()
-  notebook.examine(Slice.of([:phone]))
+  var notebook = after_examining([:phone])
   notebook.rerun(:button)
   expect notebook.run.number == 2 and notebook.ledger(notebook.run).slices.size == 1
   expect notebook.latest_run(:timer).number == 1
@@ -17,9 +17,8 @@ test "each run keeps its own ledger" {
 }
 
 test "restoring adds just what's missing, once, and stays on the same slice" {
-  var notebook = Notebook(), earlier = Notebook()
-  for segment in [Segment.phone, :may] { earlier.examine(Slice.of([segment])) }
-  for segment in [Segment.may, :japan] { notebook.examine(Slice.of([segment])) }
+  earlier = after_examining([:phone, :may])
+  var notebook = after_examining([:may, :japan])
   for _ in 0..2 { notebook.restore(earlier) }
 
   ledger = notebook.ledger(first_run)
@@ -28,8 +27,7 @@ test "restoring adds just what's missing, once, and stays on the same slice" {
 }
 
 test "a notebook reads back as it was saved" {
-  var notebook = Notebook()
-  notebook.examine(Slice.of([:phone, :may, :june]))
+  var notebook = notebook_with([Slice.of([:phone, :may, :june])])
   notebook.rerun(:button)
   expect json.decode<Notebook>(json.encode(notebook)) == notebook
 }
@@ -77,12 +75,6 @@ fn plan_of(segments: [Segment]) -> Plan {
     slices: segments.map(Slice.only),
     confirmed: segments.map(it => if it == :phone { some(Version.b) } else { none }),
   }
-}
-
-fn after_examining(segments: [Segment]) -> Notebook {
-  var notebook = Notebook()
-  for segment in segments { notebook.examine(Slice.only(segment)) }
-  notebook
 }
 
 test "a run keeps its first retest, and a new run has none" {

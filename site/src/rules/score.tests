@@ -1,6 +1,5 @@
-import ./helpers { tally_of }
+import ./helpers { hunted_ledger, tally_of }
 import ./invent
-import ./leads { next_lead }
 import ./ledger { Ledger }
 import ./population { Population }
 import ./slice { Slice }
@@ -15,9 +14,7 @@ test "a win is real if it goes to B, in a slice that has people whom B helps" {
 
 test "where B does nothing, 40 slices usually fool a plain 0.05 and seldom fool the page" {
   set_time_limit(2m)
-  var ledger = Ledger()
-  while ledger.slices.size < 40 { ledger.examine(next_lead(ledger) else break) }
-
+  ledger = hunted_ledger(size: 40)
   var fooled_plain = 0, fooled_page = 0
   for run in 1..=200 {
     review = Review.of(ledger, Population.of(invent.visitors(:button, run)))
@@ -32,9 +29,8 @@ test "where B does nothing, 40 slices usually fool a plain 0.05 and seldom fool 
 // README.md and the truth's dialog quote this. Holm's 5% doesn't cover a list that stops at a win.
 test "where B does nothing, a hunt ends in a false win in about one run of nine" {
   set_time_limit(3m)
-  var all = Ledger(), fooled = 0
-  while next_lead(all) is some(lead) { all.examine(lead) }
-
+  all = hunted_ledger()
+  var fooled = 0
   for run in 1..=200 {
     population = Population.of(invent.visitors(:button, run))
     var hunted = Ledger()
@@ -52,9 +48,8 @@ test "where B does nothing, a hunt ends in a false win in about one run of nine"
 
 test "where B does nothing, a retest seldom confirms the luckiest of all the leads" {
   set_time_limit(3m)
-  var all = Ledger(), fooled = 0
-  while next_lead(all) is some(lead) { all.examine(lead) }
-
+  all = hunted_ledger()
+  var fooled = 0
   for run in 1..=200 {
     first = Population.of(invent.visitors(:button, run))
     luckiest = retest.candidates(Review.of(all, first)).min_by(it => it.p_value()) else continue

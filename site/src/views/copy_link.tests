@@ -1,5 +1,7 @@
 import test_tabs { BrowserTab, css, open_tab }
-import ../helpers { click_all, listed, outcomes, start_retest, texts, with_long_list }
+import ../helpers {
+  click_all, listed, open_with, outcomes, saved_text, start_retest, texts, with_long_list,
+}
 
 with test_tabs
 
@@ -13,9 +15,9 @@ fn address_of(link: Str) -> Text {
 }
 
 fn copy_link(tab: BrowserTab) -> Text {
-  before = tab.stored(:local, "notebook")
+  before = saved_text(tab)
   tab.click("Copy link")
-  expect tab.is_visible("Link copied.") and tab.stored(:local, "notebook") == before
+  expect tab.is_visible("Link copied.") and saved_text(tab) == before
   tab.copied() else panic("it was copied")
 }
 
@@ -118,14 +120,14 @@ test "a link that's cut short changes nothing, and the page says so" {
   set_time_limit(2m)
   link = link_to_retest()
   earlier = reader_on_phone()
-  saved = earlier.stored(:local, "notebook")
+  saved = saved_text(earlier)
   earlier.close()
 
   for lost in [1, 5] {
     reader = open_as_reader(link[..link.size - lost])
     expect reader.is_visible("This link couldn't be read.")
     expect_phone_wins(reader)
-    expect reader.stored(:local, "notebook") == saved
+    expect saved_text(reader) == saved
     reader.close()
   }
 
@@ -171,9 +173,8 @@ test "if the browser won't copy a link, it's shown" with Copier = RefusingCopier
 test "a link to 500 slices and a long retest fits a phone, and brings them all"
     with Copier = RefusingCopier {} {
   set_time_limit(3m)
-  sender = open_tab("/")
+  sender = open_with(with_long_list(500))
   sender.resize(390, 800)
-  sender.store(:local, "notebook", with_long_list(500))
   click_all(sender, ["Plan a retest", "Select all rows shown", "Start the retest", "Copy link"])
   box = sender.bounding_box(css("dialog"))
   expect box.x >= 0.0
@@ -184,8 +185,7 @@ test "a link to 500 slices and a long retest fits a phone, and brings them all"
   reader = open_as_reader(sender.value("Copy it by hand"))
   sender.click("Close")
   expect texts(reader, "#ledger h2") == ["500 slices examined"]
-  expect reader.stored(:local, "notebook")
-    == sender.stored(:local, "notebook")?.replace(`"links_opened":0`, `"links_opened":1`)
+  expect saved_text(reader) == saved_text(sender).replace(`"links_opened":0`, `"links_opened":1`)
   shown = "#result h2, .verdict, .bar, .limit, .sharing"
   expect texts(reader, shown) == texts(sender, shown)
 }

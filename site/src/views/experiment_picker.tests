@@ -1,5 +1,5 @@
 import test_tabs { BrowserTab, css, open_tab }
-import ../helpers { click_all, listed, texts }
+import ../helpers { click_all, listed, saved_text, store_text, texts }
 
 with test_tabs
 
@@ -50,8 +50,8 @@ test "a filter on behavior has no winner, however good it looks" {
 fn open_with_run_number(number: Str) -> BrowserTab {
   tab = open_tab("/")
   tab.click("New visitors")
-  saved = tab.stored(:local, "notebook") else panic("the new run was saved")
-  tab.store(:local, "notebook", saved.replace(`"number":2`, `"number":` + number), is_heard: false)
+  saved = saved_text(tab)
+  store_text(tab, saved.replace(`"number":2`, `"number":` + number), is_heard: false)
   tab.reload()
   tab
 }
@@ -83,8 +83,8 @@ test "the last run is made once, though two tabs ask for it" {
   tab = open_with_run_number("9998")
   if each(false, true) {
     // The other tab got there first, and this one hasn't heard.
-    saved = tab.stored(:local, "notebook") else panic("run 9,998 was saved")
-    tab.store(:local, "notebook", saved.replace("9998", "9999"), is_heard: false)
+    saved = saved_text(tab)
+    store_text(tab, saved.replace("9998", "9999"), is_heard: false)
   }
 
   tab.click("New visitors")

@@ -1,8 +1,10 @@
-import json
 import random
 import test_tabs { BrowserTab, becomes_true, css, open_tab, wait }
-import ../helpers { click_all, listed, outcomes, start_retest, texts, with_long_list }
-import ../rules/notebook { Notebook, Run }
+import ../helpers {
+  click_all, listed, open_with, outcomes, saved_notebook, start_retest, store_notebook, texts,
+  with_long_list,
+}
+import ../rules/notebook { Notebook }
 import ../rules/plan { Plan }
 import ../rules/slice { Slice }
 
@@ -12,13 +14,10 @@ const three_findings: List<Text> = ["Roomy layout", "Tablet", "USA", "Tablet"]
 
 fn retested(tab: BrowserTab) -> List<Text> { texts(tab, ".trials .name") }
 
-fn saved_in(tab: BrowserTab) -> Text { tab.stored(:local, "notebook") else panic("it was saved") }
-
-// What a tab would save if it had read `saved`, and then retested USA.
-fn with_usa_retested(saved: Str) -> Text {
-  var notebook = json.decode<Notebook>(saved)
+// What a tab would save if it had read this notebook, and then retested USA.
+fn with_usa_retested(take notebook: Notebook) -> Notebook {
   notebook.apply(:retest(copy notebook.run, Plan { slices: [Slice.only(:usa)], confirmed: [none] }))
-  json.encode(notebook)
+  notebook
 }
 
 test "an open plan closes when another tab starts the retest, and both show that one" {
@@ -37,7 +36,7 @@ test "an open plan closes when another tab starts the retest, and both show that
 test "a tab that hasn't heard of a retest can't start another, and is told so" {
   tab = open_tab("/")
   click_all(tab, three_findings + ["Plan a retest", "Select Tablet"])
-  tab.store(:local, "notebook", with_usa_retested(saved_in(tab)), is_heard: false)
+  store_notebook(tab, with_usa_retested(saved_notebook(tab)), is_heard: false)
   tab.click("Start the retest")
   expect retested(tab) == ["USA"] and tab.count(css(".plan")) == 0
   expect tab.is_visible("Another tab had already started this run's retest.")
@@ -47,10 +46,10 @@ test "a retest is put back if another tab saves over it, even after a reload" {
   set_time_limit(2m)
   tab = open_tab("/")
   tab.click("Phone")
-  older = each(saved_in(tab), json.encode(Notebook()))
+  older = each(saved_notebook(tab), Notebook())
   start_retest(tab, ["Phone"])
   if each(false, true) { tab.reload() }
-  tab.store(:local, "notebook", older)
+  store_notebook(tab, older)
   tab.reload()
   expect outcomes(tab) == ["Overstated"] and listed(tab) == ["Phone", "Everyone"]
 }
@@ -59,14 +58,14 @@ test "two plans that start in the same instant settle on one, and the other neve
   set_time_limit(2m)
   (first, second) = (open_tab("/"), open_tab("/"))
   click_all(first, three_findings)
-  unplanned = saved_in(first)
+  unplanned = saved_notebook(first)
   start_retest(first, ["Tablet"])
-  first.store(:local, "notebook", with_usa_retested(unplanned))
+  store_notebook(first, with_usa_retested(unplanned))
   wait(1s)
   expect retested(first) == ["USA"] and retested(second) == ["USA"]
 
   second.close()
-  first.store(:local, "notebook", unplanned)
+  store_notebook(first, unplanned)
   first.reload()
   expect retested(first) == ["USA"]
 }
@@ -88,7 +87,7 @@ test "whatever two tabs do afterward, a retest stays as it was" {
   var rng = random.new(1)
   tabs = [open_tab("/"), open_tab("/")]
   click_all(tabs[0], three_findings)
-  unplanned = saved_in(tabs[0])
+  unplanned = saved_notebook(tabs[0])
   start_retest(tabs[1], ["Tablet · USA", "USA"])
   panel = texts(tabs[0], "#retest")
 
@@ -97,7 +96,7 @@ test "whatever two tabs do afterward, a retest stays as it was" {
     tab = tabs[rng.below(2)]
     match rng.below(6) {
       0 => tab.reload()
-      1 => tab.store(:local, "notebook", unplanned)
+      1 => store_notebook(tab, unplanned)
       2 => click_all(tab, ["Countdown timer", "Roomy layout"])
       else => tab.click(targets[rng.below(targets.size)])
     }
@@ -108,9 +107,8 @@ test "whatever two tabs do afterward, a retest stays as it was" {
 
 test "a long plan can be ticked all at once, and its last row reached by keyboard" {
   set_time_limit(2m)
-  tab = open_tab("/")
+  tab = open_with(with_long_list(150))
   tab.resize(390, 800)
-  tab.store(:local, "notebook", with_long_list(150))
   last = listed(tab)[0]
   click_all(tab, ["Plan a retest", "Select all rows shown", "Start the retest"])
   expect tab.has_text(css(".sharing"), "146 planned slices") and not retested(tab).has(last)

@@ -1,5 +1,5 @@
 import test_tabs { css, open_tab, wait }
-import ../helpers { click_all, listed, texts }
+import ../helpers { click_all, listed, saved_text, texts }
 
 with test_tabs
 
@@ -15,13 +15,13 @@ test "nothing can be planned without a finding, and the page says why" {
 test "a plan that's closed uses nothing up, and one that's started is the run's last" {
   tab = open_tab("/")
   tab.click("Phone")
-  saved = tab.stored(:local, "notebook")
+  saved = saved_text(tab)
   tab.click("Plan a retest")
   expect texts(tab, ".offers :is(.name, .first, .smallest)") == ["Phone", "+1.6", "1.9"]
   expect tab.is_disabled("Start the retest") and tab.has_text(css("#plan-warning"), "is final")
 
   click_all(tab, ["Select Phone", "Close", "Plan a retest"])
-  expect tab.stored(:local, "notebook") == saved and not tab.is_checked("Select Phone")
+  expect saved_text(tab) == saved and not tab.is_checked("Select Phone")
 
   click_all(tab, ["Select Phone", "Start the retest"])
   expect tab.count(css(".plan")) == 0 and tab.is_disabled("Plan a retest")

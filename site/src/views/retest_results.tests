@@ -1,6 +1,5 @@
-import json
 import test_tabs { BrowserTab, css, open_tab }
-import ../helpers { click_all, listed, outcomes, start_retest, texts }
+import ../helpers { click_all, listed, open_run, open_with, outcomes, start_retest, texts }
 import ../rules/experiments { Experiment }
 import ../rules/notebook { Notebook, Run }
 import ../rules/plan { Plan }
@@ -105,10 +104,7 @@ test "a confirmation for A is marked too, and isn't green" {
 
 // Run 10,749 is lopsided as a whole, though its tablets aren't, and they favor B by 8.4 points.
 test "nothing is confirmed if the fresh visitors are lopsided" {
-  var notebook = Notebook()
-  notebook.open(Run { experiment: :layout, number: 749 })
-  tab = open_tab("/")
-  tab.store(:local, "notebook", json.encode(notebook))
+  tab = open_run(:layout, 749)
   tab.click("Tablet")
   start_retest(tab, ["Tablet"])
   expect rows(tab) == ["Tablet | +6.4 | 991 of 2,724 | 1,248 of 2,784 | – | – | – | Lopsided"]
@@ -146,8 +142,7 @@ test "a row counts confirmations for its own version, in its own experiment" {
   }
 
   notebook.apply(:examine(Run { experiment: :promo_box, number: 1 }, slice))
-  tab = open_tab("/")
-  tab.store(:local, "notebook", json.encode(notebook))
+  tab = open_with(notebook)
   start_retest(tab, ["Canada · Signed up Apr"])
   expect outcomes(tab) == ["A confirmed"]
     and texts(tab, ".record") == ["Confirmed in 1 of 3 retests"]
