@@ -34,12 +34,12 @@ task remember_retests {
   run while not @all_plans.is_empty()
   restart on @all_plans
 
-  @last_written = restored()
+  @last_written = merged()
 }
 
-fn restored() -> Notebook {
+fn merged() -> Notebook {
   var notebook = copy @saved.value
-  notebook.restore(@last_written)
+  notebook.merge(@last_written)
   notebook
 }
 
@@ -78,7 +78,7 @@ fn change_notebook(change: Change) {
 
   written = @last_written
   @saved.change(notebook => {
-    notebook.restore(written)
+    notebook.merge(written)
     notebook.apply(change)
   })
 
@@ -91,7 +91,7 @@ fn follow_other_tab() {
   // A newer version of the page may have saved it, and the two would undo each other without end.
   if @saved.is_unreadable { return }
 
-  if restored() != @saved.value { change_notebook(:stay) }
+  if merged() != @saved.value { change_notebook(:stay) }
 }
 
 fn record(change: Change) {
@@ -108,7 +108,7 @@ fn record(change: Change) {
 
 pub fn examine(chosen: Slice) {
   hunt.stop()
-  record(:examine(@run, chosen))
+  record(:examine_slice(@run, chosen))
 }
 
 pub fn pick(segment: Segment, is_adding: Bool = false) {
@@ -121,7 +121,7 @@ pub fn revisit(position: Int) { examine(@ledger.slices[position]) }
 
 pub fn open(chosen: Run) {
   hunt.stop()
-  change_notebook(:open(chosen))
+  change_notebook(:open_run(chosen))
 }
 
 pub fn open_experiment(experiment: Experiment) {
@@ -192,7 +192,7 @@ action hunt() {
   skip if running
 
   // This catches up with any link that the tab has missed, so that only a later one refuses a step.
-  change_notebook(:open(@run))
+  change_notebook(:open_run(@run))
   links_opened = @saved.value.links_opened
 
   while next_lead(@ledger) is some(lead) {

@@ -126,7 +126,7 @@ test "whatever is saved over them, a tab's slices are all there after its next c
   for _ in 0..8 {
     var other = Notebook()
     for _ in 0..rng.below(3) {
-      other.apply(:examine(any_run(edit rng), Slice.of([devices[rng.below(3)]])))
+      other.apply(:examine_slice(any_run(edit rng), Slice.of([devices[rng.below(3)]])))
     }
 
     store_notebook(tab, other, is_heard: is_heard)
@@ -143,7 +143,7 @@ fn open_behind_another_tab() -> BrowserTab {
   tab = open_tab("/")
   tab.click("Phone")
   var newer = saved_notebook(tab)
-  newer.open(Run { experiment: :promo_box, number: 1 })
+  newer.open_run(Run { experiment: :promo_box, number: 1 })
   store_notebook(tab, newer, is_heard: false)
   tab
 }
@@ -360,7 +360,8 @@ const retested_link = "/#0000100001000010000300004000020000000003000fj000fg00003
 
 // What a hunt saves at its next step, if it read the notebook as it's given here.
 fn after_next_lead(take notebook: Notebook) -> Notebook {
-  notebook.examine(next_lead(notebook.ledger(notebook.run)) else panic("there are leads left"))
+  lead = next_lead(notebook.ledger(notebook.run)) else panic("there are leads left")
+  notebook.examine_slice(copy notebook.run, lead)
   notebook
 }
 

@@ -36,8 +36,8 @@ pub const first_run = Run { experiment: :button, number: 1 }
 // A notebook that's open at this run, where these slices were examined in turn.
 pub fn notebook_with(slices: [Slice], run: Run = first_run) -> Notebook {
   var notebook = Notebook()
-  notebook.open(run)
-  for slice in slices { notebook.examine(slice) }
+  notebook.open_run(run)
+  for slice in slices { notebook.examine_slice(run, slice) }
   notebook
 }
 

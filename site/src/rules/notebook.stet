@@ -65,7 +65,8 @@ pub fn Notebook.plans(self, experiment: Experiment) -> List<Plan> {
   plans
 }
 
-pub fn Notebook.open(edit self, run: Run) {
+// The run stays on whichever slice it had on show.
+pub fn Notebook.open_run(edit self, run: Run) {
   claim @run == run
   claim every other, ledger in old @ledgers { @ledgers.get(other) == ledger }
 
@@ -80,7 +81,9 @@ pub fn Notebook.rerun(edit self, experiment: Experiment) {
   claim every other, ledger in old @ledgers { @ledgers.get(other) == ledger }
 
   latest = @latest_run(experiment)
-  @open(if latest.number < max_runs { Run { ..latest, number: latest.number + 1 } } else { latest })
+  @open_run(
+    if latest.number < max_runs { Run { ..latest, number: latest.number + 1 } } else { latest }
+  )
 }
 
 // The run is a new one, unless the experiment has had its last.
@@ -90,45 +93,37 @@ pub spec fn is_rerun_of(run: Run, experiment: Experiment, earlier: Notebook) -> 
   run.experiment == experiment and not earlier.ledgers.has(run)
 }
 
-pub fn Notebook.examine(edit self, slice: Slice) {
-  spec listed = old @ledger(@run).slices
-  claim @run == old @run and @ledger(@run).current() == slice
-  claim @ledger(@run).slices == if listed.has(slice) { listed } else { listed + [slice] }
-  claim every other: Run {
-    other == @run or @ledgers.get(other) == (old @ledgers).get(other)
-  }
-
-  @ledgers.get_or_insert(@run, Ledger()).examine(slice)
-}
-
-fn Notebook.show(edit self, run: Run, slice: Slice) {
+// Opens the run at this slice, which joins that run's list if it's new.
+pub fn Notebook.examine_slice(edit self, run: Run, slice: Slice) {
+  spec was = (old self).ledger(run)
   claim @run == run and @ledger(run).current() == slice
-  claim identical(@ledger(run).plan, (old self).ledger(run).plan)
+  claim @ledger(run).slices == if was.slices.has(slice) { was.slices } else { was.slices + [slice] }
+  claim identical(@ledger(run).plan, was.plan)
   claim every other: Run {
     other == run or identical(@ledgers.get(other), (old @ledgers).get(other))
   }
 
   @run = run
-  @examine(slice)
+  @ledgers.get_or_insert(run, Ledger()).examine(slice)
 }
 
-// Puts back what another tab has saved over. If that was a link, it includes which run and slice
-// were on show.
-pub fn Notebook.restore(edit self, earlier: Notebook) {
-  claim @has_restored(earlier, old self)
+// Takes in all that an earlier copy has and this notebook lacks. If that includes a link, it also
+// goes to the run and slice that the copy had on show.
+pub fn Notebook.merge(edit self, earlier: Notebook) {
+  claim @has_merged(earlier, old self)
   claim @links_opened == max(old @links_opened, earlier.links_opened)
   claim @shows_same_as(if earlier.links_opened > old @links_opened { earlier } else { old self })
 
-  @include(earlier)
+  @merge_ledgers(earlier)
   if earlier.links_opened > @links_opened {
     @links_opened = earlier.links_opened
-    @show(earlier.run, earlier.ledger(earlier.run).current())
+    @examine_slice(earlier.run, earlier.ledger(earlier.run).current())
   }
 }
 
-// Adds any slices and retests that `earlier` had, and that this notebook lacks.
-fn Notebook.include(edit self, earlier: Notebook) {
-  claim @has_restored(earlier, old self)
+// The part of `merge` that adds slices and retests, and moves nothing.
+fn Notebook.merge_ledgers(edit self, earlier: Notebook) {
+  claim @has_merged(earlier, old self)
   claim @shows_same_as(old self)
 
   for run, ledger in earlier.ledgers {
@@ -143,14 +138,14 @@ fn Notebook.include(edit self, earlier: Notebook) {
       }
     }
 
-    edit restored = @ledgers.get_or_insert(run, Ledger())
-    restored.include(ledger.slices)
-    if ledger.plan is some(plan) { restored.start_retest(plan) }
+    edit merged = @ledgers.get_or_insert(run, Ledger())
+    merged.include(ledger.slices)
+    if ledger.plan is some(plan) { merged.start_retest(plan) }
   }
 }
 
 // It has all of `earlier`'s slices, and each of its retests unless that run had another `before`.
-spec fn Notebook.has_restored(self, earlier: Notebook, before: Notebook) -> Bool {
+spec fn Notebook.has_merged(self, earlier: Notebook, before: Notebook) -> Bool {
   every run, ledger in earlier.ledgers {
     (every slice in ledger.slices { @ledger(run).slices.has(slice) })
       and (if before.ledger(run).plan is none { identical(@ledger(run).plan, ledger.plan) })
@@ -166,7 +161,7 @@ pub fn Notebook.receive(edit self, link: Link, plan: Plan?) {
   claim @has_received(link, plan, old self)
 
   @links_opened += 1
-  @open(link.run)
+  @open_run(link.run)
   edit ledger = @ledgers[link.run]
   spec was = (old self).ledger(link.run)
   prove identical(ledger, was)
@@ -201,8 +196,8 @@ pub spec fn Notebook.has_received(self, link: Link, plan: Plan?, earlier: Notebo
 // All that the page's handlers can ask for. Each names what it's about, since another tab may have
 // left the saved notebook open at a different run.
 pub type Change =
-  | examine(Run, Slice)
-  | open(Run)
+  | examine_slice(Run, Slice)
+  | open_run(Run)
   | rerun(Experiment)
   | retest(Run, Plan)
   | receive(Link, Plan?)
@@ -219,8 +214,8 @@ pub fn Notebook.apply(edit self, change: Change) {
       identical(self, old self)
     }
     :stay => identical(self, old self)
-    :examine(run, slice) => @run == run and @ledger(run).current() == slice
-    :open(run) | :retest(run, _) => @run == run
+    :examine_slice(run, slice) => @run == run and @ledger(run).current() == slice
+    :open_run(run) | :retest(run, _) => @run == run
     :rerun(experiment) => is_rerun_of(@run, experiment, old self)
     :receive(link, _) => @run == link.run and @ledger(@run).current() == link.slices[link.position]
   }
@@ -246,15 +241,17 @@ pub fn Notebook.apply(edit self, change: Change) {
   claim if change is :receive(link, plan) { @has_received(link, plan, old self) }
 
   match change {
-    :examine(run, slice) => @show(run, slice)
-    :open(run) => @open(run)
+    :examine_slice(run, slice) => @examine_slice(run, slice)
+    :open_run(run) => @open_run(run)
     :rerun(experiment) => @rerun(experiment)
     :retest(run, plan) => {
-      @open(run)
+      @open_run(run)
       @ledgers[run].start_retest(plan)
     }
     :receive(link, plan) => @receive(link, plan)
-    :hunt(run, slice, links_opened) => if links_opened == @links_opened { @show(run, slice) }
+    :hunt(run, slice, links_opened) => if links_opened == @links_opened {
+      @examine_slice(run, slice)
+    }
     :stay => {}
   }
 }

@@ -10,16 +10,16 @@ test "each run keeps its own ledger" {
   expect notebook.run.number == 2 and notebook.ledger(notebook.run).slices.size == 1
   expect notebook.latest_run(:timer).number == 1
 
-  notebook.open(first_run)
+  notebook.open_run(first_run)
   expect notebook.ledger(first_run).current() == Slice.of([:phone])
   notebook.rerun(:button)
   expect notebook.run.number == 3
 }
 
-test "restoring adds just what's missing, once, and stays on the same slice" {
+test "merging adds just what's missing, once, and stays on the same slice" {
   earlier = after_examining([:phone, :may])
   var notebook = after_examining([:may, :japan])
-  for _ in 0..2 { notebook.restore(earlier) }
+  for _ in 0..2 { notebook.merge(earlier) }
 
   ledger = notebook.ledger(first_run)
   expect ledger.slices[1..] == [Segment.may, :japan, :phone].map(it => Slice.of([it]))
@@ -60,7 +60,7 @@ test "a notebook is read just when its runs are numbered from 1 to 9,999" (drawn
 test "a notebook that was saved before runs had a limit is still read" {
   saved = `{"run":{"experiment":"timer","number":2},"ledgers":[[{"experiment":"timer","number":1},{"slices":[{"left_out":[]},{"left_out":["usa","india","brazil","japan","canada"]}],"position":1}],[{"experiment":"timer","number":2},{"slices":[{"left_out":[]}],"position":0}]]}`
   var notebook = Notebook()
-  notebook.apply(:examine(Run { experiment: :timer, number: 1 }, Slice.of([:germany])))
+  notebook.apply(:examine_slice(Run { experiment: :timer, number: 1 }, Slice.of([:germany])))
   notebook.rerun(:timer)
   expect json.decode_saved<Notebook>(saved) == notebook
   expect json.encode(notebook) == saved[..saved.size - 1] + `,"links_opened":0}`
@@ -83,19 +83,19 @@ test "a run keeps its first retest, and a new run has none" {
   expect notebook.ledger(first_run).plan is none
 
   notebook.apply(:retest(first_run, plan_of([:phone])))
-  notebook.apply(:examine(first_run, Slice.only(:japan)))
+  notebook.apply(:examine_slice(first_run, Slice.only(:japan)))
   notebook.apply(:retest(first_run, plan_of([:phone, :japan])))
   notebook.apply(:rerun(:button))
   expect notebook.ledger(first_run).plan == plan_of([:phone])
   expect notebook.ledger(notebook.run).plan is none
 }
 
-test "restoring puts back a retest with its slices, unless the run has another" {
+test "merging puts back a retest with its slices, unless the run has another" {
   var earlier = after_examining([:phone]), lacking = Notebook(), rival = after_examining([:may])
   earlier.apply(:retest(first_run, plan_of([:phone])))
   rival.apply(:retest(first_run, plan_of([:may])))
-  lacking.restore(earlier)
-  rival.restore(earlier)
+  lacking.merge(earlier)
+  rival.merge(earlier)
   expect lacking.ledger(first_run).plan == plan_of([:phone])
   expect rival.ledger(first_run).plan == plan_of([:may])
 }
@@ -127,7 +127,7 @@ test "an experiment's plans are those of its own runs" {
     (:button, :usa),
   ] {
     notebook.rerun(experiment)
-    notebook.examine(Slice.only(segment))
+    notebook.examine_slice(copy notebook.run, Slice.only(segment))
     notebook.apply(:retest(copy notebook.run, plan_of([segment])))
   }
 

@@ -137,11 +137,11 @@ test "a row counts confirmations for its own version, in its own experiment" {
   slice = Slice.of([:canada, :april])
   for experiment in [Experiment.button, :promo_box, :promo_box] {
     notebook.rerun(experiment)
-    notebook.examine(slice)
+    notebook.examine_slice(copy notebook.run, slice)
     notebook.apply(:retest(copy notebook.run, Plan { slices: [slice], confirmed: [Version.b] }))
   }
 
-  notebook.apply(:examine(Run { experiment: :promo_box, number: 1 }, slice))
+  notebook.apply(:examine_slice(Run { experiment: :promo_box, number: 1 }, slice))
   tab = open_with(notebook)
   start_retest(tab, ["Canada · Signed up Apr"])
   expect outcomes(tab) == ["A confirmed"]
