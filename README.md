@@ -16,7 +16,7 @@ For a quick tour, click Phone and then Desktop, and watch Phone lose its win.
     stet test --scripts # the page tests and the scripts in test/ need Chromium
     stet release        # writes the site to site/dist
 
-It's written in Stet, whose pages are experimental, and has only been tried in Chromium. In site/src, rules/ has the plain functions and their claims, wording.stet and listing.stet turn their answers into words and rows, session.stet has the state, and views/ draws it. The scripts in test/ drive the built site, for gestures, forced colors and windows that race.
+It's written in Stet, whose pages are experimental, and has only been tried in Chromium. In site/src, rules/ has the plain functions and their claims, wording.stet and listing.stet turn their answers into words and rows, state/ has the state, and views/ draws it. The scripts in test/ drive the built site, for gestures, forced colors and windows that race.
 
 ## Retests
 
@@ -64,7 +64,7 @@ The proofs are about the functions that keep the lists and work out the answers.
 | Rule | What's proved | Where |
 |-|-|-|
 | Revisiting a slice never counts again. | Two choices of filters are the same slice just when they would let in the same visitors. The list never has a slice twice, and always has the current one. | slice, ledger |
-| Clearing the filters never erases the list. | Examining any slice, including Everyone, adds it to the end of that run's list if it's new, and changes no other list. No change that the page can ask for removes or reorders any run's slices. Merging in an earlier copy of the lists puts back all of its slices. | ledger, notebook, session, app |
+| Clearing the filters never erases the list. | Examining any slice, including Everyone, adds it to the end of that run's list if it's new, and changes no other list. No change that the page can ask for removes or reorders any run's slices. Merging in an earlier copy of the lists puts back all of its slices. | ledger, notebook, saving, app |
 | Each slice is judged by its own visitors. | One bar's slice has just the visitors in that bar. A slice's totals of visitors and buyers are those that counting them one by one gives. Its estimate and p-value are worked out from those totals, and the p-value is 1 if the rates tie or the verdict is withheld. | slice, population, review |
 | The verdicts tighten as the list grows. | The bar is the one that Holm's correction gives for the listed slices' p-values, and a slice has a winner just when it clears that bar. Examining a new slice never makes the bar easier, gives a winner to a listed slice that had none, or changes which version won. | holm, review |
 | The winner is the version that sold more. | The winner's rate in that slice is strictly higher. A verdict is worded "A wins" just when A won, and "B wins" just when B did. | review, wording |

@@ -2,7 +2,9 @@ import widgets/tabs
 import widgets/toasts
 import widgets/tooltips
 import ./rules/experiments
-import ./session
+import ./state/links
+import ./state/saving
+import ./state/shown
 import ./views/balance_check { BalanceCheck }
 import ./views/copy_link { BrowserCopier, Copier }
 import ./views/double_tap { keep_double_taps_in_dialogs }
@@ -18,7 +20,7 @@ import ./views/truth { TruthButton }
 
 // No handler can replace or erase the notebook. It can only ask for a `Change`, and each of those
 // is proved to keep every list and every retest.
-claim never uses Storage.set except [session.change_notebook]
+claim never uses Storage.set except [saving.change_notebook]
 
 with Copier = BrowserCopier {}
 
@@ -31,17 +33,17 @@ view Page() {
       </div>
       <ExperimentTabs/>
     </header>
-    if session.has_lost_lists {
+    if saving.has_lost_lists {
       <p id="lost-lists" class="alert warning" role="alert">
         "The lists saved in this browser couldn't be read. Slices that you examined before may be missing, which makes the bar too easy, and so may retests."
       </p>
     }
-    if session.link_warning is some(warning) {
+    if links.warning is some(warning) {
       <p id="link-warning" class="alert warning" role="alert">{warning}</p>
     }
     <tabs.Panel id="experiments" class="dashboard">
       <div class="brief">
-        <p>{experiments.pitch(session.run.experiment)}</p>
+        <p>{experiments.pitch(shown.run.experiment)}</p>
         <RunPicker/>
         <TruthButton/>
         <HuntButton/>

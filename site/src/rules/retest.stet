@@ -3,6 +3,7 @@
 import ./estimate { Estimate }
 import ./fading
 import ./holm { PValue }
+import ./invent
 import ./notebook { Run, max_runs }
 import ./plan { Plan }
 import ./population { Population }
@@ -39,6 +40,11 @@ pub fn fresh_number(run: Run) -> Int {
   claim result > max_runs
 
   run.number + 10_000
+}
+
+// Retests these slices of a run, whose own visitors are `first`.
+pub fn carry_out(planned: [Slice], run: Run, first: Population) -> Retest {
+  Retest.of(planned, first, Population.of(invent.visitors(run.experiment, fresh_number(run))))
 }
 
 // Only a repeat of the first finding counts as evidence. The page plans no slice that wasn't a

@@ -1,5 +1,4 @@
 import ./helpers { level, lopsided_win, small_win, tally_of, visitors_on, wide_win }
-import ./invent
 
 const slim_win = tally_of((300, 1000), (345, 1000))  // Its p-value is 0.031, and it reaches +8.6.
 

@@ -1,12 +1,12 @@
 // Shows how the slice's visitors were split, against what a fair coin would do.
 
 import ../rules/tally { Tally }
-import ../session
+import ../state/shown
 import ../wording
 import ./axis { Axis }
 
 pub view BalanceCheck() {
-  live tally = session.finding.evidence.tally
+  live tally = shown.finding.evidence.tally
 
   <section
     id="balance"

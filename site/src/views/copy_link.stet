@@ -6,7 +6,7 @@ import router
 import widgets/dialog
 import widgets/toasts
 import ../rules/link { Link }
-import ../session
+import ../state/shown
 
 // A test's browser never refuses to copy, so a test has to provide this.
 pub port Copier {
@@ -27,8 +27,7 @@ pub view CopyLinkButton() {
   action copy_link() {
     skip if running
 
-    address =
-      "{window.origin}{router.url.cut('?').0}#{Link.to(session.run, session.ledger).write()}"
+    address = "{window.origin}{router.url.cut('?').0}#{Link.to(shown.run, shown.ledger).write()}"
     if await Copier.put(address) is :copied {
       toasts.show("Link copied.", kind: :success)
     } else {

@@ -4,37 +4,38 @@ import icons { Icon }
 import widgets/tabs
 import ../rules/experiments { Experiment }
 import ../rules/notebook { Run, max_runs }
-import ../session
+import ../state/commands
+import ../state/shown
 
 pub view ExperimentTabs() {
   <tabs.Tabs
     id="experiments"
     aria-label="Experiments"
     items={Experiment.all}
-    selected={session.run.experiment}
-    on.select={session.open_experiment(value)}
+    selected={shown.run.experiment}
+    on.select={commands.open_experiment(value)}
   >
     view label(experiment) { {experiment.title} }
   </tabs.Tabs>
 }
 
 pub view RunPicker() {
-  live is_full = session.run_count == max_runs
+  live is_full = shown.run_count == max_runs
 
-  if session.run_count > 1 {
+  if shown.run_count > 1 {
     <select
       aria-label="Run"
-      value={session.run.number}
-      on.change={session.open(Run { ..session.run, number: value })}
+      value={shown.run.number}
+      on.change={commands.open_run(Run { ..shown.run, number: value })}
     >
-      for number in 1..=session.run_count { <option value={number}>"Run {number}"</option> }
+      for number in 1..=shown.run_count { <option value={number}>"Run {number}"</option> }
     </select>
   }
   <button
     class="ghost"
     data-tip="Run this experiment again. New visitors get their own list, and this one is kept."
     disabled={@is_full}
-    on.click={session.rerun()}
+    on.click={commands.rerun()}
   >
     <Icon name={icons.dices}/>"New visitors"
   </button>

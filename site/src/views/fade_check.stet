@@ -3,12 +3,12 @@
 import ../rules/estimate { Estimate }
 import ../rules/experiments { days_run, early_days }
 import ../rules/fading { Periods }
-import ../session
+import ../state/shown
 import ../wording
 import ./axis { Axis }
 
 pub view FadeCheck() {
-  live is_fading = session.faded_lead is not none
+  live is_fading = shown.faded_lead is not none
 
   <section
     id="fading"
@@ -18,7 +18,7 @@ pub view FadeCheck() {
     <header>
       <h3>"Does it wear off?"</h3>
       <span class="tag">
-        if session.periods is none {
+        if shown.periods is none {
           "Too few"
         } else if @is_fading {
           "Fades"
@@ -27,14 +27,14 @@ pub view FadeCheck() {
         }
       </span>
     </header>
-    if session.periods is some(periods) {
+    if shown.periods is some(periods) {
       <DailyChart periods={periods}/>
     } else {
       <p class="note">
         "There are too few visitors to compare the first {early_days} days with the rest."
       </p>
     }
-    if session.finding.verdict.mark() == :may_fade {
+    if shown.finding.verdict.mark() == :may_fade {
       <p class="note shared">
         "The whole experiment fades, which a slice may share without showing it."
       </p>
@@ -47,7 +47,7 @@ fn across(days: F64) -> F64 { (100.0 * days / F64(days_run)).round_to(2) }
 fn day_label(day: Int, difference: F64) -> Text { "Day {day + 1}: {wording.points(difference)}" }
 
 view DailyChart(periods: Periods) {
-  live differences = session.days.map(tally => tally.difference())
+  live differences = shown.days.map(tally => tally.difference())
   live widest_day = @differences.filter_map(it => it?.abs()).max() else 0.0
   live widest_period = max(periods.early.interval().reach(), periods.late.interval().reach())
   live axis = Axis.covering(max(@widest_day, @widest_period))
@@ -75,7 +75,7 @@ view DailyChart(periods: Periods) {
     <b>{wording.points(periods.early.difference)}</b>
     ", then "
     <b>{wording.points(periods.late.difference)}</b>
-    if session.faded_lead is some(version) { ". It's {version.label()}'s early lead that faded" }
+    if shown.faded_lead is some(version) { ". It's {version.label()}'s early lead that faded" }
     ". The bands are 95% intervals."
   </p>
   <details class="note">

@@ -3,7 +3,8 @@
 
 import ../rules/breakdown { Bar }
 import ../rules/segments { Facet }
-import ../session
+import ../state/commands
+import ../state/shown
 import ../wording
 import ./signup_chart { SignupChart }
 
@@ -29,7 +30,7 @@ pub view Filters() {
 }
 
 view BarChart(facet: Facet) {
-  live bars = breakdown.bars(facet, session.slice, session.population, session.review)
+  live bars = breakdown.bars(facet, shown.slice, shown.population, shown.review)
 
   <div id="chart-{facet.name}" role="group" aria-label={facet.label}>
     <header>
@@ -41,18 +42,18 @@ view BarChart(facet: Facet) {
 }
 
 view BarRow(bar: Bar) {
-  <div class="bar-row" class.left-out={not session.slice.keeps(bar.segment)}>
+  <div class="bar-row" class.left-out={not shown.slice.keeps(bar.segment)}>
     <input
       type="checkbox"
       aria-label="Include {bar.segment.label}"
       checked={bar.is_picked}
-      on.change={session.pick(bar.segment, is_adding: true)}
+      on.change={commands.pick(bar.segment, is_adding: true)}
     />
     <button
       class="plain"
       aria-label={bar.segment.label}
       aria-pressed={bar.is_picked}
-      on.click={session.pick(bar.segment, is_adding: event.shift)}
+      on.click={commands.pick(bar.segment, is_adding: event.shift)}
     >
       <span class="name">
         {bar.segment.label}

@@ -1,13 +1,13 @@
 import icons { Icon }
-import ../session
+import ../state/hunt
 
 pub view HuntButton() {
   <button
     class="primary"
     data-tip="Try one slice after another, until one looks like a win. They all count."
-    on.click={session.toggle_hunt()}
+    on.click={hunt.toggle()}
   >
-    if session.is_hunting {
+    if hunt.is_running {
       <Icon name={icons.square}/>"Stop hunting"
     } else {
       <Icon name={icons.search}/>"Hunt for a win"

@@ -1,21 +1,21 @@
 // The count of slices, and the bar that it has led to.
 
-import ../session
+import ../state/shown
 import ../wording
 import ./rising_bar { RisingBar }
 import ./slice_list { SliceList }
 
 pub view LedgerPanel() {
-  live examined = session.ledger.slices.size
+  live examined = shown.ledger.slices.size
 
   <section id="ledger" class="panel" aria-label="The list of slices">
     <header>
       <h2>"{@examined.with_noun("slice", "slices")} examined"</h2>
-      <p class="bar">"The bar: " <b>"p ≤ {wording.bar(session.review)}"</b></p>
+      <p class="bar">"The bar: " <b>"p ≤ {wording.bar(shown.review)}"</b></p>
     </header>
-    <p class="note sum">{explain_bar(@examined, session.review.shares)}</p>
+    <p class="note sum">{explain_bar(@examined, shown.review.shares)}</p>
     <RisingBar/>
-    <SliceList key={session.run}/>
+    <SliceList key={shown.run}/>
     <p class="note">
       "Click a slice to revisit it. That's free, and nothing ever leaves this list."
     </p>

@@ -1,11 +1,11 @@
 // A slice's outcome, to go beside its verdict. It's blank unless the run's retest had that slice.
 
 import ../rules/slice { Slice }
-import ../session
+import ../state/shown
 import ../wording
 
 pub view OutcomeTag(slice: Slice) {
-  live found = session.retested?.outcome_of(slice)
+  live found = shown.retested?.outcome_of(slice)
 
   if @found is some(outcome) {
     <span class="outcome">

@@ -4,17 +4,18 @@ import icons { Icon }
 import ../rules/estimate { Estimate, Interval }
 import ../rules/slice { Slice }
 import ../rules/tally { Group, Version }
-import ../session
+import ../state/commands
+import ../state/shown
 import ../wording
 import ./axis { Axis }
 import ./copy_link { CopyLinkButton }
 import ./outcome_tag { OutcomeTag }
 
 pub view ResultPanel() {
-  live evidence = session.finding.evidence
-  live is_withheld = session.finding.verdict is :withheld(_)
+  live evidence = shown.finding.evidence
+  live is_withheld = shown.finding.verdict is :withheld(_)
 
-  <section id="result" class="panel {wording.tone(session.finding.verdict)}" aria-label="Result">
+  <section id="result" class="panel {wording.tone(shown.finding.verdict)}" aria-label="Result">
     <header>
       <h2>{wording.slice_name(@evidence.slice)}</h2>
       <div class="buttons">
@@ -22,16 +23,16 @@ pub view ResultPanel() {
         <button
           class="small"
           disabled={@evidence.slice == Slice.everyone()}
-          on.click={session.clear_filters()}
+          on.click={commands.clear_filters()}
         >
           <Icon name={icons.x}/>"Clear filters"
         </button>
       </div>
     </header>
     <div class="verdict" role="status">
-      <strong>{wording.headline(session.finding.verdict)}</strong>
+      <strong>{wording.headline(shown.finding.verdict)}</strong>
       <OutcomeTag slice={@evidence.slice}/>
-      <p>{wording.reason(session.finding, session.review)}</p>
+      <p>{wording.reason(shown.finding, shown.review)}</p>
     </div>
     <dl class="rates">
       <Rate version={:a} group={@evidence.tally.a}/>
@@ -49,7 +50,7 @@ pub view ResultPanel() {
       widened = if @is_withheld {
         none
       } else {
-        some(estimate.interval(shares: session.review.shares))
+        some(estimate.interval(shares: shown.review.shares))
       }
       <Uncertainty estimate={estimate} widened={widened}/>
     } else {

@@ -1,7 +1,8 @@
 // The run's one retest, or the way to plan it.
 
 import icons { Icon }
-import ../session
+import ../state/hunt
+import ../state/shown
 import ../wording
 import ./retest_plan { PlanDialog }
 import ./retest_results { RetestResults }
@@ -10,13 +11,13 @@ pub view RetestPanel() {
   var is_planning = false
 
   fn open_plan() {
-    session.stop_hunt()
+    hunt.stop()
     @is_planning = true
   }
 
   // A plan is for one run, and is over once any tab starts that run's retest.
   task close_plan {
-    restart on session.run, session.plan
+    restart on shown.run, shown.plan
 
     if not @is_planning { return }
     @is_planning = false
@@ -29,29 +30,29 @@ pub view RetestPanel() {
   <section id="retest" class="panel" aria-label="Retest" tabindex="-1">
     <header>
       <h2>"Retest"</h2>
-      if session.retested is some(retest) {
+      if shown.retested is some(retest) {
         <p class="limit">
           "The retest's bar: " <b>"p ≤ {wording.bar_among(retest.p_values, retest.shares)}"</b>
         </p>
       }
       <button
         aria-describedby="retest-state"
-        disabled={session.plan is not none or session.candidates.is_empty()}
+        disabled={shown.plan is not none or shown.candidates.is_empty()}
         on.click={open_plan()}
       >
         <Icon name={icons.repeat}/>"Plan a retest"
       </button>
     </header>
     <p id="retest-state" class="note">
-      if session.plan is not none {
+      if shown.plan is not none {
         "This run has had its one retest, so no other can be planned."
-      } else if session.candidates.is_empty() {
+      } else if shown.candidates.is_empty() {
         "There's nothing to retest, since no listed slice has a winner or is short of the bar."
       } else {
         "A slice that stood out may just have been lucky. Each run has one chance to try its findings on fresh visitors."
       }
     </p>
-    if session.retested is some(retest) { <RetestResults key={session.run} retest={retest}/> }
+    if shown.retested is some(retest) { <RetestResults key={shown.run} retest={retest}/> }
     if @is_planning { <PlanDialog on.close={@is_planning = false}/> }
   </section>
 }

@@ -5,7 +5,8 @@ import extra/data_table
 import widgets/dialog
 import ../rules/estimate { Estimate }
 import ../rules/review { Evidence }
-import ../session
+import ../state/commands
+import ../state/shown
 import ../wording
 
 data Offer { name: Text, estimate: Estimate }
@@ -25,10 +26,10 @@ const columns = [
 ]
 
 pub view PlanDialog(on.close) {
-  live offers = session.candidates.map(Offer.of)
+  live offers = shown.candidates.map(Offer.of)
   live table =
     data_table.table(@offers, offer => offer.name, columns, is_paged: false, selectable: true)
-  live ticked = session.candidates
+  live ticked = shown.candidates
     .map(evidence => evidence.slice)
     .filter(slice => @table.selected.has(wording.slice_name(slice)))
 
@@ -59,7 +60,7 @@ pub view PlanDialog(on.close) {
           class="primary"
           aria-describedby="plan-warning"
           disabled={@ticked.is_empty()}
-          on.click={session.start_retest(@ticked)}
+          on.click={commands.start_retest(@ticked)}
         >
           "Start the retest"
         </button>

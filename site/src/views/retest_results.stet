@@ -5,7 +5,7 @@ import ../listing { TrialRow, trial_rows }
 import ../rules/plan { TrackRecord }
 import ../rules/retest { Retest }
 import ../rules/review { Evidence }
-import ../session
+import ../state/shown
 import ../wording
 
 const columns = [
@@ -83,7 +83,7 @@ pub view RetestResults(retest: Retest) {
 
 // Trying again in run after run will confirm anything in the end, so the misses are shown too.
 view OtherRuns(first: Evidence) {
-  live record = TrackRecord.of(first.slice, first.tally.leader(), session.experiment_plans)
+  live record = TrackRecord.of(first.slice, first.tally.leader(), shown.experiment_plans)
 
   if @record.retests > 1 {
     <span class="record note">

@@ -3,7 +3,8 @@
 
 import ../rules/holm { PValue }
 import ../rules/review { Finding }
-import ../session
+import ../state/commands
+import ../state/shown
 import ../wording
 
 // Places are percentages. The height covers this many powers of ten, from a p-value of 1.
@@ -23,8 +24,8 @@ fn Frame.height(self, p_value: PValue) -> F64 {
 fn Frame.bar_height(self, shares: Int) -> F64 { @height(holm.five_percent / shares) }
 
 pub view RisingBar() {
-  live frame = Frame.fitting(session.review.findings.size)
-  live history = session.review.history()
+  live frame = Frame.fitting(shown.review.findings.size)
+  live history = shown.review.history()
   live floor = @frame.bar_height(1)
 
   <figure>
@@ -49,8 +50,8 @@ pub view RisingBar() {
         ></i>
       }
       <i class="line uncorrected" style.bottom="{@floor}%"></i>
-      <i class="line corrected" style.bottom="{@frame.bar_height(session.review.shares)}%"></i>
-      for column, finding in session.review.findings key column {
+      <i class="line corrected" style.bottom="{@frame.bar_height(shown.review.shares)}%"></i>
+      for column, finding in shown.review.findings key column {
         <Dot frame={@frame} column={column} finding={finding}/>
       }
     </div>
@@ -67,12 +68,12 @@ view Dot(frame: Frame, column: Int, finding: Finding) {
   <button
     class="plain dot {wording.tone(finding.verdict)}"
     class.untested={finding.evidence.obstacle is not none}
-    class.current={column == session.ledger.position}
+    class.current={column == shown.ledger.position}
     tabindex="-1"
     aria-label="Slice {column + 1}"
     data-tip="{wording.slice_name(finding.evidence.slice)}: {wording.verdict_name(finding.verdict)}"
     style.left="{frame.across(F64(column) + 0.5)}%"
     style.bottom="{frame.height(finding.evidence.p_value())}%"
-    on.click={session.revisit(column)}
+    on.click={commands.revisit(column)}
   ></button>
 }

@@ -5,7 +5,8 @@ import browser
 import ../rules/breakdown { Bar }
 import ../rules/segments { Facet, Segment }
 import ../rules/slice { Slice }
-import ../session
+import ../state/commands
+import ../state/shown
 import ../wording
 
 const months = Facet.signup.segments()
@@ -31,9 +32,9 @@ fn Drag.picks(self, slice: Slice, has_shift: Bool) -> List<Segment> {
 
 fn Drag.finish(self, is_adding: Bool = false) {
   if @from != @to {
-    session.examine(session.slice.picking(:signup, @picks(session.slice, is_adding)))
+    commands.examine(shown.slice.picking(:signup, @picks(shown.slice, is_adding)))
   } else if @holder != :keyboard {
-    session.pick(months[@from], is_adding: is_adding)
+    commands.pick(months[@from], is_adding: is_adding)
   }
 }
 
@@ -44,7 +45,7 @@ pub view SignupChart() {
   // A touch that lifted without sliding. It may only have stopped the page, or ended a double tap
   // on something else, so it picks nothing unless the browser follows it with a click.
   var lifted: Drag? = none
-  live bars = breakdown.bars(:signup, session.slice, session.population, session.review)
+  live bars = breakdown.bars(:signup, shown.slice, shown.population, shown.review)
 
   fn is_held_by(holder: Holder) -> Bool { @drag?.holder == holder }
 
@@ -88,7 +89,7 @@ pub view SignupChart() {
 
   fn click(segment: Segment, event: PointerEvent) {
     if is_from_keyboard(event) {
-      if not is_held_by(:keyboard) { session.pick(segment, is_adding: event.shift) }
+      if not is_held_by(:keyboard) { commands.pick(segment, is_adding: event.shift) }
     } else if @lifted.take() is some(tap) {
       tap.finish(is_adding: event.shift)
     }
@@ -128,7 +129,7 @@ pub view SignupChart() {
     <div class="months" on.mount={watch_for_second_finger()}>
       for column, bar in @bars key column {
         is_lit = if @drag is some(drag) {
-          drag.picks(session.slice, @has_shift).has(bar.segment)
+          drag.picks(shown.slice, @has_shift).has(bar.segment)
         } else {
           bar.is_picked
         }

@@ -3,7 +3,8 @@
 import viewport
 import extra/data_table
 import ../listing { Entry, entries }
-import ../session
+import ../state/commands
+import ../state/shown
 import ../wording
 import ./outcome_tag { OutcomeTag }
 
@@ -17,7 +18,7 @@ const leading_columns = [
 
 pub view SliceList() {
   // Where the names can spare it, there's room for "Retest:" and the longest outcome on one line.
-  live is_roomy = session.plan is not none and viewport.width >= 1360
+  live is_roomy = shown.plan is not none and viewport.width >= 1360
   live verdicts = data_table.column(
     "verdict",
     "Verdict",
@@ -25,7 +26,7 @@ pub view SliceList() {
     cell_class: "card-top",
   )
   live table = data_table.table(
-    entries(session.review),
+    entries(shown.review),
     entry => "{entry.number}",
     leading_columns + [@verdicts],
     default_sort: "-number",
@@ -33,7 +34,7 @@ pub view SliceList() {
   )
 
   task show_newest {
-    restart on session.ledger.slices.size
+    restart on shown.ledger.slices.size
 
     Window.scroll("slices", 0, 0)
   }
@@ -46,7 +47,7 @@ pub view SliceList() {
           {entry.difference.map(it => wording.points(it)) else "–"}
         </span>
         "p_value" => <span class="p-value">
-          {entry.p_value.map(it => wording.own_chance(it, session.review)) else "–"}
+          {entry.p_value.map(it => wording.own_chance(it, shown.review)) else "–"}
         </span>
         "adjusted" => <span class="adjusted">
           {entry.adjusted.map(wording.adjusted_chance) else "–"}
@@ -55,7 +56,7 @@ pub view SliceList() {
           <span class="tag {wording.tone(entry.verdict)}">
             {wording.verdict_name(entry.verdict)}
           </span>
-          if session.ledger.slices.get(entry.number - 1) is some(slice) {
+          if shown.ledger.slices.get(entry.number - 1) is some(slice) {
             <OutcomeTag slice={slice}/>
           }
         </span>
@@ -69,8 +70,8 @@ view Revisit(entry: Entry) {
   <button
     class="plain row-link"
     aria-label="Revisit {entry.name}"
-    aria-current={if entry.number - 1 == session.ledger.position { "true" } else { none }}
-    on.click={session.revisit(entry.number - 1)}
+    aria-current={if entry.number - 1 == shown.ledger.position { "true" } else { none }}
+    on.click={commands.revisit(entry.number - 1)}
   >
     {entry.name}
   </button>

@@ -1,19 +1,19 @@
 // On a narrow screen the result is far below the charts, so this keeps its gist in view.
 
-import ../session
+import ../state/shown
 import ../wording
 
 pub view SummaryStrip() {
-  live verdict = session.finding.verdict
+  live verdict = shown.finding.verdict
 
   <button id="summary" class="plain" on.click={Window.scroll_to("result")}>
     <span class="words">
-      <b>{wording.slice_name(session.slice)}</b>
+      <b>{wording.slice_name(shown.slice)}</b>
       <span class="note">
-        "{session.ledger.slices.size} examined · bar p ≤ {wording.bar(session.review)}"
+        "{shown.ledger.slices.size} examined · bar p ≤ {wording.bar(shown.review)}"
       </span>
     </span>
-    if session.finding.evidence.estimate is some(estimate) {
+    if shown.finding.evidence.estimate is some(estimate) {
       <b>{wording.points(estimate.difference)}</b>
     }
     <span class="tag {wording.tone(@verdict)}">{wording.verdict_name(@verdict)}</span>

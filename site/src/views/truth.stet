@@ -4,7 +4,7 @@ import icons { Icon }
 import widgets/dialog
 import ../rules/experiments
 import ../rules/score { Score }
-import ../session
+import ../state/shown
 
 pub view TruthButton() {
   var is_open = false
@@ -16,20 +16,20 @@ pub view TruthButton() {
 }
 
 view Truth(on.close) {
-  live experiment = session.run.experiment
+  live experiment = shown.run.experiment
 
   <dialog.Dialog aria-label="The truth" on.close={on.close()}>
     <div class="truth">
       <h2>"{@experiment.title}: the truth"</h2>
       <p class="answer">{experiments.truth(@experiment)}</p>
-      <h3>"Wins declared in your {session.ledger.slices.size.with_noun("slice", "slices")}"</h3>
+      <h3>"Wins declared in your {shown.ledger.slices.size.with_noun("slice", "slices")}"</h3>
       <dl>
         <Scorecard
           judge="By p ≤ 0.05 alone"
-          score={score.without_checks(session.review, @experiment)}
+          score={score.without_checks(shown.review, @experiment)}
         />
-        <Scorecard judge="By this page" score={score.with_checks(session.review, @experiment)}/>
-        if session.retested is some(retest) {
+        <Scorecard judge="By this page" score={score.with_checks(shown.review, @experiment)}/>
+        if shown.retested is some(retest) {
           <Scorecard judge="By the retest" score={score.by_retest(retest, @experiment)}/>
         }
       </dl>

@@ -1,246 +1,16 @@
-import json
-import random
 import test_tabs { BrowserTab, css, open_blank_tab, open_tab, wait }
-import ./helpers {
-  click_all, listed, open_run, open_with, outcomes, saved_notebook, saved_text, store_notebook,
+import ../helpers {
+  click_all, listed, open_run, outcomes, saved_notebook, saved_text, start_retest, store_notebook,
   store_text, texts,
 }
-import ./rules/helpers as rules { hunted_ledger, notebook_with }
+import ../rules/experiments { Experiment }
+import ../rules/leads { next_lead }
+import ../rules/notebook { Notebook, Run }
+import ../rules/segments { Segment }
+import ../rules/slice { Slice }
+import ./hunt { hunting_pace }
 
 with test_tabs
-
-test "a long list is all counted, and a hunt with nothing left to try says so" {
-  set_time_limit(2m)
-  tab = open_with(notebook_with(hunted_ledger().slices))
-  click_all(tab, ["Clear filters", "Phone", "USA", "Hunt for a win"])
-  expect texts(tab, "#ledger h2, .bar b") == ["148 slices examined", "p ≤ 0.00034"]
-  expect tab.count(css(".dot")) == 148
-  expect tab.has_text(css(".toast"), "The hunt has tried every")
-}
-
-test "the page starts afresh if what's saved can't be read" {
-  tab = open_tab("/")
-  store_text(tab, "[nonsense")
-  tab.reload()
-  tab.click("Phone")
-  expect texts(tab, "#ledger h2") == ["2 slices examined"]
-}
-
-test "the page says so if it has lost count" {
-  tab = open_tab("/")
-  click_all(tab, ["Desktop", "Tablet"])
-  expect tab.count(css("#lost-lists")) == 0
-  store_text(tab, "[nonsense", is_heard: false)
-  tab.reload()
-  expect tab.has_text(css("#lost-lists"), "couldn't be read")
-}
-
-test "however the saved text is damaged, a slice only regains its win beside a warning" {
-  set_time_limit(3m)
-  var rng = random.new(1)
-  whole = json.encode(notebook_with(devices.map(Slice.only)))
-
-  tab = open_tab("/")
-  for round in 0..6 {
-    store_text(tab, whole, is_heard: false)
-    tab.reload()
-    cut = rng.below(whole.size)
-    store_text(tab, whole[..cut] + whole[cut + 1..])
-    if round % 2 == 0 { tab.reload() }
-
-    tab.click("Phone")
-    expect texts(tab, ".verdict strong") != ["B wins"] or tab.is_visible(css("#lost-lists"))
-  }
-}
-
-test "clearing a filter on behavior keeps every list" {
-  tab = open_tab("/")
-  click_all(tab, ["Roomy layout", "Tablet", "Green button"])
-  click_all(tab, ["Phone", "Used a code", "Clear filters"])
-  expect listed(tab) == ["Phone · Used a code", "Phone", "Everyone"]
-  tab.click("Roomy layout")
-  expect listed(tab) == ["Tablet", "Everyone"]
-}
-
-test "slices that couldn't be saved are saved once there's room" {
-  tab = open_tab("/")
-  tab.click("Phone")
-  tab.set_storage_full(true)
-  tab.click("Tablet")
-  tab.set_storage_full(false)
-  tab.click("Clear filters")
-  tab.reload()
-  expect listed(tab) == ["Tablet", "Phone", "Everyone"]
-}
-
-test "a tab that missed another's slices doesn't erase them" {
-  tab = open_tab("/")
-  tab.click("Phone")
-  newer = notebook_with([Slice.only(:phone), Slice.only(:japan)])
-  store_notebook(tab, newer, is_heard: false)
-  tab.click("Clear filters")
-  expect listed(tab) == ["Japan", "Phone", "Everyone"]
-}
-
-test "a slice is put back if another tab saves over it" {
-  tab = open_tab("/")
-  tab.click("Desktop")
-
-  // The other tab read the notebook just before that click, and saves just after it.
-  store_notebook(tab, notebook_with([Slice.only(:phone)]))
-  tab.reload()
-  expect listed(tab) == ["Desktop", "Phone", "Everyone"]
-  expect texts(tab, ".slices .tag") == ["Unclear", "Short of the bar", "Unclear"]
-}
-
-test "two tabs that both put slices back settle on one list" {
-  set_time_limit(2m)
-  (first, second) = (open_tab("/"), open_tab("/"))
-  first.click("Phone")
-  second.click("Tablet")
-  store_notebook(first, Notebook())
-  wait(1s)
-  expect listed(first) == ["Tablet", "Phone", "Everyone"] and listed(second) == listed(first)
-}
-
-test "a tab doesn't answer a save that it can't read with one of its own" {
-  tab = open_tab("/")
-  tab.click("Phone")
-  store_text(tab, "from a newer version")
-  expect saved_text(tab) == "from a newer version"
-  tab.click("Tablet")
-  expect listed(tab) == ["Tablet", "Phone", "Everyone"]
-}
-
-const devices = [Segment.phone, :desktop, :tablet]
-
-fn any_run(edit rng: random.Rng) -> Run {
-  Run { experiment: Experiment.all[rng.below(2)], number: 1 }
-}
-
-test "whatever is saved over them, a tab's slices are all there after its next click" {
-  set_time_limit(3m)
-  is_heard = each(true, false)
-  var rng = random.new(1), examined = List<(Run, Slice)>()
-  tab = open_tab("/")
-  for _ in 0..8 {
-    var other = Notebook()
-    for _ in 0..rng.below(3) {
-      other.apply(:examine_slice(any_run(edit rng), Slice.of([devices[rng.below(3)]])))
-    }
-
-    store_notebook(tab, other, is_heard: is_heard)
-    click_all(tab, [any_run(edit rng).experiment.title, devices[rng.below(3)].label])
-
-    now = saved_notebook(tab)
-    examined.push((now.run, now.ledger(now.run).current()))
-    examined.push((other.run, other.ledger(other.run).current()))
-    expect examined.all(it => now.ledger(it.0).slices.has(it.1))
-  }
-}
-
-fn open_behind_another_tab() -> BrowserTab {
-  tab = open_tab("/")
-  tab.click("Phone")
-  var newer = saved_notebook(tab)
-  newer.open_run(Run { experiment: :promo_box, number: 1 })
-  store_notebook(tab, newer, is_heard: false)
-  tab
-}
-
-test "a click counts in the experiment on show, though another tab has moved on" {
-  tab = open_behind_another_tab()
-  tab.click("Japan")
-  expect listed(tab) == ["Phone · Japan", "Phone", "Everyone"]
-  tab.click("Promo box")
-  expect listed(tab) == ["Everyone"]
-}
-
-test "new visitors come to the experiment on show, though another tab has moved on" {
-  tab = open_behind_another_tab()
-  tab.click("New visitors")
-  expect texts(tab, "[aria-selected=true]") == ["Green button"] and tab.value("Run") == "2"
-}
-
-test "two tabs that hunt at once count each slice once" {
-  set_time_limit(2m)
-  (first, second) = (open_tab("/"), open_tab("/"))
-  first.click("Hunt for a win")
-  second.click("Hunt for a win")
-  wait(5s)
-  names = listed(first)
-  expect names == listed(second) and names.size == 6 and Set.of(names).size == 6
-}
-
-// The model below knows these five bars. That's few enough for a slice to be reached in many ways.
-const charts: List<List<Text>> = [["Phone", "Desktop", "Tablet"], ["Used a code", "No code"]]
-const bars = charts[0] + charts[1]
-
-type Step = click | tick | clear | revisit | switch_run | reload
-
-// A slice is the bars that are picked, and a run has those it has seen, oldest first.
-data PlainRun { picked: List<Text> = [], seen: List<List<Text>> = [[]] }
-
-fn PlainRun.show(edit self, picked: [Text]) {
-  partly_picked = charts.filter(chart => not chart.all(bar => picked.has(bar)))
-  @picked = partly_picked.flat_map(chart => chart.filter(bar => picked.has(bar)))
-  if not @seen.has(@picked) { @seen.push(@picked) }
-}
-
-fn PlainRun.click(edit self, bar: Text) {
-  chart = if charts[0].has(bar) { charts[0] } else { charts[1] }
-  others = @picked.filter(it => not chart.has(it))
-  @show(if @picked.filter(it => chart.has(it)) == [bar] { others } else { others + [bar] })
-}
-
-fn PlainRun.tick(edit self, bar: Text) {
-  others = @picked.filter(it => it != bar)
-  @show(if @picked.has(bar) { others } else { others + [bar] })
-}
-
-fn plain_name(picked: [Text]) -> Text {
-  parts = charts.map(chart => chart.filter(bar => picked.has(bar)).join(" or "))
-  if picked.is_empty() { "Everyone" } else { parts.filter(it => it != "").join(" · ") }
-}
-
-// A page is too slow for hundreds of generated runs, so this takes a few long ones.
-test "the page's lists agree with plain ones, whatever is clicked" {
-  set_time_limit(5m)
-  var rng = random.new(each(1, 2, 3))
-  var runs = [PlainRun {}, PlainRun {}], shown = 1
-  tab = open_tab("/")
-  tab.click("New visitors")
-  for _ in 0..50 {
-    bar = bars[rng.below(bars.size)]
-    match Step.all[rng.below(Step.all.size)] {
-      :click => {
-        tab.click(bar)
-        runs[shown].click(bar)
-      }
-      :tick => {
-        tab.click("Include {bar}")
-        runs[shown].tick(bar)
-      }
-      :clear => if not runs[shown].picked.is_empty() {
-        tab.click("Clear filters")
-        runs[shown].show([])
-      }
-      :revisit => {
-        earlier = runs[shown].seen[rng.below(runs[shown].seen.size)]
-        tab.click("Revisit {plain_name(earlier)}")
-        runs[shown].show(earlier)
-      }
-      :switch_run => {
-        shown = 1 - shown
-        tab.type("Run", "Run {shown + 1}")
-      }
-      :reload => tab.reload()
-    }
-
-    expect listed(tab) == runs[shown].seen.map(it => plain_name(it)).reversed()
-    expect texts(tab, "#result h2") == [plain_name(runs[shown].picked)]
-  }
-}
 
 // A link to a run in which these were examined, one at a time, after Everyone.
 fn link_to(
@@ -293,7 +63,7 @@ test "a reader keeps their own retest, and is told if it isn't the sender's" {
   planned: List<Segment> = each([], [:usa], [:tablet, :usa], [:tablet])
   tab = open_tab("/")
   click_all(tab, ["Roomy layout", "Tablet"])
-  helpers.start_retest(tab, ["Tablet"])
+  start_retest(tab, ["Tablet"])
   tab.visit(link_to([:usa, :tablet], planned: planned, experiment: :layout))
   expect listed(tab) == ["USA", "Tablet", "Everyone"] and texts(tab, ".trials .name") == ["Tablet"]
   expect warnings(tab)
@@ -307,7 +77,7 @@ test "a reader keeps their own retest, and is told if it isn't the sender's" {
 test "a reader with their own slices and their own retest gets both reasons in one warning" {
   tab = open_tab("/")
   click_all(tab, ["Roomy layout", "Tablet", "Dec"])
-  helpers.start_retest(tab, ["Tablet"])
+  start_retest(tab, ["Tablet"])
   tab.visit("/#00001000010000100001000020000100000000fg000fg10045c75")
   expect texts(tab, "#result h2") == ["USA"] and texts(tab, ".trials .name") == ["Tablet"]
   expect texts(tab, ".slices tr:has([aria-current]) :is(td.wide-only, .tag)")
@@ -328,7 +98,7 @@ test "a link that's made by hand can plan a biased filter, which only takes a sh
 test "a link's retest counts among the reader's other runs, and confirms nothing that it shouldn't" {
   tab = open_tab("/")
   click_all(tab, ["Roomy layout", "New visitors", "Tablet"])
-  helpers.start_retest(tab, ["Tablet"])
+  start_retest(tab, ["Tablet"])
   planned = [Segment.tablet, :used_code, :phone]
   tab.visit(link_to(planned, planned: planned, experiment: :layout))
   expect tab.value("Run") == "1" and texts(tab, ".trials .tone-win") == ["B confirmed"]

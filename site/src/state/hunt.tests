@@ -1,5 +1,6 @@
-import test_tabs { becomes_true, open_tab, wait }
-import ../helpers { click_all, listed, texts }
+import test_tabs { becomes_true, css, open_tab, wait }
+import ../helpers { click_all, listed, open_with, texts }
+import ../rules/helpers as rules { hunted_ledger, notebook_with }
 
 with test_tabs
 
@@ -40,4 +41,23 @@ test "a hunt doesn't follow another tab into a different experiment" {
   other.click("Promo box")
   wait(5s)
   expect listed(other) == ["Everyone"]
+}
+
+test "a long list is all counted, and a hunt with nothing left to try says so" {
+  set_time_limit(2m)
+  tab = open_with(notebook_with(hunted_ledger().slices))
+  click_all(tab, ["Clear filters", "Phone", "USA", "Hunt for a win"])
+  expect texts(tab, "#ledger h2, .bar b") == ["148 slices examined", "p ≤ 0.00034"]
+  expect tab.count(css(".dot")) == 148
+  expect tab.has_text(css(".toast"), "The hunt has tried every")
+}
+
+test "two tabs that hunt at once count each slice once" {
+  set_time_limit(2m)
+  (first, second) = (open_tab("/"), open_tab("/"))
+  first.click("Hunt for a win")
+  second.click("Hunt for a win")
+  wait(5s)
+  names = listed(first)
+  expect names == listed(second) and names.size == 6 and Set.of(names).size == 6
 }

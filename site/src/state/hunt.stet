@@ -1,0 +1,33 @@
+// Tries one slice after another, until one looks like a win.
+
+import widgets/toasts
+import ../rules/leads { next_lead }
+import ./lost_wins { announcing_lost_wins }
+import ./saving
+import ./shown
+
+pub const hunting_pace = 450ms
+
+pub live is_running = try_slices.running
+
+pub fn stop() { try_slices.stop() }
+
+pub fn toggle() {
+  if @is_running { stop() } else { try_slices() }
+}
+
+action try_slices() {
+  skip if running
+
+  // This catches up with any link that the tab has missed, so that only a later one refuses a step.
+  saving.change_notebook(:open_run(shown.run))
+  links_opened = saving.notebook.links_opened
+
+  while next_lead(shown.ledger) is some(slice) {
+    announcing_lost_wins(() => saving.change_notebook(:hunt(shown.run, slice, links_opened)))
+    if shown.finding.evidence.looks_like_a_win() { return }
+    await sleep(hunting_pace)
+  }
+
+  toasts.show("The hunt has tried every device, country and month, and every pair of them.")
+}
