@@ -91,7 +91,7 @@ The proofs are about the functions that keep the lists and work out the answers.
 
 - **Drawing.** Nothing that's on the screen is proved. Nor are a slice's name, the rounding of numbers, or the "B − A" that a row gives for the run. The page tests read back all nine verdicts in the headline and the list, and all but "part of the experiment is lopsided" in the summary strip and the charts' dots. They read back both marks on a win for B in all of those places. Their figures were worked out separately, in Python, or given by the owner. It's only tested that a widened interval is drawn just where there's a verdict, and that shapes and words stand out in Chromium's light and dark forced colors.
 - **Feeding the rules.** It's only tested that a click, a drag or a key picks the right slice and run, and that each run and each retest is judged on the right visitors. So is that a stray touch picks nothing, and that was in Chromium's emulation, and not on a real phone.
-- **Saving.** The compiler checks that one function, `change_notebook`, does all of the saving, and it's proved to apply the change that it's given. No proof stops it from doing more, such as replacing every list. Reloading, several tabs and a full disk are only tested.
+- **Saving.** The compiler checks that one function, `merge_and_save`, does all of the saving, and it's proved to apply the change that it's given. No proof stops it from doing more, such as replacing every list. Reloading, several tabs and a full disk are only tested.
 - **What can be lost.** Saved lists and run numbers are checked each time they're read, and if any is damaged, the page starts them all afresh and says so. A tab whose slices are saved over puts them back, as long as it's still open, and any open tab that has seen a retest puts that back. A tab that's still running the page from before retests drops them all when it saves, so they're lost unless a newer tab is open too. A browser that's killed may lose the last minute's slices and retests.
 - **Retests.** It's only tested that the ticked slices become the plan, and that nothing else shows a fresh figure. So are the choices between "Overstated" and "Inconclusive" and between "Lopsided" and "Too few", the smallest difference that a retest would find, and the count over several runs. The page tests read back every outcome but A's two marked ones. Over 200 runs in which B does nothing, retesting the luckiest of 147 leads confirms it in no more than 10.
 - **A link's retest.** The link is proved to hold the plan, but it's only tested that the reader gets that retest, with the sender's outcomes.

@@ -20,7 +20,7 @@ import ./views/truth { TruthButton }
 
 // No handler can replace or erase the notebook. It can only ask for a `Change`, and each of those
 // is proved to keep every list and every retest.
-claim never uses Storage.set except [saving.change_notebook]
+claim never uses Storage.set except [saving.merge_and_save]
 
 with Copier = BrowserCopier {}
 

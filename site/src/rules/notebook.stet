@@ -15,7 +15,7 @@ pub type RunNumber = Int where 1 <= it <= max_runs
 pub data Run { experiment: Experiment, number: RunNumber }
 pub Run is Json
 
-// Counting the links that have been opened shows when a tab has acted without hearing of the last.
+// state/saving.stet tells how tabs use `merge` and the count of links to settle on one notebook.
 pub type Notebook {
   pub readonly run: Run,
   ledgers: Map<Run, Ledger>,
@@ -202,7 +202,6 @@ pub type Change =
   | retest(Run, Plan)
   | receive(Link, Plan?)
   | hunt(Run, Slice, links_opened: Int)
-  | stay
 
 pub fn Notebook.apply(edit self, change: Change) {
   // Whichever run was open, a change shows what it names, and adds to no other run's list. But a
@@ -213,7 +212,6 @@ pub fn Notebook.apply(edit self, change: Change) {
     } else {
       identical(self, old self)
     }
-    :stay => identical(self, old self)
     :examine_slice(run, slice) => @run == run and @ledger(run).current() == slice
     :open_run(run) | :retest(run, _) => @run == run
     :rerun(experiment) => is_rerun_of(@run, experiment, old self)
@@ -252,7 +250,6 @@ pub fn Notebook.apply(edit self, change: Change) {
     :hunt(run, slice, links_opened) => if links_opened == @links_opened {
       @examine_slice(run, slice)
     }
-    :stay => {}
   }
 }
 

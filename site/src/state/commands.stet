@@ -13,7 +13,7 @@ import ./shown
 
 pub fn examine(chosen: Slice) {
   hunt.stop()
-  announcing_lost_wins(() => saving.change_notebook(:examine_slice(shown.run, chosen)))
+  announcing_lost_wins(() => saving.save(:examine_slice(shown.run, chosen)))
 }
 
 pub fn pick(segment: Segment, is_adding: Bool = false) {
@@ -26,7 +26,7 @@ pub fn revisit(position: Int) { examine(shown.ledger.slices[position]) }
 
 pub fn open_run(chosen: Run) {
   hunt.stop()
-  saving.change_notebook(:open_run(chosen))
+  saving.save(:open_run(chosen))
 }
 
 pub fn open_experiment(experiment: Experiment) {
@@ -35,12 +35,12 @@ pub fn open_experiment(experiment: Experiment) {
 
 pub fn rerun() {
   hunt.stop()
-  saving.change_notebook(:rerun(shown.run.experiment))
+  saving.save(:rerun(shown.run.experiment))
 }
 
 pub fn start_retest(planned: [Slice]) {
   plan = retest.carry_out(planned, shown.run, shown.population).to_save()
-  saving.change_notebook(:retest(shown.run, plan))
+  saving.save(:retest(shown.run, plan))
   if shown.plan is some(kept) and kept.slices != planned {
     toasts.show("Another tab had already started this run's retest.", kind: :warning)
   }

@@ -19,12 +19,12 @@ pub fn toggle() {
 action try_slices() {
   skip if running
 
-  // This catches up with any link that the tab has missed, so that only a later one refuses a step.
-  saving.change_notebook(:open_run(shown.run))
+  // Only a link that's opened from now on may refuse a step.
+  saving.catch_up()
   links_opened = saving.notebook.links_opened
 
   while next_lead(shown.ledger) is some(slice) {
-    announcing_lost_wins(() => saving.change_notebook(:hunt(shown.run, slice, links_opened)))
+    announcing_lost_wins(() => saving.save(:hunt(shown.run, slice, links_opened)))
     if shown.finding.evidence.looks_like_a_win() { return }
     await sleep(hunting_pace)
   }

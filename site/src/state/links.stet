@@ -50,6 +50,6 @@ fn open_link(text: Str) {
   }
 
   hunt.stop()
-  saving.change_notebook(:receive(link, sent))
+  saving.save(:receive(link, sent))
   @warning = wording.differences_from(link, shown.ledger)
 }

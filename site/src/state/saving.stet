@@ -1,4 +1,17 @@
 // Keeps the notebook in the browser's storage, and in step with other tabs.
+//
+// That storage has no lock, so a tab may save over work that it hasn't heard of. Tabs settle like
+// this:
+//
+// 1. Each keeps its own copy of what it last saved, and every save merges that copy into the newest
+//    saved notebook. So no tab loses a slice or a retest while it's open.
+// 2. A tab that hears another's save stops hunting, and shows what was saved. If that lacks
+//    anything of its own, it saves again to put that back.
+// 3. A merge leaves a run's saved retest alone, and each tab's copy follows the saved retests. So
+//    of two that start at once, the one that was saved last stays, and the other never comes back.
+// 4. The notebook counts the links that have been opened. A merge goes to the run and slice of the
+//    side that has counted more, and a hunt's step is refused once the count has moved. So a link
+//    wins over a hunt, whichever of them saves last.
 
 import storage
 import ../rules/experiments { Experiment }
@@ -6,28 +19,51 @@ import ../rules/notebook { Change, Notebook }
 import ./hunt
 
 live saved = storage.slot("notebook", Notebook(), on.outside_change: follow_other_tab())
+var own_copy = Notebook()
 
 pub live notebook = @saved.value
 
-// The browser has no lock on its storage, so another tab may save over this one's newest slices, a
-// retest or a link. They're put back from this copy.
-var last_written = Notebook()
+pub fn save(change: Change) { merge_and_save(change) }
 
-live all_plans = Experiment.all.flat_map(experiment => @saved.value.plans(experiment))
+// Takes in any saves that this tab didn't hear, and keeps it on the run that it has on show.
+pub fn catch_up() { save(:open_run(@notebook.run)) }
 
-// The copy follows the saved retests, whichever tab started them. So if two were started at once,
-// the tab whose plan was saved over forgets it, and can't bring it back later.
-task remember_retests {
-  run while not @all_plans.is_empty()
-  restart on @all_plans
+// The claim in app.stet makes this the only way to write to the browser's storage.
+fn merge_and_save(change: read Change?) {
+  claim Notebook.merge called
+  claim if change is some(asked) { Notebook.apply(_, asked) called }
 
-  @last_written = merged()
+  own = @own_copy
+  @saved.change(newest => {
+    newest.merge(own)
+    if change is some(asked) { newest.apply(asked) }
+  })
+
+  @own_copy = @saved.value
 }
 
 fn merged() -> Notebook {
-  var latest = copy @saved.value
-  latest.merge(@last_written)
-  latest
+  var newest = copy @saved.value
+  newest.merge(@own_copy)
+  newest
+}
+
+fn follow_other_tab() {
+  hunt.stop()
+
+  // A newer version of the page may have saved it, and the two would undo each other without end.
+  if @saved.is_unreadable { return }
+
+  if merged() != @saved.value { merge_and_save(none) }
+}
+
+live all_plans = Experiment.all.flat_map(experiment => @saved.value.plans(experiment))
+
+task follow_saved_retests {
+  run while not @all_plans.is_empty()
+  restart on @all_plans
+
+  @own_copy = merged()
 }
 
 // Saving makes the notebook readable again, but doesn't bring back what it had.
@@ -37,26 +73,4 @@ task notice_lost_lists {
   run while @saved.is_unreadable
 
   @has_lost_lists = true
-}
-
-// The claim in app.stet makes this the only way to write to the browser's storage.
-pub fn change_notebook(change: Change) {
-  claim Notebook.apply(_, change) called
-
-  written = @last_written
-  @saved.change(latest => {
-    latest.merge(written)
-    latest.apply(change)
-  })
-
-  @last_written = @saved.value
-}
-
-fn follow_other_tab() {
-  hunt.stop()
-
-  // A newer version of the page may have saved it, and the two would undo each other without end.
-  if @saved.is_unreadable { return }
-
-  if merged() != @saved.value { change_notebook(:stay) }
 }
