@@ -10,6 +10,17 @@ import ./rules/review { Review, Verdict }
 import ./rules/tally { Tally }
 import ./wording
 
+// The list sorts by verdict in the order of these cases.
+pub type Rank = b_wins | a_wins | short_of_bar | unclear | withheld
+
+table rank_of(verdict: Verdict) -> Rank {
+  :wins(:b, _) => :b_wins
+  :wins(:a, _) => :a_wins
+  :short_of_bar => :short_of_bar
+  :unclear => :unclear
+  :withheld(_) => :withheld
+}
+
 // A slice that can't be tested has no p-values.
 pub data Entry {
   number: Int,
@@ -18,6 +29,7 @@ pub data Entry {
   p_value: PValue?,
   adjusted: PValue?,
   verdict: Verdict,
+  rank: Rank,
 }
 
 pub Entry is fields.Fields
@@ -49,6 +61,7 @@ pub fn entries(review: Review) -> List<Entry> {
       p_value: if is_tested { review.p_values[position] } else { none },
       adjusted: if is_tested { adjusted[position] } else { none },
       verdict: finding.verdict,
+      rank: rank_of(finding.verdict),
     }
   })
 }

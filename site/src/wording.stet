@@ -147,12 +147,12 @@ fn month_spans(months: [Segment]) -> List<Text> {
 }
 
 pub table verdict_name(verdict: Verdict) -> Str {
-  :b_wins(:plain)            => "B wins"
-  :b_wins(:fades)            => "B wins, fades"
-  :b_wins(:may_fade)         => "B wins, may fade"
-  :a_wins(:plain)            => "A wins"
-  :a_wins(:fades)            => "A wins, fades"
-  :a_wins(:may_fade)         => "A wins, may fade"
+  :wins(:b, :plain)          => "B wins"
+  :wins(:b, :fades)          => "B wins, fades"
+  :wins(:b, :may_fade)       => "B wins, may fade"
+  :wins(:a, :plain)          => "A wins"
+  :wins(:a, :fades)          => "A wins, fades"
+  :wins(:a, :may_fade)       => "A wins, may fade"
   :short_of_bar              => "Short of the bar"
   :unclear                   => "Unclear"
   :withheld(:lopsided) or :withheld(:lopsided_overall) => "Lopsided"
@@ -162,12 +162,12 @@ pub table verdict_name(verdict: Verdict) -> Str {
 }
 
 pub table headline(verdict: Verdict) -> Str {
-  :b_wins(:plain)              => "B wins"
-  :b_wins(:fades)              => "B wins, but the effect fades after the first days"
-  :b_wins(:may_fade)           => "B wins, but the whole experiment's effect fades"
-  :a_wins(:plain)              => "A wins"
-  :a_wins(:fades)              => "A wins, but the effect fades after the first days"
-  :a_wins(:may_fade)           => "A wins, but the whole experiment's effect fades"
+  :wins(:b, :plain)            => "B wins"
+  :wins(:b, :fades)            => "B wins, but the effect fades after the first days"
+  :wins(:b, :may_fade)         => "B wins, but the whole experiment's effect fades"
+  :wins(:a, :plain)            => "A wins"
+  :wins(:a, :fades)            => "A wins, but the effect fades after the first days"
+  :wins(:a, :may_fade)         => "A wins, but the whole experiment's effect fades"
   :short_of_bar                => "Looks like a win, but it's short of the bar"
   :unclear                     => "No clear difference"
   :withheld(:lopsided)         => "No verdict: assignment is lopsided"
@@ -178,18 +178,18 @@ pub table headline(verdict: Verdict) -> Str {
 }
 
 pub table tone(verdict: Verdict) -> Literal {
-  :b_wins(:plain) or :a_wins(:plain) => "tone-win"
-  :b_wins(_) or :a_wins(_)           => "tone-fading"
-  :short_of_bar                      => "tone-short"
-  :unclear or :withheld(:too_few)    => "tone-plain"
-  :withheld(_)                       => "tone-withheld"
+  :wins(_, :plain)                => "tone-win"
+  :wins(_, _)                     => "tone-fading"
+  :short_of_bar                   => "tone-short"
+  :unclear or :withheld(:too_few) => "tone-plain"
+  :withheld(_)                    => "tone-withheld"
 }
 
 // Only a win is worded as one, and it names the version that won.
 claim every verdict: Verdict {
   every words in [verdict_name(verdict), headline(verdict)] {
-    words.contains("A wins") == (verdict is :a_wins(_))
-      and words.contains("B wins") == (verdict is :b_wins(_))
+    words.contains("A wins") == (verdict is :wins(:a, _))
+      and words.contains("B wins") == (verdict is :wins(:b, _))
   }
 }
 
@@ -201,7 +201,7 @@ claim every verdict: Verdict {
 
 // Only a plain win is green, or has a headline with no warning.
 claim every verdict: Verdict {
-  is_plain_win = verdict is :a_wins(:plain) | :b_wins(:plain)
+  is_plain_win = verdict is :wins(_, :plain)
   (tone(verdict) == "tone-win") == is_plain_win
     and (headline(verdict) is "A wins" | "B wins") == is_plain_win
 }
@@ -269,8 +269,7 @@ pub fn differences_from(link: Link, ledger: Ledger) -> Text? {
 pub fn reason(finding: Finding, review: Review) -> Text {
   opening = "Its p-value of {own_chance(finding.evidence.p_value(), review)}"
   match finding.verdict {
-    :b_wins(_) | :a_wins(_) =>
-      "{opening} clears the bar of {bar(review)}. Further slices may raise that bar."
+    :wins(_, _) => "{opening} clears the bar of {bar(review)}. Further slices may raise that bar."
     :short_of_bar => "{opening} would pass alone, but the slices you've examined have moved the bar to {bar(review)}."
     :unclear => "{opening} wouldn't pass even alone. Chance could explain this gap."
     :withheld(obstacle) => explain(obstacle)

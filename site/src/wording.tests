@@ -75,7 +75,7 @@ expect slice_name(Slice.of([:march, :april, :may, :december])) == "Signed up Mar
 expect lost_wins([Slice.of([:may]), Slice.of([:usa])]).contains("2 slices no longer have")
 
 test "a win for A is worded and colored as one for B is" (mark: Mark) {
-  (for_a, for_b) = (Verdict.a_wins(mark), Verdict.b_wins(mark))
+  (for_a, for_b) = (Verdict.wins(:a, mark), Verdict.wins(:b, mark))
   expect verdict_name(for_a) == verdict_name(for_b).replace("B", "A")
   expect headline(for_a) == headline(for_b).replace("B", "A")
   expect tone(for_a) == tone(for_b)

@@ -24,9 +24,7 @@ pub data Retest { trials: List<Trial>, p_values: List<PValue>, shares: Size }
 pub fn candidates(review: Review) -> List<Evidence> {
   claim identical(
     result,
-    review.findings
-      .filter(it => it.verdict is :a_wins(_) | :b_wins(_) | :short_of_bar)
-      .map(it => it.evidence),
+    review.findings.filter(it => it.verdict is :wins(_, _) | :short_of_bar).map(it => it.evidence),
   )
 
   review.findings
@@ -154,14 +152,6 @@ pub fn Retest.of(planned: [Slice], first: Population, fresh: Population) -> Rete
       own = fades(version, slice, first) or fades(version, slice, fresh)
       shared = fades(version, Slice.everyone(), first) or fades(version, Slice.everyone(), fresh)
       (mark == :plain) == not (own or shared) and (mark == :fades) == own
-    }
-  }
-
-  // No confirmation is marked for an early lead that its version had neither time.
-  claim every position, slice in planned {
-    if result.trials[position].outcome is :confirmed(version, mark) {
-      review.had_lead_to_lose(version, mark, slice, first)
-        or review.had_lead_to_lose(version, mark, slice, fresh)
     }
   }
 

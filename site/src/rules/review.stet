@@ -21,12 +21,12 @@ pub fn Mark.of(fades_in_slice: Bool, fades_overall: Bool) -> Mark {
 }
 
 // `short_of_bar` would have been a win, had it been the only slice examined.
-pub type Verdict = b_wins(Mark) | a_wins(Mark) | short_of_bar | unclear | withheld(Obstacle)
+pub type Verdict = wins(Version, Mark) | short_of_bar | unclear | withheld(Obstacle)
 
-pub fn Verdict.has_winner(self) -> Bool { self is :a_wins(_) | :b_wins(_) }
+pub fn Verdict.has_winner(self) -> Bool { self is :wins(_, _) }
 
 pub fn Verdict.mark(self) -> Mark? {
-  if self is :a_wins(mark) | :b_wins(mark) { mark } else { none }
+  if self is :wins(_, mark) { mark } else { none }
 }
 
 // What one slice shows, before it's weighed against the others.
@@ -106,8 +106,7 @@ fn judge(evidence: Evidence, shares: Size, mark_of: fn(Slice, Version) -> Mark) 
   if not holm.clears(evidence.p_value(), shares) { return :short_of_bar }
 
   winner = evidence.tally.leader()
-  mark = mark_of(evidence.slice, winner)
-  if winner == :b { :b_wins(mark) } else { :a_wins(mark) }
+  :wins(winner, mark_of(evidence.slice, winner))
 }
 
 fn Review.weighing(evidence: [Evidence], mark_of: fn(Slice, Version) -> Mark) -> Review {
@@ -169,21 +168,10 @@ pub fn Review.of(ledger: Ledger, population: Population) -> Review {
 
   // A win is plain just when the winner's lead fades in neither its own slice nor Everyone.
   claim every position, slice in ledger.slices {
-    verdict = result.findings[position].verdict
-    if verdict is :a_wins(mark) | :b_wins(mark) {
-      winner: Version = if verdict is :a_wins(_) { :a } else { :b }
+    if result.findings[position].verdict is :wins(winner, mark) {
       own = fades(winner, slice, population)
       (mark == :plain) == not (own or fades(winner, Slice.everyone(), population))
         and (mark == :fades) == own
-    }
-  }
-
-  // No win is marked for an early lead that its version never had.
-  claim every position, slice in ledger.slices {
-    match result.findings[position].verdict {
-      :a_wins(mark) => had_lead_to_lose(:a, mark, slice, population)
-      :b_wins(mark) => had_lead_to_lose(:b, mark, slice, population)
-      else => true
     }
   }
 
@@ -201,20 +189,6 @@ pub fn Review.of(ledger: Ledger, population: Population) -> Review {
 pub spec fn fades(version: Version, slice: Slice, population: Population) -> Bool {
   tallies = population.tally_by_period(slice)
   Periods.of(tallies) is some(periods) and periods.is_fading() and leads(version, tallies.0)
-}
-
-// Whether the version sold more in the first days, among the visitors that its mark is about.
-pub spec fn had_lead_to_lose(
-  version: Version,
-  mark: Mark,
-  slice: Slice,
-  population: Population,
-) -> Bool {
-  match mark {
-    :plain => true
-    :fades => leads(version, population.tally_by_period(slice).0)
-    :may_fade => leads(version, population.tally_by_period(Slice.everyone()).0)
-  }
 }
 
 pub spec fn leads(version: Version, tally: Tally) -> Bool {
@@ -238,8 +212,7 @@ spec fn is_truthful(finding: Finding, overall: Tally, faulty: Segment?) -> Bool 
   Evidence { slice, tally, .. } = finding.evidence
   passes_alone = finding.evidence.p_value() <= holm.five_percent
   match finding.verdict {
-    :b_wins(_) => sells_more(tally.b, tally.a)
-    :a_wins(_) => sells_more(tally.a, tally.b)
+    :wins(winner, _) => leads(winner, tally)
     :short_of_bar => is_fair(slice, tally, overall, faulty) and passes_alone
     :unclear => is_fair(slice, tally, overall, faulty) and not passes_alone
     :withheld(:behavior) => slice.depends_on_behavior()

@@ -10,13 +10,13 @@ fn verdicts(tallies: [Tally]) -> List<Verdict> {
 }
 
 test "a narrow win is lost to the third slice, and a wide one isn't" {
-  expect verdicts([narrow_win, level]) == [:b_wins(:plain), :unclear]
+  expect verdicts([narrow_win, level]) == [:wins(:b, :plain), :unclear]
   expect verdicts([narrow_win, level, level]) == [:short_of_bar, :unclear, :unclear]
-  expect verdicts([wide_win, level, level])[0] == :b_wins(:plain)
+  expect verdicts([wide_win, level, level])[0] == :wins(:b, :plain)
 }
 
 test "the winner has the higher rate, and not the most buyers" {
-  expect verdicts([tally_of((60, 100), (61, 140))]) == [:a_wins(:plain)]
+  expect verdicts([tally_of((60, 100), (61, 140))]) == [:wins(:a, :plain)]
 }
 
 test "level rates have no winner, and get the p-value that the z-test would give" {
@@ -26,7 +26,7 @@ test "level rates have no winner, and get the p-value that the z-test would give
 }
 
 test "a slice with no verdict keeps its share, though a winner gives its own up" {
-  expect verdicts([narrow_win, level, wide_win])[0] == :b_wins(:plain)
+  expect verdicts([narrow_win, level, wide_win])[0] == :wins(:b, :plain)
   expect verdicts([narrow_win, level, lopsided_win])
     == [:short_of_bar, :unclear, :withheld(:lopsided)]
 }
@@ -67,14 +67,14 @@ const timer_marks = [Mark.fades, :fades, :may_fade, :may_fade]
 
 test "a win is marked by its own slice's fading, or else by the whole experiment's" {
   review = review_after(timer_wins, invent.visitors(:timer, 1))
-  expect review.findings.map(it => it.verdict) == timer_marks.map(it => Verdict.b_wins(it))
+  expect review.findings.map(it => it.verdict) == timer_marks.map(it => Verdict.wins(:b, it))
 }
 
 test "with the versions swapped, A's wins get the same marks" {
   swapped = invent.visitors(:timer, 1)
     .map(it => Visitor { ..it, version: if it.version == :a { :b } else { :a } })
   review = review_after(timer_wins, swapped)
-  expect review.findings.map(it => it.verdict) == timer_marks.map(it => Verdict.a_wins(it))
+  expect review.findings.map(it => it.verdict) == timer_marks.map(it => Verdict.wins(:a, it))
 }
 
 test "with the days reversed, the marks go and nothing else changes" {
@@ -95,8 +95,8 @@ test "a slice that fades is marked alone, if the whole experiment doesn't fade" 
 
 test "the other version's fading lead doesn't mark a win, or hide that the winner's may fade" {
   (tablets, marks) = each(
-    (visitors_on(:tablet, 30, 30), [Verdict.b_wins(:plain), :b_wins(:plain)]),
-    (visitors_on(:tablet, 90, 10), [Verdict.b_wins(:fades), :b_wins(:may_fade)]),
+    (visitors_on(:tablet, 30, 30), [Verdict.wins(:b, :plain), :wins(:b, :plain)]),
+    (visitors_on(:tablet, 90, 10), [Verdict.wins(:b, :fades), :wins(:b, :may_fade)]),
   )
 
   review = review_after([[:phone]], visitors_on(:phone, 15, 45) + tablets)

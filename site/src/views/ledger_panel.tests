@@ -142,3 +142,14 @@ test "sorting by verdict puts B's wins before A's, and sorting again reverses th
   tab.click(css("th button", text: "Verdict"))
   expect texts(tab, ".slices .tag") == ["Unclear", "A wins", "B wins, fades"]
 }
+
+test "the other verdicts sort after the wins, and withheld ones stay in the order examined" {
+  tab = open_tab("/")
+  tab.resize(1440, 1800)
+  click_all(tab, ["Countdown timer", "Canada", "Clear filters", "Phone", "Hurried"])
+  click_all(tab, ["Revisit Canada", "Tablet", "Jan", "Hurried", css("th button", text: "Verdict")])
+  expect texts(tab, ".slices .tag") == [
+    "B wins, fades", "B wins, fades", "Short of the bar", "Unclear",
+    "Biased filter", "Too few", "Biased filter",
+  ]
+}

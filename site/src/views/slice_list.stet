@@ -20,7 +20,7 @@ pub view SliceList() {
   // Where the names can spare it, there's room for "Retest:" and the longest outcome on one line.
   live is_roomy = shown.plan is not none and viewport.width >= 1360
   live verdicts = data_table.column(
-    "verdict",
+    "rank",
     "Verdict",
     width: if @is_roomy { 224 } else { 136 },
     cell_class: "card-top",
@@ -52,7 +52,7 @@ pub view SliceList() {
         "adjusted" => <span class="adjusted">
           {entry.adjusted.map(wording.adjusted_chance) else "–"}
         </span>
-        "verdict" => <span class="tags">
+        "rank" => <span class="tags">
           <span class="tag {wording.tone(entry.verdict)}">
             {wording.verdict_name(entry.verdict)}
           </span>
