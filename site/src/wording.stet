@@ -4,8 +4,9 @@ import ./rules/estimate { Interval }
 import ./rules/holm { PValue }
 import ./rules/ledger { Ledger }
 import ./rules/link { Link }
+import ./rules/obstacles { Obstacle }
 import ./rules/retest { Outcome }
-import ./rules/review { Finding, Obstacle, Review, Verdict }
+import ./rules/review { Finding, Review, Verdict }
 import ./rules/segments { Facet, Segment }
 import ./rules/slice { Slice }
 import ./rules/tally { Group, Tally, least_of_each_outcome, least_visitors }

@@ -1,7 +1,9 @@
 import ./leads { next_lead }
 import ./ledger { Ledger }
 import ./notebook { Notebook, Run }
+import ./obstacles { Assignment }
 import ./population { Visitor }
+import ./review { Evidence }
 import ./segments { Profile, Segment }
 import ./slice { Slice }
 import ./tally { Group, Tally }
@@ -15,6 +17,11 @@ pub const level = tally_of((300, 1000), (300, 1000))
 pub const wide_win = tally_of((300, 1000), (450, 1000))
 pub const lopsided_win = tally_of((300, 1000), (400, 800))
 pub const small_win = tally_of((10, 90), (80, 90))
+
+// What a slice shows in a run whose assignment passes every check.
+pub fn evidence_of(tally: Tally, slice: Slice = Slice.everyone()) -> Evidence {
+  Evidence.of(slice, tally, Assignment { overall: level, faulty: none })
+}
 
 // On each day A sells to 30 of 100, and B to `early` of 100 in the first week and `late` after it.
 pub fn visitors_on(device: Segment, early: Int, late: Int) -> List<Visitor> {

@@ -5,12 +5,13 @@ import ./fading
 import ./holm { PValue }
 import ./invent
 import ./notebook { Run, max_runs }
+import ./obstacles { Assignment, Obstacle, is_fair, is_sound }
 import ./plan { Plan }
 import ./population { Population }
-import ./review { Evidence, Mark, Obstacle, Review, fades, find_faulty_segment, leads }
+import ./review { Evidence, Mark, Review, fades, leads, own_p_value }
 import ./segments { Segment }
 import ./slice { Slice }
-import ./tally { Tally, Version }
+import ./tally { Version }
 
 pub type Outcome = confirmed(Version, Mark) | overstated | inconclusive | withheld(Obstacle)
 
@@ -109,10 +110,10 @@ pub fn Retest.of(planned: [Slice], first: Population, fresh: Population) -> Rete
   // A p-value comes from the fresh visitors alone, and is 1 unless they repeat the first finding.
   claim every position, slice in planned {
     if first.tally(slice) returns was and fresh.tally(slice) returns now {
-      is_repeat = p_value_among(first, slice, was) <= holm.five_percent
+      is_repeat = own_p_value(slice, was, Assignment.of(first)) <= holm.five_percent
         and ((leads(:a, was) and leads(:a, now)) or (leads(:b, was) and leads(:b, now)))
       result.p_values[position]
-        == if is_repeat { p_value_among(fresh, slice, now) } else { holm.certain }
+        == if is_repeat { own_p_value(slice, now, Assignment.of(fresh)) } else { holm.certain }
     }
   }
 
@@ -123,7 +124,8 @@ pub fn Retest.of(planned: [Slice], first: Population, fresh: Population) -> Rete
 
   claim every position, slice in planned {
     if fresh.tally(slice) returns now {
-      (result.trials[position].outcome is :withheld(_)) == not is_fair_among(fresh, slice, now)
+      (result.trials[position].outcome is :withheld(_))
+        == not is_fair(slice, now, Assignment.of(fresh))
     }
   }
 
@@ -134,13 +136,13 @@ pub fn Retest.of(planned: [Slice], first: Population, fresh: Population) -> Rete
         and result.trials[position].outcome is :confirmed(version, _) {
       leads(version, was)
         and leads(version, now)
-        and is_fair_among(first, slice, was)
-        and is_fair_among(fresh, slice, now)
+        and is_fair(slice, was, Assignment.of(first))
+        and is_fair(slice, now, Assignment.of(fresh))
     }
   }
 
   claim every segment: Segment {
-    if not review.is_sound(segment, fresh) {
+    if not is_sound(segment, fresh) {
       every trial in result.trials { trial.outcome is not :confirmed(_, _) }
     }
   }
@@ -163,19 +165,6 @@ pub fn Retest.of(planned: [Slice], first: Population, fresh: Population) -> Rete
       faded_leads(slice, first, fresh).has(version),
       faded_overall.has(version),
     ),
-  )
-}
-
-spec fn is_fair_among(population: Population, slice: Slice, tally: Tally) -> Bool {
-  review.is_fair(slice, tally, population.tally(Slice.everyone()), find_faulty_segment(population))
-}
-
-spec fn p_value_among(population: Population, slice: Slice, tally: Tally) -> PValue {
-  review.own_p_value(
-    slice,
-    tally,
-    population.tally(Slice.everyone()),
-    find_faulty_segment(population),
   )
 }
 

@@ -1,4 +1,5 @@
-import ./helpers { level, lopsided_win, small_win, tally_of, visitors_on, wide_win }
+import ./helpers { evidence_of, level, lopsided_win, small_win, tally_of, visitors_on, wide_win }
+import ./tally { Tally }
 
 const slim_win = tally_of((300, 1000), (345, 1000))  // Its p-value is 0.031, and it reaches +8.6.
 
@@ -6,8 +7,8 @@ fn swapped(tally: Tally) -> Tally { Tally { a: tally.b, b: tally.a } }
 
 // Each pair has a slice's first tally, and then its fresh one.
 fn retest_of(pairs: [(Tally, Tally)]) -> Retest {
-  first = pairs.map(it => Evidence.of(Slice.everyone(), it.0, level))
-  fresh = pairs.map(it => Evidence.of(Slice.everyone(), it.1, level))
+  first = pairs.map(it => evidence_of(it.0))
+  fresh = pairs.map(it => evidence_of(it.1))
   Retest.weighing(first, fresh, (_, _) => :plain)
 }
 

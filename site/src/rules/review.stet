@@ -4,13 +4,11 @@ import ./estimate { Estimate }
 import ./fading { Periods }
 import ./holm { PValue }
 import ./ledger { Ledger }
+import ./obstacles { Assignment, Obstacle, is_fair, is_sound }
 import ./population { Population }
-import ./segments { Profile, Segment }
+import ./segments { Segment }
 import ./slice { Slice }
 import ./tally { Group, Tally, Version }
-
-// A reason why a slice can't be tested.
-pub type Obstacle = lopsided | behavior | lopsided_overall | lopsided_in(Segment) | too_few
 
 // A win `fades` if the winner's lead does in its own slice, and otherwise `may_fade` if that lead
 // fades in the whole experiment.
@@ -37,53 +35,15 @@ pub data Finding { evidence: Evidence, verdict: Verdict }
 // The bar is 5% divided by `shares`.
 pub data Review { findings: List<Finding>, p_values: List<PValue>, shares: Size }
 
-// A fault in one segment's assignment may be too diluted to show in the total.
-pub fn find_faulty_segment(population: Population) -> Segment? {
-  claim if result is some(segment) { not is_sound(segment, population) }
-  claim if result is none {
-    every segment: Segment { is_sound(segment, population) }
-  }
-
-  Segment.all.first_where(
-    it => not it.facet.is_after_assignment
-      and population.tally(Slice.only(it)).is_far_beyond_chance()
-  )
-}
-
-pub spec fn is_sound(segment: Segment, population: Population) -> Bool {
-  if segment.facet is :device | :country | :signup
-      and population.tally(Slice.only(segment)) returns tally {
-    is_within_deviations(tally, 5)
-  }
-}
-
-fn find_obstacle(slice: Slice, tally: Tally, overall: Tally, faulty: Segment?) -> Obstacle? {
-  // A version may change how many people behave in some way, with no fault in the assignment.
-  if slice.depends_on_behavior() { return :behavior }
-  if tally.is_lopsided() { return :lopsided }
-
-  // A small slice can share the experiment's fault, and have too few visitors to reveal it.
-  if overall.is_lopsided() { return :lopsided_overall }
-  if faulty is some(segment) { return :lopsided_in(segment) }
-  if not tally.is_large_enough() { return :too_few }
-  none
-}
-
-pub fn Evidence.of(
-  slice: Slice,
-  tally: Tally,
-  overall: Tally,
-  faulty: Segment? = none,
-) -> Evidence {
-  obstacle = find_obstacle(slice, tally, overall, faulty)
+pub fn Evidence.of(slice: Slice, tally: Tally, assignment: Assignment) -> Evidence {
+  obstacle = obstacles.find_obstacle(slice, tally, assignment)
   Evidence { slice, tally, estimate: Estimate.of(tally), obstacle }
 }
 
 // What each slice shows among these visitors.
 pub fn gather(slices: [Slice], population: Population) -> List<Evidence> {
-  overall = population.tally(Slice.everyone())
-  faulty = find_faulty_segment(population)
-  slices.map(slice => Evidence.of(slice, population.tally(slice), overall, faulty: faulty))
+  assignment = Assignment.of(population)
+  slices.map(slice => Evidence.of(slice, population.tally(slice), assignment))
 }
 
 // A slice that can't be tested still takes its share. It counts as no evidence at all, or a biased
@@ -135,12 +95,7 @@ pub fn Review.of(ledger: Ledger, population: Population) -> Review {
 
   claim every position, slice in ledger.slices {
     if population.tally(slice) returns tally {
-      result.p_values[position] == own_p_value(
-        slice,
-        tally,
-        population.tally(Slice.everyone()),
-        find_faulty_segment(population),
-      )
+      result.p_values[position] == own_p_value(slice, tally, Assignment.of(population))
     }
   }
 
@@ -151,13 +106,11 @@ pub fn Review.of(ledger: Ledger, population: Population) -> Review {
 
   claim every position, slice in ledger.slices {
     if population.tally(slice) returns tally and result.findings[position].verdict.has_winner() {
-      is_fair(slice, tally, population.tally(Slice.everyone()), find_faulty_segment(population))
+      is_fair(slice, tally, Assignment.of(population))
     }
   }
 
-  claim every finding in result.findings {
-    is_truthful(finding, population.tally(Slice.everyone()), find_faulty_segment(population))
-  }
+  claim every finding in result.findings { is_truthful(finding, Assignment.of(population)) }
 
   // Nothing wins in a run where any one device, country or month is split far beyond chance.
   claim every segment: Segment {
@@ -195,30 +148,24 @@ pub spec fn leads(version: Version, tally: Tally) -> Bool {
   if version == :a { sells_more(tally.a, tally.b) } else { sells_more(tally.b, tally.a) }
 }
 
-pub spec fn is_fair(slice: Slice, tally: Tally, overall: Tally, faulty: Segment?) -> Bool {
-  tally.is_large_enough()
-    and faulty is none
-    and not (slice.depends_on_behavior() or tally.is_lopsided() or overall.is_lopsided())
-}
-
-pub spec fn own_p_value(slice: Slice, tally: Tally, overall: Tally, faulty: Segment?) -> PValue {
-  if not is_fair(slice, tally, overall, faulty) { return holm.certain }
+pub spec fn own_p_value(slice: Slice, tally: Tally, assignment: Assignment) -> PValue {
+  if not is_fair(slice, tally, assignment) { return holm.certain }
   if not (sells_more(tally.a, tally.b) or sells_more(tally.b, tally.a)) { return holm.certain }
   (Estimate.of(tally) else never).p_value()
 }
 
 // What each verdict tells the analyst.
-spec fn is_truthful(finding: Finding, overall: Tally, faulty: Segment?) -> Bool {
+spec fn is_truthful(finding: Finding, assignment: Assignment) -> Bool {
   Evidence { slice, tally, .. } = finding.evidence
   passes_alone = finding.evidence.p_value() <= holm.five_percent
   match finding.verdict {
     :wins(winner, _) => leads(winner, tally)
-    :short_of_bar => is_fair(slice, tally, overall, faulty) and passes_alone
-    :unclear => is_fair(slice, tally, overall, faulty) and not passes_alone
+    :short_of_bar => is_fair(slice, tally, assignment) and passes_alone
+    :unclear => is_fair(slice, tally, assignment) and not passes_alone
     :withheld(:behavior) => slice.depends_on_behavior()
     :withheld(:lopsided) => tally.is_lopsided() and not slice.depends_on_behavior()
-    :withheld(:lopsided_overall) => overall.is_lopsided() and not tally.is_lopsided()
-    :withheld(:lopsided_in(segment)) => faulty == segment and not tally.is_lopsided()
+    :withheld(:lopsided_overall) => assignment.overall.is_lopsided() and not tally.is_lopsided()
+    :withheld(:lopsided_in(segment)) => assignment.faulty == segment and not tally.is_lopsided()
     :withheld(:too_few) => not tally.is_large_enough()
   }
 }
@@ -267,49 +214,4 @@ pub fn Review.winners(self) -> List<Slice> {
 // How many shares there were after each slice joined the list.
 pub fn Review.history(self) -> List<Size> {
   List.filled_by(@p_values.size, position => holm.count_shares(@p_values[..position + 1]))
-}
-
-// These two say what `is_fair` rules out, in words that don't rely on the checks themselves.
-
-// Nothing that a visitor does can move them into a fair slice, or out of it.
-pub proof fn behavior_is_ignored(slice: Slice, before: Profile, after: Profile) {
-  require not slice.depends_on_behavior()
-  require before.device == after.device and before.country == after.country
-  require before.signup == after.signup
-  claim slice.admits(before) == slice.admits(after)
-}
-
-// A fair slice is never split as badly as 62 to 38, nor 52 to 48 once it has 7,000 visitors.
-pub proof fn bad_splits_are_caught(tally: Tally) {
-  require tally.is_large_enough() and not tally.is_lopsided()
-
-  spec larger = max(tally.a.visitors, tally.b.visitors)
-  claim larger * 100 < tally.visitors() * 62
-  claim if tally.visitors() >= 7000 { larger * 100 < tally.visitors() * 52 }
-
-  spec all = tally.visitors()
-  spec gap = 2 * larger - all
-  prove gap * gap * 1000 <= 10_828 * all
-}
-
-// Checks that refused everything would keep those rules too. But a filter on device, country and
-// month is fair if it has enough visitors, and if it and the whole experiment are split about
-// evenly, with no faulty segment.
-pub proof fn ordinary_slices_are_fair(slice: Slice, tally: Tally, overall: Tally) {
-  require every segment in [Segment.used_code, :no_code, :hurried, :lingered] {
-    slice.keeps(segment)
-  }
-
-  require every group in [tally.a, tally.b] {
-    group.visitors >= 100 and 10 <= group.buyers <= group.visitors - 10
-  }
-
-  require is_within_deviations(tally, 3), is_within_deviations(overall, 3)
-  claim is_fair(slice, tally, overall, none)
-}
-
-// The gap that a fair coin leaves has a variance equal to the number of tosses.
-spec fn is_within_deviations(tally: Tally, deviations: Int) -> Bool {
-  gap = Int(tally.a.visitors) - tally.b.visitors
-  gap * gap <= deviations * deviations * (Int(tally.a.visitors) + tally.b.visitors)
 }

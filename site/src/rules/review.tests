@@ -1,11 +1,11 @@
-import ./helpers { level, lopsided_win, small_win, tally_of, visitors_on, wide_win }
+import ./helpers { evidence_of, level, lopsided_win, small_win, tally_of, visitors_on, wide_win }
 import ./invent
 import ./population { Visitor }
 
 const narrow_win = tally_of((300, 1000), (350, 1000))  // Its p-value is 0.017.
 
 fn verdicts(tallies: [Tally]) -> List<Verdict> {
-  evidence = tallies.map(tally => Evidence.of(Slice.everyone(), tally, level))
+  evidence = tallies.map(tally => evidence_of(tally))
   Review.weighing(evidence, (_, _) => :plain).findings.map(it => it.verdict)
 }
 
@@ -20,7 +20,7 @@ test "the winner has the higher rate, and not the most buyers" {
 }
 
 test "level rates have no winner, and get the p-value that the z-test would give" {
-  tied = Evidence.of(Slice.everyone(), tally_of((330, 990), (350, 1050)), level)
+  tied = evidence_of(tally_of((330, 990), (350, 1050)))
   expect judge(tied, 1, (_, _) => :plain) == :unclear
   expect tied.p_value() == holm.certain and tied.estimate?.p_value() == holm.certain
 }
@@ -32,9 +32,10 @@ test "a slice with no verdict keeps its share, though a winner gives its own up"
 }
 
 test "each obstacle stops even a wide win" {
-  expect judge(Evidence.of(Slice.of([:hurried]), wide_win, level), 1, (_, _) => :plain)
+  expect judge(evidence_of(wide_win, slice: Slice.of([:hurried])), 1, (_, _) => :plain)
     == :withheld(:behavior)
-  expect judge(Evidence.of(Slice.of([:may]), wide_win, lopsided_win), 1, (_, _) => :plain)
+  lopsided = Assignment { overall: lopsided_win, faulty: none }
+  expect judge(Evidence.of(Slice.of([:may]), wide_win, lopsided), 1, (_, _) => :plain)
     == :withheld(:lopsided_overall)
   expect verdicts([small_win]) == [:withheld(:too_few)]
 }
@@ -50,8 +51,7 @@ test "a run that loses visitors on phones has no winner, even if its total hides
 }
 
 test "the history has the bar after each slice" {
-  evidence =
-    [level, narrow_win, level, wide_win].map(it => Evidence.of(Slice.everyone(), it, level))
+  evidence = [level, narrow_win, level, wide_win].map(it => evidence_of(it))
   expect Review.weighing(evidence, (_, _) => :plain).history() == [1, 1, 3, 3]
 }
 

@@ -1,4 +1,4 @@
-import ./helpers { hunted_ledger, tally_of }
+import ./helpers { evidence_of, hunted_ledger, tally_of }
 import ./invent
 import ./ledger { Ledger }
 import ./population { Population }
@@ -6,10 +6,10 @@ import ./slice { Slice }
 
 test "a win is real if it goes to B, in a slice that has people whom B helps" {
   (for_b, for_a) = (tally_of((30, 100), (60, 100)), tally_of((60, 100), (30, 100)))
-  expect is_real(Evidence.of(Slice.of([:japan]), for_b, for_b), :layout)
-  expect not is_real(Evidence.of(Slice.of([:phone]), for_b, for_b), :layout)
-  expect not is_real(Evidence.of(Slice.of([:tablet]), for_a, for_a), :layout)
-  expect not is_real(Evidence.of(Slice.of([:tablet]), for_b, for_b), :button)
+  expect is_real(evidence_of(for_b, slice: Slice.of([:japan])), :layout)
+  expect not is_real(evidence_of(for_b, slice: Slice.of([:phone])), :layout)
+  expect not is_real(evidence_of(for_a, slice: Slice.of([:tablet])), :layout)
+  expect not is_real(evidence_of(for_b, slice: Slice.of([:tablet])), :button)
 }
 
 test "where B does nothing, 40 slices usually fool a plain 0.05 and seldom fool the page" {
