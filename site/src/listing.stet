@@ -14,11 +14,11 @@ import ./wording
 pub type Rank = b_wins | a_wins | short_of_bar | unclear | withheld
 
 table rank_of(verdict: Verdict) -> Rank {
-  :wins(:b, _) => :b_wins
-  :wins(:a, _) => :a_wins
+  :wins(:b, _)  => :b_wins
+  :wins(:a, _)  => :a_wins
   :short_of_bar => :short_of_bar
-  :unclear => :unclear
-  :withheld(_) => :withheld
+  :unclear      => :unclear
+  :withheld(_)  => :withheld
 }
 
 // A slice that can't be tested has no p-values.

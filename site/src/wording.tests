@@ -1,4 +1,4 @@
-import ./rules/review { Mark }
+import ./rules/marks { Mark }
 import ./rules/tally { Group }
 
 fn review_of(p_values: [PValue]) -> Review {

@@ -1,9 +1,9 @@
+import ./evidence { Evidence }
 import ./leads { next_lead }
 import ./ledger { Ledger }
 import ./notebook { Notebook, Run }
 import ./obstacles { Assignment }
 import ./population { Visitor }
-import ./review { Evidence }
 import ./segments { Profile, Segment }
 import ./slice { Slice }
 import ./tally { Group, Tally }

@@ -1,17 +1,19 @@
 // Tries a run's findings again, on visitors who had no part in finding them.
 
 import ./estimate { Estimate }
+import ./evidence { Evidence, gather, own_p_value }
 import ./fading
 import ./holm { PValue }
 import ./invent
+import ./marks { Mark, fades }
 import ./notebook { Run, max_runs }
 import ./obstacles { Assignment, Obstacle, is_fair, is_sound }
 import ./plan { Plan }
 import ./population { Population }
-import ./review { Evidence, Mark, Review, fades, leads, own_p_value }
+import ./review { Review }
 import ./segments { Segment }
 import ./slice { Slice }
-import ./tally { Version }
+import ./tally { Version, is_ahead }
 
 pub type Outcome = confirmed(Version, Mark) | overstated | inconclusive | withheld(Obstacle)
 
@@ -111,7 +113,7 @@ pub fn Retest.of(planned: [Slice], first: Population, fresh: Population) -> Rete
   claim every position, slice in planned {
     if first.tally(slice) returns was and fresh.tally(slice) returns now {
       is_repeat = own_p_value(slice, was, Assignment.of(first)) <= holm.five_percent
-        and ((leads(:a, was) and leads(:a, now)) or (leads(:b, was) and leads(:b, now)))
+        and ((is_ahead(:a, was) and is_ahead(:a, now)) or (is_ahead(:b, was) and is_ahead(:b, now)))
       result.p_values[position]
         == if is_repeat { own_p_value(slice, now, Assignment.of(fresh)) } else { holm.certain }
     }
@@ -134,8 +136,8 @@ pub fn Retest.of(planned: [Slice], first: Population, fresh: Population) -> Rete
     if first.tally(slice) returns was
         and fresh.tally(slice) returns now
         and result.trials[position].outcome is :confirmed(version, _) {
-      leads(version, was)
-        and leads(version, now)
+      is_ahead(version, was)
+        and is_ahead(version, now)
         and is_fair(slice, was, Assignment.of(first))
         and is_fair(slice, now, Assignment.of(fresh))
     }
@@ -159,8 +161,8 @@ pub fn Retest.of(planned: [Slice], first: Population, fresh: Population) -> Rete
 
   faded_overall = faded_leads(Slice.everyone(), first, fresh)
   Retest.weighing(
-    review.gather(planned, first),
-    review.gather(planned, fresh),
+    gather(planned, first),
+    gather(planned, fresh),
     (slice, version) => Mark.of(
       faded_leads(slice, first, fresh).has(version),
       faded_overall.has(version),

@@ -1,22 +1,16 @@
 // Gives a verdict on every slice in a ledger.
 
 import ./estimate { Estimate }
-import ./fading { Periods }
+import ./evidence { Evidence, gather, own_p_value }
+import ./fading
 import ./holm { PValue }
 import ./ledger { Ledger }
+import ./marks { Mark, fades }
 import ./obstacles { Assignment, Obstacle, is_fair, is_sound }
 import ./population { Population }
 import ./segments { Segment }
 import ./slice { Slice }
-import ./tally { Group, Tally, Version }
-
-// A win `fades` if the winner's lead does in its own slice, and otherwise `may_fade` if that lead
-// fades in the whole experiment.
-pub type Mark = plain | fades | may_fade
-
-pub fn Mark.of(fades_in_slice: Bool, fades_overall: Bool) -> Mark {
-  if fades_in_slice { :fades } else if fades_overall { :may_fade } else { :plain }
-}
+import ./tally { Version, is_ahead }
 
 // `short_of_bar` would have been a win, had it been the only slice examined.
 pub type Verdict = wins(Version, Mark) | short_of_bar | unclear | withheld(Obstacle)
@@ -27,37 +21,10 @@ pub fn Verdict.mark(self) -> Mark? {
   if self is :wins(_, mark) { mark } else { none }
 }
 
-// What one slice shows, before it's weighed against the others.
-pub data Evidence { slice: Slice, tally: Tally, estimate: Estimate?, obstacle: Obstacle? }
-
 pub data Finding { evidence: Evidence, verdict: Verdict }
 
 // The bar is 5% divided by `shares`.
 pub data Review { findings: List<Finding>, p_values: List<PValue>, shares: Size }
-
-pub fn Evidence.of(slice: Slice, tally: Tally, assignment: Assignment) -> Evidence {
-  obstacle = obstacles.find_obstacle(slice, tally, assignment)
-  Evidence { slice, tally, estimate: Estimate.of(tally), obstacle }
-}
-
-// What each slice shows among these visitors.
-pub fn gather(slices: [Slice], population: Population) -> List<Evidence> {
-  assignment = Assignment.of(population)
-  slices.map(slice => Evidence.of(slice, population.tally(slice), assignment))
-}
-
-// A slice that can't be tested still takes its share. It counts as no evidence at all, or a biased
-// slice could clear the bar and make it easier for the rest.
-pub fn Evidence.p_value(self) -> PValue {
-  // The z-test gives a tie this p-value too, but only by way of floats, which a proof can't follow.
-  if @tally.is_level() { return holm.certain }
-  if @obstacle is none and @estimate is some(estimate) { estimate.p_value() } else { holm.certain }
-}
-
-// Whether a dashboard with no correction and no checks would call it a win.
-pub fn Evidence.looks_like_a_win(self) -> Bool {
-  @estimate is some(estimate) and holm.clears(estimate.p_value(), 1)
-}
 
 // The mark is only asked for once a slice has won, so it can't decide who wins.
 fn judge(evidence: Evidence, shares: Size, mark_of: fn(Slice, Version) -> Mark) -> Verdict {
@@ -138,28 +105,12 @@ pub fn Review.of(ledger: Ledger, population: Population) -> Review {
   )
 }
 
-// Whether the check finds the slice fading, and it's this version that led in the first days.
-pub spec fn fades(version: Version, slice: Slice, population: Population) -> Bool {
-  tallies = population.tally_by_period(slice)
-  Periods.of(tallies) is some(periods) and periods.is_fading() and leads(version, tallies.0)
-}
-
-pub spec fn leads(version: Version, tally: Tally) -> Bool {
-  if version == :a { sells_more(tally.a, tally.b) } else { sells_more(tally.b, tally.a) }
-}
-
-pub spec fn own_p_value(slice: Slice, tally: Tally, assignment: Assignment) -> PValue {
-  if not is_fair(slice, tally, assignment) { return holm.certain }
-  if not (sells_more(tally.a, tally.b) or sells_more(tally.b, tally.a)) { return holm.certain }
-  (Estimate.of(tally) else never).p_value()
-}
-
 // What each verdict tells the analyst.
 spec fn is_truthful(finding: Finding, assignment: Assignment) -> Bool {
   Evidence { slice, tally, .. } = finding.evidence
   passes_alone = finding.evidence.p_value() <= holm.five_percent
   match finding.verdict {
-    :wins(winner, _) => leads(winner, tally)
+    :wins(winner, _) => is_ahead(winner, tally)
     :short_of_bar => is_fair(slice, tally, assignment) and passes_alone
     :unclear => is_fair(slice, tally, assignment) and not passes_alone
     :withheld(:behavior) => slice.depends_on_behavior()
@@ -168,11 +119,6 @@ spec fn is_truthful(finding: Finding, assignment: Assignment) -> Bool {
     :withheld(:lopsided_in(segment)) => assignment.faulty == segment and not tally.is_lopsided()
     :withheld(:too_few) => not tally.is_large_enough()
   }
-}
-
-// Compares two rates of buying exactly, as fractions.
-pub spec fn sells_more(group: Group, other: Group) -> Bool {
-  group.buyers * other.visitors > other.buyers * group.visitors
 }
 
 // Whatever a new slice shows, it never gives a winner to a listed slice that had none, or changes

@@ -1,6 +1,7 @@
 import ./helpers { evidence_of, level, lopsided_win, small_win, tally_of, visitors_on, wide_win }
 import ./invent
 import ./population { Visitor }
+import ./tally { Tally }
 
 const narrow_win = tally_of((300, 1000), (350, 1000))  // Its p-value is 0.017.
 

@@ -1,8 +1,9 @@
 // Marks the verdicts against what the experiment really did.
 
+import ./evidence { Evidence }
 import ./experiments { Experiment }
 import ./retest { Retest }
-import ./review { Evidence, Review }
+import ./review { Review }
 import ./segments { Facet }
 
 pub data Score { real: Int, mistaken: Int }

@@ -69,3 +69,12 @@ pub fn Tally.fair_margin(self) -> F64 {
   chi_squared = F64(chi_squared_thousandths) / 1000.0
   min((chi_squared / F64(max(@visitors(), 1))).sqrt(), 1.0) / 2.0
 }
+
+pub spec fn is_ahead(version: Version, tally: Tally) -> Bool {
+  if version == :a { sells_more(tally.a, tally.b) } else { sells_more(tally.b, tally.a) }
+}
+
+// Compares two rates of buying exactly, as fractions.
+spec fn sells_more(group: Group, other: Group) -> Bool {
+  group.buyers * other.visitors > other.buyers * group.visitors
+}

@@ -4,7 +4,7 @@ import fields
 import extra/data_table
 import widgets/dialog
 import ../rules/estimate { Estimate }
-import ../rules/review { Evidence }
+import ../rules/evidence { Evidence }
 import ../state/commands
 import ../state/shown
 import ../wording

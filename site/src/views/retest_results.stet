@@ -2,9 +2,9 @@
 
 import extra/data_table
 import ../listing { TrialRow, trial_rows }
+import ../rules/evidence { Evidence }
 import ../rules/plan { TrackRecord }
 import ../rules/retest { Retest }
-import ../rules/review { Evidence }
 import ../state/shown
 import ../wording
 
