@@ -1,5 +1,5 @@
 import ./evidence { Evidence }
-import ./leads { next_lead }
+import ./hunt_order { next_to_try }
 import ./ledger { Ledger }
 import ./notebook { Notebook, Run }
 import ./obstacles { Assignment }
@@ -51,6 +51,6 @@ pub fn notebook_with(slices: [Slice], run: Run = first_run) -> Notebook {
 // The list after a hunt that no win stops. It ends at this size, or with nothing left to try.
 pub fn hunted_ledger(size: Int = Int.max_value()) -> Ledger {
   var ledger = Ledger()
-  while ledger.slices.size < size { ledger.examine(next_lead(ledger) else break) }
+  while ledger.slices.size < size { ledger.examine(next_to_try(ledger) else break) }
   ledger
 }

@@ -1,4 +1,4 @@
-// Marks the verdicts against what the experiment really did.
+// Scores the verdicts against what the experiment really did.
 
 import ./evidence { Evidence }
 import ./experiments { Experiment }
@@ -10,20 +10,20 @@ pub data Score { real: Int, mistaken: Int }
 
 pub fn with_checks(review: Review, experiment: Experiment) -> Score {
   wins = review.findings.filter(finding => finding.verdict.has_winner())
-  mark(wins.map(win => win.evidence), experiment)
+  Score.of(wins.map(win => win.evidence), experiment)
 }
 
 pub fn without_checks(review: Review, experiment: Experiment) -> Score {
   wins = review.findings.filter(finding => finding.evidence.looks_like_a_win())
-  mark(wins.map(win => win.evidence), experiment)
+  Score.of(wins.map(win => win.evidence), experiment)
 }
 
 pub fn by_retest(retest: Retest, experiment: Experiment) -> Score {
   wins = retest.trials.filter(trial => trial.outcome is :confirmed(_, _))
-  mark(wins.map(win => win.fresh), experiment)
+  Score.of(wins.map(win => win.fresh), experiment)
 }
 
-fn mark(wins: [Evidence], experiment: Experiment) -> Score {
+fn Score.of(wins: [Evidence], experiment: Experiment) -> Score {
   real = wins.count(win => is_real(win, experiment))
   Score { real, mistaken: wins.size - real }
 }

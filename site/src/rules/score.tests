@@ -46,7 +46,7 @@ test "where B does nothing, a hunt ends in a false win in about one run of nine"
   expect 14 <= fooled <= 30
 }
 
-test "where B does nothing, a retest seldom confirms the luckiest of all the leads" {
+test "where B does nothing, a retest seldom confirms the luckiest of all a hunt's slices" {
   set_time_limit(3m)
   all = hunted_ledger()
   var fooled = 0

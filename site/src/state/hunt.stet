@@ -1,7 +1,7 @@
 // Tries one slice after another, until one looks like a win.
 
 import widgets/toasts
-import ../rules/leads { next_lead }
+import ../rules/hunt_order { next_to_try }
 import ./lost_wins { announcing_lost_wins }
 import ./saving
 import ./shown
@@ -23,7 +23,7 @@ action try_slices() {
   saving.catch_up()
   links_opened = saving.notebook.links_opened
 
-  while next_lead(shown.ledger) is some(slice) {
+  while next_to_try(shown.ledger) is some(slice) {
     announcing_lost_wins(() => saving.save(:hunt(shown.run, slice, links_opened)))
     if shown.finding.evidence.looks_like_a_win() { return }
     await sleep(hunting_pace)

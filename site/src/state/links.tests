@@ -4,7 +4,7 @@ import ../helpers {
   store_text, texts,
 }
 import ../rules/experiments { Experiment }
-import ../rules/leads { next_lead }
+import ../rules/hunt_order { next_to_try }
 import ../rules/notebook { Notebook, Run }
 import ../rules/segments { Segment }
 import ../rules/slice { Slice }
@@ -129,9 +129,9 @@ test "a link stops a hunt in any tab, and its slices are put back if they're sav
 const retested_link = "/#0000100001000010000300004000020000000003000fj000fg00003000fge50567dd"
 
 // What a hunt saves at its next step, if it read the notebook as it's given here.
-fn after_next_lead(take notebook: Notebook) -> Notebook {
-  lead = next_lead(notebook.ledger(notebook.run)) else panic("there are leads left")
-  notebook.examine_slice(copy notebook.run, lead)
+fn after_next_step(take notebook: Notebook) -> Notebook {
+  slice = next_to_try(notebook.ledger(notebook.run)) else panic("there are slices left")
+  notebook.examine_slice(copy notebook.run, slice)
   notebook
 }
 
@@ -144,7 +144,7 @@ fn hunting_in_run_4() -> BrowserTab {
 test "a link's window stays on it, though a hunt that hadn't heard of it saves just afterward" {
   set_time_limit(2m)
   hunter = hunting_in_run_4()
-  late = after_next_lead(saved_notebook(hunter))
+  late = after_next_step(saved_notebook(hunter))
   reader = open_tab(retested_link)
   store_notebook(reader, late)
   wait(2s)

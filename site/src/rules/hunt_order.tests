@@ -1,6 +1,6 @@
-test "each lead is new, none depends on behavior, and they run out" {
+test "each slice to try is new, none depends on behavior, and they run out" {
   var ledger = Ledger()
-  while next_lead(ledger) is some(slice) {
+  while next_to_try(ledger) is some(slice) {
     expect not ledger.slices.has(slice) and not slice.depends_on_behavior()
     ledger.examine(slice)
   }

@@ -5,10 +5,10 @@ import ./ledger { Ledger }
 import ./segments { Segment }
 import ./slice { Slice }
 
-const leads = shuffled_leads()
+const order = shuffled_picks()
 
 // Every segment that was settled before assignment, and every pair of them from two facets.
-fn shuffled_leads() -> List<List<Segment>> {
+fn shuffled_picks() -> List<List<Segment>> {
   segments = Segment.all.filter(segment => not segment.facet.is_after_assignment)
   var found = List<List<Segment>>(), rng = random.new(1)
   for position, first in segments {
@@ -22,6 +22,6 @@ fn shuffled_leads() -> List<List<Segment>> {
   found
 }
 
-pub fn next_lead(ledger: Ledger) -> Slice? {
-  leads.first_where(lead => not ledger.slices.has(Slice.of(lead))).map(lead => Slice.of(lead))
+pub fn next_to_try(ledger: Ledger) -> Slice? {
+  order.first_where(picks => not ledger.slices.has(Slice.of(picks))).map(picks => Slice.of(picks))
 }
