@@ -45,12 +45,12 @@ pub fn entries(review: Review) -> List<Entry> {
     if entry.verdict is :withheld(_) {
       entry.p_value is none and entry.adjusted is none
     } else {
-      entry.p_value == review.p_values.get(position)
-        and entry.adjusted == holm.adjust(review.p_values).get(position)
+      entry.p_value == review.correction.p_values.get(position)
+        and entry.adjusted == holm.adjust(review.correction.p_values).get(position)
     }
   }
 
-  adjusted = holm.adjust(review.p_values)
+  adjusted = holm.adjust(review.correction.p_values)
   List.filled_by(review.findings.size, position => {
     finding = review.findings[position]
     is_tested = finding.verdict is not :withheld(_)
@@ -58,7 +58,7 @@ pub fn entries(review: Review) -> List<Entry> {
       number: position + 1,
       name: wording.slice_name(finding.evidence.slice),
       difference: finding.evidence.estimate?.difference,
-      p_value: if is_tested { review.p_values[position] } else { none },
+      p_value: if is_tested { review.correction.p_values[position] } else { none },
       adjusted: if is_tested { adjusted[position] } else { none },
       verdict: finding.verdict,
       rank: rank_of(finding.verdict),
@@ -101,7 +101,7 @@ pub fn trial_rows(retest: Retest) -> List<TrialRow> {
       row.fresh is none and row.p_value is none
     } else {
       identical(row.fresh, retest.trials[position].fresh.estimate)
-        and row.p_value == retest.p_values.get(position)
+        and row.p_value == retest.correction.p_values.get(position)
     }
   }
 
@@ -114,7 +114,7 @@ pub fn trial_rows(retest: Retest) -> List<TrialRow> {
       first: trial.first.estimate?.difference,
       tally: trial.fresh.tally,
       fresh: if is_tested { trial.fresh.estimate } else { none },
-      p_value: if is_tested { retest.p_values[position] } else { none },
+      p_value: if is_tested { retest.correction.p_values[position] } else { none },
       outcome: trial.outcome,
     }
   })

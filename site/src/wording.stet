@@ -1,12 +1,12 @@
 // How the page writes numbers, slices and verdicts.
 
 import ./rules/estimate { Interval }
-import ./rules/holm { PValue }
+import ./rules/holm { Correction, PValue }
 import ./rules/ledger { Ledger }
 import ./rules/link { Link }
 import ./rules/obstacles { Obstacle }
 import ./rules/retest { Outcome }
-import ./rules/review { Finding, Review, Verdict }
+import ./rules/review { Finding, Verdict }
 import ./rules/segments { Facet, Segment }
 import ./rules/slice { Slice }
 import ./rules/tally { Group, Tally, least_of_each_outcome, least_visitors }
@@ -96,28 +96,22 @@ pub fn adjusted_chance(exact: PValue) -> Text {
 }
 
 // The bar has enough digits to tell it from the nearest p-value that misses it.
-pub fn bar_among(p_values: [PValue], shares: Size) -> Text {
-  limit = holm.five_percent / shares
-  nearest_miss = p_values.filter(it => it > limit).min() else return chance(limit)
+pub fn bar(correction: Correction) -> Text {
+  limit = holm.five_percent / correction.shares
+  nearest_miss = correction.p_values.filter(it => it > limit).min() else return chance(limit)
   chance(limit, digits: digits_needed(2, it => rounded(nearest_miss, it) > rounded(limit, it)))
 }
 
-pub fn bar(review: Review) -> Text { bar_among(review.p_values, review.shares) }
-
 // A slice's own p-value is read against both a plain 0.05 and the bar as it's written.
-pub fn chance_among(exact: PValue, p_values: [PValue], shares: Size) -> Text {
-  written_bar = as_read(bar_among(p_values, shares))
+pub fn own_chance(exact: PValue, correction: Correction) -> Text {
+  written_bar = as_read(bar(correction))
   digits = digits_needed(2, it => {
     written = rounded(exact, it)
     (written <= 0.05) == holm.clears(exact, 1)
-      and (written <= written_bar) == holm.clears(exact, shares)
+      and (written <= written_bar) == holm.clears(exact, correction.shares)
   })
 
   chance(exact, digits: digits)
-}
-
-pub fn own_chance(exact: PValue, review: Review) -> Text {
-  chance_among(exact, review.p_values, review.shares)
 }
 
 pub fn buyers(group: Group) -> Text {
@@ -267,11 +261,12 @@ pub fn differences_from(link: Link, ledger: Ledger) -> Text? {
   if reasons.is_empty() { none } else { reasons.join(" ") }
 }
 
-pub fn reason(finding: Finding, review: Review) -> Text {
-  opening = "Its p-value of {own_chance(finding.evidence.p_value(), review)}"
+pub fn reason(finding: Finding, correction: Correction) -> Text {
+  opening = "Its p-value of {own_chance(finding.evidence.p_value(), correction)}"
   match finding.verdict {
-    :wins(_, _) => "{opening} clears the bar of {bar(review)}. Further slices may raise that bar."
-    :short_of_bar => "{opening} would pass alone, but the slices you've examined have moved the bar to {bar(review)}."
+    :wins(_, _) =>
+      "{opening} clears the bar of {bar(correction)}. Further slices may raise that bar."
+    :short_of_bar => "{opening} would pass alone, but the slices you've examined have moved the bar to {bar(correction)}."
     :unclear => "{opening} wouldn't pass even alone. Chance could explain this gap."
     :withheld(obstacle) => explain(obstacle)
   }

@@ -1,14 +1,10 @@
 import ./rules/marks { Mark }
 import ./rules/tally { Group }
 
-fn review_of(p_values: [PValue]) -> Review {
-  Review { findings: [], p_values, shares: holm.count_shares(p_values) }
-}
-
 expect [0.0123, -0.0456, -0.0004].map(it => points(it)) == ["+1.2", "−4.6", "0.0"]
 expect [chance(holm.certain), chance(244_100_000), chance(17_900_000)] == ["1.0", "0.24", "0.018"]
 expect [chance(10_000), chance(9999)] == ["0.000010", "<0.00001"]
-expect bar(review_of(List<PValue>.filled(12, holm.certain))) == "0.0042"
+expect bar(Correction.of(List<PValue>.filled(12, holm.certain))) == "0.0042"
 
 test adjusted_chance {
   49_999_999 => "0.050"
@@ -20,7 +16,7 @@ test adjusted_chance {
 
 test "a listed p-value reads as 0.05 or less just when it is" (offset: i16) {
   exact = holm.five_percent + Int(offset) * each(1, 30, 1000)
-  for written in [adjusted_chance(exact), own_chance(exact, review_of([exact, holm.certain]))] {
+  for written in [adjusted_chance(exact), own_chance(exact, Correction.of([exact, holm.certain]))] {
     expect (number_in(written) <= 0.05) == (offset <= 0)
   }
 }
@@ -41,10 +37,10 @@ test "a p-value reads as within the written bar just when it clears it" (
     it => PValue((holm.five_percent / (untested.size + 2) + Int(it) * step).abs())
   )
 
-  review = review_of(near + untested)
+  correction = Correction.of(near + untested)
   for exact in near.filter(it => it >= 10_000) {
-    seems_to_clear = number_in(own_chance(exact, review)) <= number_in(bar(review))
-    expect seems_to_clear == holm.clears(exact, review.shares)
+    seems_to_clear = number_in(own_chance(exact, correction)) <= number_in(bar(correction))
+    expect seems_to_clear == holm.clears(exact, correction.shares)
   }
 }
 

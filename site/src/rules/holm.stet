@@ -11,6 +11,15 @@ pub const five_percent = 50_000_000
 
 pub type PValue = Int where 0 <= it <= certain
 
+// The p-values that share one 5% risk, as a run's list does or a retest's plan. Their bar is 5%
+// divided by `shares`.
+pub type Correction { pub readonly p_values: List<PValue>, pub readonly shares: Size }
+
+pub fn Correction.of(take p_values: List<PValue>) -> Correction {
+  shares = count_shares(p_values)
+  Correction { p_values, shares }
+}
+
 // Whether a p-value is within one share, when the 5% is split into this many.
 pub fn clears(p_value: PValue, shares: Size) -> Bool { p_value * shares <= five_percent }
 

@@ -3,7 +3,7 @@
 import ./estimate { Estimate }
 import ./evidence { Evidence, gather, own_p_value }
 import ./fading
-import ./holm { PValue }
+import ./holm { Correction, PValue }
 import ./invent
 import ./marks { Mark, fades }
 import ./notebook { Run, max_runs }
@@ -20,8 +20,7 @@ pub type Outcome = confirmed(Version, Mark) | overstated | inconclusive | withhe
 // One planned slice, as it was among the run's visitors and then among the fresh ones.
 pub data Trial { first: Evidence, fresh: Evidence, outcome: Outcome }
 
-// The bar is 5% divided by `shares`.
-pub data Retest { trials: List<Trial>, p_values: List<PValue>, shares: Size }
+pub data Retest { trials: List<Trial>, correction: Correction }
 
 // The slices that a plan may have, in the order that they were examined.
 pub fn candidates(review: Review) -> List<Evidence> {
@@ -85,21 +84,20 @@ fn Retest.weighing(
 ) -> Retest {
   require first.size == fresh.size
 
-  p_values = List.filled_by(first.size, i => p_value_of(first[i], fresh[i]))
-  shares = holm.count_shares(p_values)
+  correction = Correction.of(List.filled_by(first.size, i => p_value_of(first[i], fresh[i])))
   trials = List.filled_by(first.size, i => Trial {
     first: first[i],
     fresh: fresh[i],
-    outcome: judge(first[i], fresh[i], shares, mark_of),
+    outcome: judge(first[i], fresh[i], correction.shares, mark_of),
   })
 
-  Retest { trials, p_values, shares }
+  Retest { trials, correction }
 }
 
 pub fn Retest.of(planned: [Slice], first: Population, fresh: Population) -> Retest {
   // The planned slices, and no others, have a trial and count toward the bar.
-  claim result.trials.size == planned.size and result.p_values.size == planned.size
-  claim result.shares == holm.count_shares(result.p_values)
+  claim result.trials.size == planned.size and result.correction.p_values.size == planned.size
+  claim result.correction.shares == holm.count_shares(result.correction.p_values)
   claim every position, slice in planned {
     trial = result.trials[position]
     trial.first.slice == slice
@@ -114,14 +112,15 @@ pub fn Retest.of(planned: [Slice], first: Population, fresh: Population) -> Rete
     if first.tally(slice) returns was and fresh.tally(slice) returns now {
       is_repeat = own_p_value(slice, was, Assignment.of(first)) <= holm.five_percent
         and ((is_ahead(:a, was) and is_ahead(:a, now)) or (is_ahead(:b, was) and is_ahead(:b, now)))
-      result.p_values[position]
+      result.correction.p_values[position]
         == if is_repeat { own_p_value(slice, now, Assignment.of(fresh)) } else { holm.certain }
     }
   }
 
   // A slice is confirmed just when it clears the bar, and withheld just when it can't be tested.
   claim every position, trial in result.trials {
-    (trial.outcome is :confirmed(_, _)) == holm.clears(result.p_values[position], result.shares)
+    (trial.outcome is :confirmed(_, _))
+      == holm.clears(result.correction.p_values[position], result.correction.shares)
   }
 
   claim every position, slice in planned {

@@ -31,7 +31,7 @@ test "a slice that's withheld, tied or reversed has a p-value of 1, and keeps it
   )
 
   retest = retest_of([(wide_win, fresh), (slim_win, slim_win)])
-  expect retest.p_values[0] == holm.certain and retest.shares == 2
+  expect retest.correction.p_values[0] == holm.certain and retest.correction.shares == 2
   expect outcomes(retest) == [outcome, :inconclusive]
 }
 

@@ -3,7 +3,7 @@
 import ./estimate { Estimate }
 import ./evidence { Evidence, gather, own_p_value }
 import ./fading
-import ./holm { PValue }
+import ./holm { Correction }
 import ./ledger { Ledger }
 import ./marks { Mark, fades }
 import ./obstacles { Assignment, Obstacle, is_fair, is_sound }
@@ -23,8 +23,7 @@ pub fn Verdict.mark(self) -> Mark? {
 
 pub data Finding { evidence: Evidence, verdict: Verdict }
 
-// The bar is 5% divided by `shares`.
-pub data Review { findings: List<Finding>, p_values: List<PValue>, shares: Size }
+pub data Review { findings: List<Finding>, correction: Correction }
 
 // The mark is only asked for once a slice has won, so it can't decide who wins.
 fn judge(evidence: Evidence, shares: Size, mark_of: fn(Slice, Version) -> Mark) -> Verdict {
@@ -37,17 +36,18 @@ fn judge(evidence: Evidence, shares: Size, mark_of: fn(Slice, Version) -> Mark) 
 }
 
 fn Review.weighing(evidence: [Evidence], mark_of: fn(Slice, Version) -> Mark) -> Review {
-  p_values = evidence.map(it => it.p_value())
-  shares = holm.count_shares(p_values)
-  findings = evidence.map(it => Finding { evidence: it, verdict: judge(it, shares, mark_of) })
-  Review { findings, p_values, shares }
+  correction = Correction.of(evidence.map(it => it.p_value()))
+  findings =
+    evidence.map(it => Finding { evidence: it, verdict: judge(it, correction.shares, mark_of) })
+  Review { findings, correction }
 }
 
 pub fn Review.of(ledger: Ledger, population: Population) -> Review {
   // Every slice in the ledger is listed, and counts toward the bar.
-  claim result.findings.size == ledger.slices.size and result.p_values.size == ledger.slices.size
+  claim result.findings.size == ledger.slices.size
+    and result.correction.p_values.size == ledger.slices.size
   claim every position, slice in ledger.slices { result.findings[position].evidence.slice == slice }
-  claim result.shares == holm.count_shares(result.p_values)
+  claim result.correction.shares == holm.count_shares(result.correction.p_values)
 
   // Each slice is judged and shown by its own visitors.
   claim every position, slice in ledger.slices {
@@ -57,18 +57,19 @@ pub fn Review.of(ledger: Ledger, population: Population) -> Review {
   }
 
   claim every position, finding in result.findings {
-    result.p_values[position] == finding.evidence.p_value()
+    result.correction.p_values[position] == finding.evidence.p_value()
   }
 
   claim every position, slice in ledger.slices {
     if population.tally(slice) returns tally {
-      result.p_values[position] == own_p_value(slice, tally, Assignment.of(population))
+      result.correction.p_values[position] == own_p_value(slice, tally, Assignment.of(population))
     }
   }
 
   // A slice has a winner just when it clears the bar.
   claim every position, finding in result.findings {
-    finding.verdict.has_winner() == holm.clears(result.p_values[position], result.shares)
+    finding.verdict.has_winner()
+      == holm.clears(result.correction.p_values[position], result.correction.shares)
   }
 
   claim every position, slice in ledger.slices {
@@ -134,7 +135,7 @@ pub proof fn another_slice_never_makes_a_winner(
 
   spec was = Review.of(before, population)
   spec now = Review.of(after, population)
-  claim now.shares >= was.shares
+  claim now.correction.shares >= was.correction.shares
   claim every position, finding in was.findings {
     verdict = now.findings[position].verdict
     if verdict.has_winner() { verdict == finding.verdict }
@@ -142,8 +143,10 @@ pub proof fn another_slice_never_makes_a_winner(
 
   // The listed slices keep their p-values, so only the bar can move.
   listed = before.slices.size
-  prove every position in 0..listed { now.p_values[position] == was.p_values[position] }
-  holm.another_slice_never_lowers_the_bar(was.p_values, now.p_values, now.p_values[listed])
+  spec earlier = was.correction.p_values
+  spec later = now.correction.p_values
+  prove every position in 0..listed { later[position] == earlier[position] }
+  holm.another_slice_never_lowers_the_bar(earlier, later, later[listed])
 }
 
 // A ledger's retest, or its lack of one, plays no part in its p-values, its bar or its verdicts.
@@ -159,5 +162,6 @@ pub fn Review.winners(self) -> List<Slice> {
 
 // How many shares there were after each slice joined the list.
 pub fn Review.history(self) -> List<Size> {
-  List.filled_by(@p_values.size, position => holm.count_shares(@p_values[..position + 1]))
+  p_values = @correction.p_values
+  List.filled_by(p_values.size, position => holm.count_shares(p_values[..position + 1]))
 }

@@ -84,7 +84,7 @@ test "with the days reversed, the marks go and nothing else changes" {
   marked = review_after(picks, visitors)
   plain = review_after(picks, visitors.map(it => Visitor { ..it, day: 27 - it.day }))
   expect Set.of(plain.findings.filter_map(it => it.verdict.mark())) == Set.of([Mark.plain])
-  expect plain.p_values == marked.p_values and plain.shares == marked.shares
+  expect plain.correction == marked.correction
   expect plain.winners() == marked.winners()
 }
 

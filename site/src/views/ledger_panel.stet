@@ -11,9 +11,9 @@ pub view LedgerPanel() {
   <section id="ledger" class="panel" aria-label="The list of slices">
     <header>
       <h2>"{@examined.with_noun("slice", "slices")} examined"</h2>
-      <p class="bar">"The bar: " <b>"p ≤ {wording.bar(shown.review)}"</b></p>
+      <p class="bar">"The bar: " <b>"p ≤ {wording.bar(shown.review.correction)}"</b></p>
     </header>
-    <p class="note sum">{explain_bar(@examined, shown.review.shares)}</p>
+    <p class="note sum">{explain_bar(@examined, shown.review.correction.shares)}</p>
     <RisingBar/>
     <SliceList key={shown.run}/>
     <p class="note">

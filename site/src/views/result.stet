@@ -32,7 +32,7 @@ pub view ResultPanel() {
     <div class="verdict" role="status">
       <strong>{wording.headline(shown.finding.verdict)}</strong>
       <OutcomeTag slice={@evidence.slice}/>
-      <p>{wording.reason(shown.finding, shown.review)}</p>
+      <p>{wording.reason(shown.finding, shown.review.correction)}</p>
     </div>
     <dl class="rates">
       <Rate version={:a} group={@evidence.tally.a}/>
@@ -50,7 +50,7 @@ pub view ResultPanel() {
       widened = if @is_withheld {
         none
       } else {
-        some(estimate.interval(shares: shown.review.shares))
+        some(estimate.interval(shares: shown.review.correction.shares))
       }
       <Uncertainty estimate={estimate} widened={widened}/>
     } else {

@@ -32,7 +32,7 @@ pub view RetestPanel() {
       <h2>"Retest"</h2>
       if shown.retested is some(retest) {
         <p class="limit">
-          "The retest's bar: " <b>"p ≤ {wording.bar_among(retest.p_values, retest.shares)}"</b>
+          "The retest's bar: " <b>"p ≤ {wording.bar(retest.correction)}"</b>
         </p>
       }
       <button

@@ -31,7 +31,7 @@ fn written(row: TrialRow, field: Str, retest: Retest) -> Text? {
     "tally.b.buyers" => wording.buyers(row.tally.b)
     "fresh.difference" => wording.points(try row.fresh?.difference)
     "fresh.standard_error" => wording.range(try row.fresh?.interval())
-    else => wording.chance_among(try row.p_value, retest.p_values, retest.shares)
+    else => wording.own_chance(try row.p_value, retest.correction)
   }
 }
 
@@ -53,7 +53,7 @@ pub view RetestResults(retest: Retest) {
     }
   </data_table.Table>
   <p class="note sharing">
-    "All but the first difference come from the fresh visitors alone. Holm's correction covers just the {retest.trials.size.with_noun("planned slice", "planned slices")}. Any that clear the bar hand their shares on, which leaves 0.05 ÷ {retest.shares}. A slice's p is 1 unless the version that first led leads again."
+    "All but the first difference come from the fresh visitors alone. Holm's correction covers just the {retest.trials.size.with_noun("planned slice", "planned slices")}. Any that clear the bar hand their shares on, which leaves 0.05 ÷ {retest.correction.shares}. A slice's p is 1 unless the version that first led leads again."
   </p>
   <dl class="meanings note">
     <div>

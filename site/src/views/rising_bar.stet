@@ -50,7 +50,10 @@ pub view RisingBar() {
         ></i>
       }
       <i class="line uncorrected" style.bottom="{@floor}%"></i>
-      <i class="line corrected" style.bottom="{@frame.bar_height(shown.review.shares)}%"></i>
+      <i
+        class="line corrected"
+        style.bottom="{@frame.bar_height(shown.review.correction.shares)}%"
+      ></i>
       for column, finding in shown.review.findings key column {
         <Dot frame={@frame} column={column} finding={finding}/>
       }

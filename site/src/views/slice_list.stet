@@ -47,7 +47,7 @@ pub view SliceList() {
           {entry.difference.map(it => wording.points(it)) else "–"}
         </span>
         "p_value" => <span class="p-value">
-          {entry.p_value.map(it => wording.own_chance(it, shown.review)) else "–"}
+          {entry.p_value.map(it => wording.own_chance(it, shown.review.correction)) else "–"}
         </span>
         "adjusted" => <span class="adjusted">
           {entry.adjusted.map(wording.adjusted_chance) else "–"}

@@ -10,7 +10,7 @@ pub view SummaryStrip() {
     <span class="words">
       <b>{wording.slice_name(shown.slice)}</b>
       <span class="note">
-        "{shown.ledger.slices.size} examined · bar p ≤ {wording.bar(shown.review)}"
+        "{shown.ledger.slices.size} examined · bar p ≤ {wording.bar(shown.review.correction)}"
       </span>
     </span>
     if shown.finding.evidence.estimate is some(estimate) {
