@@ -23,7 +23,7 @@ table rank_of(verdict: Verdict) -> Rank {
 
 // A slice that can't be tested has no p-values.
 pub data Entry {
-  number: Int,
+  position: Int,
   name: Text,
   difference: F64?,
   p_value: PValue?,
@@ -38,7 +38,7 @@ pub fn entries(review: Review) -> List<Entry> {
   // Every slice has a row, with its own verdict and p-value.
   claim result.size == review.findings.size
   claim every position, entry in result {
-    entry.number == position + 1 and entry.verdict == review.findings[position].verdict
+    entry.position == position and entry.verdict == review.findings[position].verdict
   }
 
   claim every position, entry in result {
@@ -55,7 +55,7 @@ pub fn entries(review: Review) -> List<Entry> {
     finding = review.findings[position]
     is_tested = finding.verdict is not :withheld(_)
     Entry {
-      number: position + 1,
+      position,
       name: wording.slice_name(finding.evidence.slice),
       difference: finding.evidence.estimate?.difference,
       p_value: if is_tested { review.correction.p_values[position] } else { none },

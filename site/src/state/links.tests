@@ -89,7 +89,7 @@ test "a reader with their own slices and their own retest gets both reasons in o
 
 test "a link that's made by hand can plan a biased filter, which only takes a share" {
   tab = open_tab("/#0000100000000010000200003000020000000006400000000640000201df6b9")
-  expect texts(tab, ".limit b") == ["p ≤ 0.025"]
+  expect texts(tab, "#retest .bar b") == ["p ≤ 0.025"]
   expect texts(tab, ".trials .name") == ["Phone", "Used a code"]
   expect outcomes(tab) == ["Overstated", "Biased filter"]
   expect texts(tab, ".trials .amount")[7..] == ["1,525 of 3,999", "1,512 of 4,014", "–", "–", "–"]

@@ -58,7 +58,7 @@ fn link_to_retest() -> Text {
 test "a reader gets the sender's retest, and can't plan another" {
   reader = open_as_reader(link_to_retest())
   for _ in 0..2 {
-    expect texts(reader, "#result h2, #ledger h2, .bar b, .limit b")
+    expect texts(reader, "#result h2, #ledger h2, #ledger .bar b, #retest .bar b")
       == ["USA", "4 slices examined", "p ≤ 0.025", "p ≤ 0.050"]
     expect texts(reader, ".slices tr:has([aria-current]) .tag")
       == ["Short of the bar", "B confirmed"]
@@ -186,6 +186,6 @@ test "a link to 500 slices and a long retest fits a phone, and brings them all"
   sender.click("Close")
   expect texts(reader, "#ledger h2") == ["500 slices examined"]
   expect saved_text(reader) == saved_text(sender).replace(`"links_opened":0`, `"links_opened":1`)
-  shown = "#result h2, .verdict, .bar, .limit, .sharing"
+  shown = "#result h2, .verdict, .bar, .sharing"
   expect texts(reader, shown) == texts(sender, shown)
 }

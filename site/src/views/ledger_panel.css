@@ -1,3 +1,2 @@
 header { flex-wrap: wrap }
 .sum { margin-top: -0.4rem }
-.bar { padding: 0.2rem 0.75rem; border-radius: 1rem; background: var(--foreground); color: var(--background) }

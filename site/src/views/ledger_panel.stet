@@ -1,7 +1,7 @@
 // The count of slices, and the bar that it has led to.
 
 import ../state/shown
-import ../wording
+import ./bar_pill { BarPill }
 import ./rising_bar { RisingBar }
 import ./slice_list { SliceList }
 
@@ -11,7 +11,7 @@ pub view LedgerPanel() {
   <section id="ledger" class="panel" aria-label="The list of slices">
     <header>
       <h2>"{@examined.with_noun("slice", "slices")} examined"</h2>
-      <p class="bar">"The bar: " <b>"p ≤ {wording.bar(shown.review.correction)}"</b></p>
+      <BarPill label="The bar" correction={shown.review.correction}/>
     </header>
     <p class="note sum">{explain_bar(@examined, shown.review.correction.shares)}</p>
     <RisingBar/>

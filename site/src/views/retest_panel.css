@@ -1,4 +1,3 @@
 header { flex-wrap: wrap }
 h2 { margin-inline-end: auto }
 p { max-width: none }
-.limit { padding: 0.2rem 0.75rem; border-radius: 1rem; background: var(--foreground); color: var(--background) }

@@ -3,7 +3,7 @@
 import icons { Icon }
 import ../state/hunt
 import ../state/shown
-import ../wording
+import ./bar_pill { BarPill }
 import ./retest_plan { PlanDialog }
 import ./retest_results { RetestResults }
 
@@ -31,9 +31,7 @@ pub view RetestPanel() {
     <header>
       <h2>"Retest"</h2>
       if shown.retested is some(retest) {
-        <p class="limit">
-          "The retest's bar: " <b>"p ≤ {wording.bar(retest.correction)}"</b>
-        </p>
+        <BarPill label="The retest's bar" correction={retest.correction}/>
       }
       <button
         aria-describedby="retest-state"

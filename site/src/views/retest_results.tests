@@ -17,7 +17,7 @@ fn figures(tab: BrowserTab, column: Str) -> List<Text> {
   texts(tab, ".trials [data-label='{column}'] .amount")
 }
 
-fn bar(tab: BrowserTab) -> List<Text> { texts(tab, ".limit b") }
+fn bar(tab: BrowserTab) -> List<Text> { texts(tab, "#retest .bar b") }
 
 test "a lucky win is overstated, and stays so once it has lost its win" {
   tab = open_tab("/")

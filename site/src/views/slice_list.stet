@@ -9,7 +9,7 @@ import ../wording
 import ./outcome_tag { OutcomeTag }
 
 const leading_columns = [
-  data_table.column("number", "#", width: 48, cell_class: "wide-only"),
+  data_table.column("position", "#", width: 48, cell_class: "wide-only"),
   data_table.column("name", "Slice", cell_class: "wrap card-top"),
   data_table.column("difference", "B − A", width: 68),
   data_table.column("p_value", "p", width: 80),
@@ -27,9 +27,9 @@ pub view SliceList() {
   )
   live table = data_table.table(
     entries(shown.review),
-    entry => "{entry.number}",
+    entry => "{entry.position}",
     leading_columns + [@verdicts],
-    default_sort: "-number",
+    default_sort: "-position",
     is_paged: false,
   )
 
@@ -56,11 +56,11 @@ pub view SliceList() {
           <span class="tag {wording.tone(entry.verdict)}">
             {wording.verdict_name(entry.verdict)}
           </span>
-          if shown.ledger.slices.get(entry.number - 1) is some(slice) {
+          if shown.ledger.slices.get(entry.position) is some(slice) {
             <OutcomeTag slice={slice}/>
           }
         </span>
-        else => <span class="note">{entry.number}</span>
+        else => <span class="note">{entry.position + 1}</span>
       }
     }
   </data_table.Table>
@@ -70,8 +70,8 @@ view Revisit(entry: Entry) {
   <button
     class="plain row-link"
     aria-label="Revisit {entry.name}"
-    aria-current={if entry.number - 1 == shown.ledger.position { "true" } else { none }}
-    on.click={commands.revisit(entry.number - 1)}
+    aria-current={if entry.position == shown.ledger.position { "true" } else { none }}
+    on.click={commands.revisit(entry.position)}
   >
     {entry.name}
   </button>
