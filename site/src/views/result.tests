@@ -7,6 +7,31 @@ import ../rules/segments { Segment }
 
 with test_tabs
 
+test "a real effect survives the correction" {
+  tab = open_tab("/")
+  click_all(tab, ["Roomy layout", "Phone", "Desktop", "Tablet"])
+  expect texts(tab, ".verdict strong, .figure") == ["B wins", "37.1%", "45.1%", "+8.0"]
+}
+
+test "a lopsided experiment has no winner, however good it looks" {
+  tab = open_tab("/")
+  tab.click("One-page checkout")
+  expect tab.is_visible("95% interval: +1.7 to +3.6")
+  expect texts(tab, ".verdict strong") == ["No verdict: assignment is lopsided"]
+  tab.click("Desktop")
+  expect texts(tab, ".verdict strong") == ["No verdict: the whole experiment is lopsided"]
+  expect texts(tab, ".slices .tag") == ["Lopsided", "Lopsided"]
+}
+
+test "a filter on behavior has no winner, however good it looks" {
+  tab = open_tab("/")
+  click_all(tab, ["Promo box", "Used a code"])
+  expect tab.is_visible("95% interval: +5.0 to +9.3")
+  expect texts(tab, ".verdict strong") == ["No verdict: this filter depends on what visitors did"]
+  tab.click("Phone")
+  expect texts(tab, ".slices .tag") == ["Biased filter", "Biased filter", "Unclear"]
+}
+
 const key = "#result .legend span"
 
 test "a slice with no verdict has its 95% interval, and no widened one" {
