@@ -1,5 +1,5 @@
 import test_tabs { becomes_true, css, open_blank_tab, open_tab }
-import ./helpers { click_all, listed, open_run, open_with, percent_of, texts }
+import ./helpers { click_all, listed, open_run, open_with, percent_of, start_retest, texts }
 import ./rules/helpers as rules { hunted_ledger, notebook_with }
 import ./rules/notebook { Run }
 import ./rules/slice { Slice }
@@ -19,6 +19,35 @@ test "the page opens on the overall result" {
   expect percent_of(tab, ".plot .best", "left") == 58.75
   expect percent_of(tab, ".plot .alone", "left") == 46.85
   expect percent_of(tab, ".plot .alone", "width") == 23.8
+}
+
+test "README.md's example runs as it's shown" {
+  set_time_limit(2m)
+  tab = open_tab("/")
+  result = "#result h2, .verdict strong, .rates > :last-child .figure"
+  expect texts(tab, "[aria-selected=true], {result}")
+    == ["Green button", "Everyone", "No clear difference", "+0.7"]
+
+  tab.click("Phone")
+  expect texts(tab, "{result}, .bar b") == ["Phone", "B wins", "+1.6", "p ≤ 0.050"]
+  expect texts(tab, ".p-value")[0] == "0.020"
+
+  tab.click("Desktop")
+  expect texts(tab, "#ledger h2, .bar b") == ["3 slices examined", "p ≤ 0.017"]
+  expect listed(tab)[1] == "Phone" and texts(tab, ".slices .tag")[1] == "Short of the bar"
+
+  fresh = ".trials :is([data-label='Fresh B − A'], [data-label=p], .tag)"
+  start_retest(tab, ["Phone"])
+  expect texts(tab, fresh) == ["+0.1", "0.93", "Overstated"]
+
+  tab.click("Reveal the truth")
+  expect tab.has_text(css(".answer"), "The color does nothing")
+  expect texts(tab, ".mistaken")[..2] == ["1 false win", "0 false wins"]
+
+  click_all(tab, ["Close", "Roomy layout", "Tablet"])
+  expect texts(tab, result) == ["Tablet", "B wins", "+8.0"]
+  start_retest(tab, ["Tablet"])
+  expect texts(tab, fresh) == ["+7.5", "<0.00001", "B confirmed"]
 }
 
 test "the page fits a phone, and keeps the gist of the result in view" {
