@@ -170,6 +170,10 @@ pub fn Retest.of(planned: [Slice], first: Population, fresh: Population) -> Rete
 }
 
 fn faded_leads(slice: Slice, first: Population, fresh: Population) -> [Version?; 2] {
+  claim every version: Version {
+    result.has(version) == (fades(version, slice, first) or fades(version, slice, fresh))
+  }
+
   [fading.faded_lead(slice, first), fading.faded_lead(slice, fresh)]
 }
 
